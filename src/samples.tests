@@ -1,0 +1,10 @@
+// Short ways to write test data.
+import ./tree { Term, TermId }
+
+// In an outline such as "a b<a c<b", a is at the top, b is under a, and c is under b.
+pub fn terms_of(outline: Str) -> List<Term> { outline.words().map(word => term_of(word)) }
+
+pub fn term_of(word: Str) -> Term {
+  (id, parent) = word.cut('<')
+  Term { id, parent: parent.map(text => TermId(text)), nl: "{id} (nl)", en: "{id} (en)" }
+}
