@@ -1,0 +1,149 @@
+// Decides which term replaces an old one on an object, or that a curator has to choose.
+import json { Json }
+import unicode
+import ./tree { TermId }
+
+// An object was made in some year from `earliest` to `latest`, either of which may be unknown. Its
+// `version` changes whenever anyone edits it.
+pub data Object {
+  id: Text,
+  version: Int,
+  title: Text = "",
+  terms: List<TermId>,
+  earliest: Int?,
+  latest: Int?,
+  materials: List<Text> = [],
+}
+
+pub Object is Json
+
+// A period includes both of its years, and goes on forever where one is left out.
+pub data Period { into: TermId, first: Int?, last: Int? }
+  where not is_before(last, first), "ends before it begins"
+
+pub Period is Json {
+  first as "from"
+  last as "through"
+}
+
+pub type Periods = List<Period> where are_apart(it), "has periods that overlap"
+
+// What becomes of an old term. Materials are looked up by `material_key`.
+pub type Fate = merge(TermId) | split_by_date(Periods) | split_by_material(Map<Text, TermId>)
+
+pub table Doubt      | reason: Str {
+  undated            | "it has no date"
+  reversed_dates     | "its date range ends before it begins"
+  straddles          | "its date range straddles the split"
+  outside_periods    | "its date is in none of the periods"
+  no_listed_material | "it has none of the listed materials"
+  mixed_materials    | "its materials lead to different terms"
+}
+
+pub type Decision = assign(TermId) | ask_curator(Doubt)
+
+pub fn material_key(material: Str) -> Text { unicode.name_key(material) }
+
+// Returns the terms that may replace the old one, each once.
+pub fn Fate.targets(self) -> List<TermId> {
+  match self {
+    :merge(target) => [target]
+    :split_by_date(periods) => Set.of(periods.map(period => period.into)).keys()
+    :split_by_material(targets) => Set.of(targets.values()).keys()
+  }
+}
+
+pub fn Fate.decide(self, object: Object) -> Decision {
+  match self {
+    :merge(target) => :assign(target)
+    :split_by_date(periods) => decide_by_date(periods, object.earliest, object.latest)
+    :split_by_material(targets) => {
+      decide_by_material(targets, object.materials.map(material => material_key(material)))
+    }
+  }
+}
+
+fn decide_by_date(periods: Periods, earliest: Int?, latest: Int?) -> Decision {
+  // **No guesswork.** In whichever year the object was really made, that year belongs to the
+  // assigned term, and to no other.
+  claim if result is :assign(target) {
+    every year: Int {
+      if spans(earliest, latest, year) {
+        (any period in periods { spans(period.first, period.last, year) })
+          and every period in periods {
+            if spans(period.first, period.last, year) { period.into == target }
+          }
+      }
+    }
+  }
+
+  // An object with no date, or an impossible one, is always left to a curator.
+  claim if earliest is none and latest is none { result is :ask_curator(_) }
+  claim if earliest is some(low) and latest is some(high) and low > high {
+    result is :ask_curator(_)
+  }
+
+  // No curator is asked about a range that lies within one period.
+  claim if earliest is some(low) and latest is some(high) and low <= high {
+    every period in periods {
+      if spans(period.first, period.last, low) and spans(period.first, period.last, high) {
+        result is :assign(_)
+      }
+    }
+  }
+
+  if earliest is none and latest is none { return :ask_curator(:undated) }
+  if is_before(latest, earliest) { return :ask_curator(:reversed_dates) }
+  if periods.first_where(each => each.covers(earliest, latest)) is some(covering) {
+    return :assign(covering.into)
+  }
+
+  is_partly_covered = periods.any(each => each.overlaps(earliest, latest))
+  :ask_curator(if is_partly_covered { :straddles } else { :outside_periods })
+}
+
+// Materials that the split doesn't list play no part.
+fn decide_by_material(targets: Map<Text, TermId>, materials: [Text]) -> Decision {
+  // **No guesswork.** A material leads to the assigned term, and none leads elsewhere.
+  claim if result is :assign(target) {
+    (any material in materials { targets.has(material) }) and every material in materials {
+      if targets.has(material) { targets[material] == target }
+    }
+  }
+
+  listed = materials.first_where(material => targets.has(material))
+    else return :ask_curator(:no_listed_material)
+  chosen = targets[listed]
+  if materials.any(material => targets.get(material) is some(other) and other != chosen) {
+    return :ask_curator(:mixed_materials)
+  }
+
+  :assign(chosen)
+}
+
+spec fn spans(first: Int?, last: Int?, year: Int) -> Bool {
+  (first else year) <= year <= (last else year)
+}
+
+// An open end is never before a beginning, and no end is before an open beginning.
+fn is_before(end: Int?, beginning: Int?) -> Bool {
+  end is some(last) and beginning is some(first) and last < first
+}
+
+fn Period.overlaps(self, earliest: Int?, latest: Int?) -> Bool {
+  not is_before(@last, earliest) and not is_before(latest, @first)
+}
+
+fn Period.covers(self, earliest: Int?, latest: Int?) -> Bool {
+  if @first is some(first) and not (earliest is some(year) and year >= first) { return false }
+  if @last is some(last) and not (latest is some(year) and year <= last) { return false }
+  true
+}
+
+fn are_apart(periods: [Period]) -> Bool {
+  every i in 0..periods.size {
+    every j in 0..periods.size {
+      i == j or not periods[i].overlaps(periods[j].first, periods[j].last)
+    }
+  }
+}
