@@ -1,0 +1,102 @@
+// Reads the editors' revision, and checks all that can be checked without the catalog.
+import json { Json }
+import unicode
+import ./fates { Fate, Periods }
+import ./tree { Term, TermId }
+
+pub type Revision {
+  pub readonly new_terms: List<Term> = [],
+  // Where each new or moved term belongs.
+  pub readonly moves: List<Move> = [],
+  // The terms that are merged or split, and so are to be retired.
+  pub readonly old_terms: Map<Text, Fate> = Map(),
+}
+
+pub data Move { term: TermId, parent: TermId? }
+pub data Invalid { message: Text }
+
+data RevisionFile is Json {
+  create: List<NewTerm> = [],
+  move: List<Move> = [],
+  merge: List<Merge> = [],
+  split: List<Split> = [],
+}
+
+type Name = Text where not unicode.trim(it).is_empty(), "can't be blank"
+data NewTerm { id: TermId, parent: TermId?, nl: Name, en: Name }
+data Merge { term: TermId, into: TermId }
+data Split { term: TermId, by_date: Periods?, by_material: List<MaterialGroup>? }
+
+data MaterialGroup { into: TermId, materials: List<Name> }
+  where not materials.is_empty(), "lists no materials"
+
+pub fn parse(source: [u8]) -> Revision {
+  file = json.decode_strict<RevisionFile>(source) catch e { fail Invalid { message: "{e}" } }
+  check_one_change_per_term(file)
+
+  var revision = Revision {}
+  for term in file.create {
+    revision.new_terms.push(Term { id: term.id, parent: term.parent, nl: term.nl, en: term.en })
+    revision.moves.push(Move { term: term.id, parent: term.parent })
+  }
+
+  revision.moves.extend(file.move)
+  for merge in file.merge { revision.old_terms[merge.term] = :merge(merge.into) }
+  for split in file.split { revision.old_terms[split.term] = split.fate() }
+
+  for id in revision.destinations() {
+    if revision.old_terms.has(id) {
+      fail Invalid { message: "{id} is to be retired, so nothing can go into it or under it" }
+    }
+  }
+
+  revision
+}
+
+// Returns the terms that are to receive objects or narrower terms.
+pub fn Revision.destinations(self) -> List<TermId> {
+  var ids = @moves.filter_map(move => move.parent)
+  for _, fate in @old_terms { ids.append(fate.targets()) }
+  ids
+}
+
+fn check_one_change_per_term(file: RevisionFile) {
+  ids = file.create.map(term => term.id)
+    + file.move.map(move => move.term)
+    + file.merge.map(merge => merge.term)
+    + file.split.map(split => split.term)
+  var seen = Set<Text>()
+  for id in ids {
+    if not seen.add(id) { fail Invalid { message: "{id} is changed more than once" } }
+  }
+}
+
+fn Split.fate(self) -> Fate {
+  fate: Fate = match (@by_date, @by_material) {
+    (some(periods), none) => :split_by_date(periods)
+    (none, some(groups)) => :split_by_material(targets_by_material(@term, groups))
+    else => fail Invalid { message: "the split of {@term} needs either by_date or by_material" }
+  }
+
+  if fate.targets().size < 2 {
+    fail Invalid { message: "the split of {@term} needs at least two different terms" }
+  }
+
+  fate
+}
+
+fn targets_by_material(term: Str, groups: [MaterialGroup]) -> Map<Text, TermId> {
+  var targets = Map<Text, TermId>()
+  for group in groups {
+    for material in group.materials {
+      key = fates.material_key(material)
+      if targets.has(key) {
+        fail Invalid { message: "the split of {term} lists {material} twice" }
+      }
+
+      targets[key] = group.into
+    }
+  }
+
+  targets
+}
