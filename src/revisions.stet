@@ -12,7 +12,7 @@ pub type Revision {
   pub readonly old_terms: Map<Text, Fate> = Map(),
 }
 
-pub data Move { term: TermId, parent: TermId? }
+pub data Move is Json { term: TermId, parent: TermId? }
 pub data Invalid { message: Text }
 
 data RevisionFile is Json {

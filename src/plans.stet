@@ -1,0 +1,82 @@
+// Finds the steps that give the tree its revised shape. They come from comparing the revision with
+// the tree as it is now, so a run keeps no record of what it has done.
+import ./revisions { Move, Revision }
+import ./tree { Refusal, Step, Tree }
+
+// `outcome` is the tree after the steps. They create and move terms, and retire none.
+pub data Plan { steps: List<Step>, outcome: Tree }
+
+// Fails with a Refusal if the revision doesn't fit the tree.
+pub fn Plan.new(current: Tree, revision: Revision) -> Plan {
+  check_named_terms(current, revision)
+
+  var plan = Plan { steps: [], outcome: current }
+  plan.add_in_safe_order(missing_terms(current, revision))
+  plan.add_in_safe_order(needed_moves(plan.outcome, revision))
+  plan
+}
+
+fn check_named_terms(current: Tree, revision: Revision) {
+  for id, _ in revision.old_terms {
+    if not current.terms.has(id) { fail Refusal.unknown(id) }
+  }
+
+  new_ids = Set.of(revision.new_terms.map(term => term.id))
+  for id in revision.destinations() {
+    if current.terms.has(id) or not new_ids.has(id) { _ = current.live_term(id) }
+  }
+}
+
+fn missing_terms(current: Tree, revision: Revision) -> List<Step> {
+  var steps = List<Step>()
+  for term in revision.new_terms {
+    if current.terms.get(term.id) is some(existing) {
+      // With other labels it may be another subject, which mustn't be given the objects.
+      if existing.nl != term.nl or existing.en != term.en { fail Refusal.exists(term.id) }
+    } else {
+      steps.push(:create(term))
+    }
+  }
+
+  steps
+}
+
+// A merged term's children follow it, unless the revision moves them elsewhere.
+fn needed_moves(current: Tree, revision: Revision) -> List<Step> {
+  var steps = List<Step>()
+  for move in revision.moves {
+    if current.live_term(move.term).parent != move.parent {
+      steps.push(:move(move.term, move.parent))
+    }
+  }
+
+  placed = Set.of(revision.moves.map(move => move.term))
+  for _, term in current.terms {
+    if term.is_retired or placed.has(term.id) { continue }
+    if term.parent is some(parent) and revision.old_terms.get(parent) is some(:merge(target)) {
+      steps.push(:move(term.id, target))
+    }
+  }
+
+  steps
+}
+
+// Puts off each step until the tree accepts it. If the revised tree has no cycle, this can't get
+// stuck: the waiting term that will be nearest the top already has its final ancestors in place.
+fn Plan.add_in_safe_order(edit self, take steps: List<Step>) {
+  var waiting = steps
+  while not waiting.is_empty() {
+    var refused = List<(Step, Refusal)>()
+    for step in waiting {
+      @outcome.apply(step) catch refusal {
+        refused.push((step, refusal))
+        continue
+      }
+
+      @steps.push(step)
+    }
+
+    if refused.size == waiting.size { fail refused[0].1 }
+    waiting = refused.map(((step, _)) => step)
+  }
+}
