@@ -3,7 +3,7 @@ import error
 import json { Json }
 import system
 import web
-import ./tree { Term, Tree }
+import ./tree { Term, TermId, Tree }
 
 pub type Catalog { api: web.Client }
 
@@ -25,4 +25,32 @@ pub fn Catalog.vocabulary(self) -> Vocabulary {
   }
 
   Vocabulary { version: list.version, tree: terms }
+}
+
+// ## Writes
+//
+// Each names the version of the vocabulary that it was based on, and fails with Conflict if that's
+// out of date. Those that change a term return the new version.
+
+pub data Conflict {}
+
+data Placement is Json { id: Text, parent: TermId? }
+data NewVersion is Json { version: Int }
+
+pub fn Catalog.create(self, based_on: Int, term: Term) -> Int {
+  @write("/terms/create?vocabulary={based_on}", json.encode(term)).parse_json<NewVersion>().version
+}
+
+pub fn Catalog.move(self, based_on: Int, id: TermId, parent: TermId?) -> Int {
+  body = json.encode(Placement { id, parent })
+  @write("/terms/move?vocabulary={based_on}", body).parse_json<NewVersion>().version
+}
+
+// A write can be sent again, since it makes its own version out of date. So a Conflict may also
+// mean that an earlier attempt went through, which the caller sees when it reads again.
+fn Catalog.write(self, path: Url, body: Str) -> web.Response {
+  @api.post(path, :json(body), effect: :repeatable) catch e {
+    if e.source is :peer and e.code == "409" { fail Conflict {} }
+    fail e
+  }
 }

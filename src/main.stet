@@ -1,4 +1,5 @@
 // revise plan REVISION
+// revise apply REVISION
 //
 // CATALOG_URL says where the catalog is, and CATALOG_TOKEN is its token.
 import cli
@@ -10,11 +11,13 @@ import ./catalogs { Catalog }
 import ./plans { Plan }
 import ./reports
 import ./revisions { Revision }
+import ./sessions { Session }
 import ./tree { Refusal }
 
 // Carries a revision of the subject vocabulary through the catalog at CATALOG_URL.
 type Command =
-  | plan(revision: cli.File)  // show what would be done, and change nothing
+  | plan(revision: cli.File)   // show what would be done, and change nothing
+  | apply(revision: cli.File)  // carry the revision out
 
 Command is cli.Cli
 
@@ -38,6 +41,8 @@ fn connect() -> Catalog {
 }
 
 fn show_plan(revision: Revision, catalog: Catalog) -> Exit {
+  claim Catalog.write never called
+
   plan = Plan(catalog.vocabulary().tree, revision)
   for step in plan.steps {
     Console.print(printf.replace_control_chars(reports.step_line(step)))
@@ -46,9 +51,16 @@ fn show_plan(revision: Revision, catalog: Catalog) -> Exit {
   :done
 }
 
+fn apply(revision: Revision, catalog: Catalog) -> Exit {
+  var session = Session(catalog, revision)
+  session.reshape()
+  :done
+}
+
 fn run(command: Command) -> Exit {
   match command {
     :plan(file) => show_plan(read_revision(file), connect())
+    :apply(file) => apply(read_revision(file), connect())
   } catch e {
     fail match e {
       Failure(failure) => failure

@@ -1,5 +1,10 @@
 // What the command tells its user.
+import io
+import printf
 import ./tree { Step, TermId }
+
+// Progress goes to standard error. It may hold other people's text, such as labels.
+pub fn tell(line: Str) { io.print_error(printf.replace_control_chars(line)) }
 
 pub fn step_line(step: Step) -> Text {
   match step {

@@ -1,0 +1,69 @@
+// Makes every change to the catalog. Each is checked against a copy of the vocabulary, and sent
+// with that copy's version, so the catalog accepts it only while the check still holds.
+import error
+import ./catalogs { Catalog, Conflict, Vocabulary }
+import ./plans { Plan }
+import ./reports
+import ./revisions { Revision }
+import ./tree { Step, Tree }
+
+const max_conflicts_in_a_row = 20
+
+pub type Session {
+  catalog: Catalog,
+  revision: Revision,
+  vocabulary: Vocabulary,
+  conflicts_in_a_row: Int = 0,
+}
+
+pub fn Session.new(catalog: Catalog, revision: Revision) -> Session {
+  Session { catalog, revision, vocabulary: catalog.vocabulary() }
+}
+
+// Creates and moves terms until the tree has its revised shape. The whole plan is checked before
+// its first step is taken.
+pub fn Session.reshape(edit self) {
+  loop {
+    return @take_planned_steps() catch Conflict(_) {
+      @reread_after_conflict()
+      continue
+    }
+  }
+}
+
+fn Session.take_planned_steps(edit self) {
+  for step in Plan(@vocabulary.tree, @revision).steps { @take_step(step) }
+}
+
+// If the catalog refuses the step, the copy is ahead of it, and has to be read again.
+fn Session.take_step(edit self, step: Step) {
+  // **No step makes a term its own ancestor,** since the tree has accepted each one that's sent.
+  claim before Catalog.create(_, based_on, term) {
+    based_on == old @vocabulary.version and step == :create(term) and Tree.apply(_, step) returned _
+  }
+
+  claim before Catalog.move(_, based_on, id, parent) {
+    based_on == old @vocabulary.version
+      and step == :move(id, parent)
+      and Tree.apply(_, step) returned _
+  }
+
+  @vocabulary.tree.apply(step)
+  @vocabulary.version = match step {
+    :create(term) => @catalog.create(@vocabulary.version, term)
+    :move(id, parent) => @catalog.move(@vocabulary.version, id, parent)
+    :retire(_) => panic("a plan retires nothing")
+  }
+
+  @conflicts_in_a_row = 0
+  reports.tell(reports.step_line(step))
+}
+
+fn Session.reread_after_conflict(edit self) {
+  @conflicts_in_a_row += 1
+  if @conflicts_in_a_row >= max_conflicts_in_a_row {
+    fail error.other("other edits got in the way of {max_conflicts_in_a_row} writes in a row")
+  }
+
+  @vocabulary = @catalog.vocabulary()
+}
