@@ -3,6 +3,8 @@ import error
 import json { Json }
 import system
 import web
+import ./fates { Object }
+import ./retags { Retag }
 import ./tree { Term, TermId, Tree }
 
 pub type Catalog { api: web.Client }
@@ -10,7 +12,13 @@ pub type Catalog { api: web.Client }
 // `version` changes whenever anyone changes a term.
 pub data Vocabulary { version: Int, tree: Tree }
 
+// Exactly how many objects have a term. `version` changes whenever one gains or loses it.
+pub data Usage is Json { count: Size, version: Int }
+
+pub type BatchSize = Size where it >= 1, "has to be at least 1"
+
 data TermList is Json { version: Int, terms: List<Term> }
+data Page is Json { total: Size, objects: List<Object> }
 
 pub fn Catalog.from_env() -> Catalog {
   api = web.from_env(url: "CATALOG_URL", bearer: "CATALOG_TOKEN")
@@ -19,12 +27,37 @@ pub fn Catalog.from_env() -> Catalog {
 }
 
 pub fn Catalog.vocabulary(self) -> Vocabulary {
-  list = @api.request("/terms", web.Request { max_body: system.no_limit }).parse_json<TermList>()
+  list = @fetch("/terms").parse_json<TermList>()
   terms = Tree(list.terms) catch refusal {
     fail error.other("the catalog's terms don't form a tree: {refusal.message()}")
   }
 
   Vocabulary { version: list.version, tree: terms }
+}
+
+pub fn Catalog.usage(self, term: Str) -> Usage { @fetch("/usage?term={term}").parse_json<Usage>() }
+
+// Returns objects that have this term, each once. It may miss some, since results shift and lag.
+pub fn Catalog.search(self, term: Str, page_size: BatchSize) -> List<Object> {
+  var found = Map<Text, Object>(), offset = 0
+  loop {
+    page = @fetch("/objects?term={term}&offset={offset}&limit={page_size}").parse_json<Page>()
+    for object in page.objects { found[object.id] = object }
+
+    offset += page.objects.size
+    if page.objects.is_empty() or offset >= page.total { break }
+  }
+
+  found.retain((_, object) => object.terms.any(tag => tag == term))
+  found.values()
+}
+
+// A cache's answer could say that work is finished when it isn't.
+fn Catalog.fetch(self, path: Url) -> web.Response {
+  @api.request(path, web.Request {
+    headers: [("cache-control", "no-cache")],
+    max_body: system.no_limit,
+  })
 }
 
 // ## Writes
@@ -36,6 +69,7 @@ pub data Conflict {}
 
 data Placement is Json { id: Text, parent: TermId? }
 data NewVersion is Json { version: Int }
+data Retagged is Json { retagged: Size }
 
 pub fn Catalog.create(self, based_on: Int, term: Term) -> Int {
   @write("/terms/create?vocabulary={based_on}", json.encode(term)).parse_json<NewVersion>().version
@@ -44,6 +78,11 @@ pub fn Catalog.create(self, based_on: Int, term: Term) -> Int {
 pub fn Catalog.move(self, based_on: Int, id: TermId, parent: TermId?) -> Int {
   body = json.encode(Placement { id, parent })
   @write("/terms/move?vocabulary={based_on}", body).parse_json<NewVersion>().version
+}
+
+// Returns how many objects were changed. The catalog skips any that was edited since it was read.
+pub fn Catalog.retag(self, based_on: Int, batch: [Retag]) -> Size {
+  @write("/objects/retag?vocabulary={based_on}", json.encode(batch)).parse_json<Retagged>().retagged
 }
 
 // A write can be sent again, since it makes its own version out of date. So a Conflict may also

@@ -2,14 +2,19 @@
 // only what's out of date, and fails the test if a write that it accepts breaks a rule in NOTES.md.
 import json
 import server/scenarios { FakeResponse, PeerRequest, Peers }
+import ./fates { Object }
 import ./tree { Term, TermId }
 
 // Something that a curator does.
-pub type Edit = put_term(Term)
+pub type Edit = put_term(Term) | tag(Text, TermId) | untag(Text, TermId) | redate(Text, Int, Int)
 
 pub shared type FakeCatalog {
   pub terms: Map<Text, Term>,
   version: Int = 1,
+  pub objects: Map<Text, Object> = Map(),
+  usage_versions: Map<Text, Int> = Map(),
+  // Search doesn't find these objects.
+  pub unindexed: List<Text> = [],
   // The first of these is made just before the next call whose path ends in its word.
   pub edits: List<(Text, Edit)> = [],
 }
@@ -36,18 +41,30 @@ pub FakeCatalog is Peers {
       ["GET", "terms"] => FakeResponse {
         body: json.object().put("version", @version).put("terms", @terms.values()).finish(),
       }
-      ["POST", "terms", "create"] =>
-        @create(json.decode<Term>(request.body) catch e { panic("{e}") })
-      ["POST", "terms", "move"] =>
-        @move(json.decode<Placement>(request.body) catch e { panic("{e}") })
+      ["POST", "terms", "create"] => @create(body_of<Term>(request))
+      ["POST", "terms", "move"] => @move(body_of<Placement>(request))
+      ["GET", "usage"] => @usage(request.query["term"])
+      ["GET", "objects"] => @search(request.query)
+      ["POST", "objects", "retag"] => @retag(body_of<List<Change>>(request))
       else => FakeResponse { status: 404 }
     }
   }
 }
 
+fn body_of<T: json.Json + Owned>(request: PeerRequest) -> T {
+  json.decode_strict<T>(request.body) catch e { panic("{e}") }
+}
+
 fn FakeCatalog.curate(edit self, change: Edit) {
   match change {
     :put_term(term) => if @can_hold(term) { _ = @put_term(term) }
+    :tag(id, term) => if @is_live(term) and not @objects[id].terms.has(term) {
+      @put_object(Object { ..@objects[id], terms: @objects[id].terms + [term] })
+    }
+    :untag(id, term) => {
+      @put_object(Object { ..@objects[id], terms: @objects[id].terms.filter(tag => tag != term) })
+    }
+    :redate(id, earliest, latest) => @put_object(Object { ..@objects[id], earliest, latest })
   }
 }
 
@@ -83,4 +100,49 @@ fn FakeCatalog.can_hold(self, term: Term) -> Bool {
 
 pub fn FakeCatalog.is_live(self, id: Str) -> Bool {
   @terms.get(id) is some(term) and not term.is_retired
+}
+
+// ## Objects
+
+data Change is json.Json { id: Text, version: Int, terms: List<TermId> }
+
+pub fn FakeCatalog.put_object(edit self, object: Object) {
+  had = @objects.get(object.id)?.terms else []
+  for term in had + object.terms {
+    if had.has(term) != object.terms.has(term) { @usage_versions.increment(term) }
+  }
+
+  @objects[object.id] = Object { ..object, version: object.version + 1 }
+}
+
+pub fn FakeCatalog.users_of(self, term: Str) -> List<Object> {
+  @objects.values().filter(object => object.terms.any(tag => tag == term))
+}
+
+fn FakeCatalog.usage(self, term: Str) -> FakeResponse {
+  version = @usage_versions.get(term) else 0
+  FakeResponse {
+    body: json.object().put("count", @users_of(term).size).put("version", version).finish(),
+  }
+}
+
+fn FakeCatalog.search(self, query: Map<Text, Text>) -> FakeResponse {
+  offset = query["offset"].to_int() else panic("offset is a number")
+  limit = query["limit"].to_int() else panic("limit is a number")
+  hits = @users_of(query["term"]).filter(object => not @unindexed.has(object.id))
+  page = copy hits[min(offset, hits.size)..].first_items(limit)
+  FakeResponse { body: json.object().put("total", hits.size).put("objects", page).finish() }
+}
+
+fn FakeCatalog.retag(edit self, changes: [Change]) -> FakeResponse {
+  var retagged = 0
+  for change in changes {
+    object = @objects[change.id]
+    if object.version != change.version { continue }
+    expect change.terms.all(term => object.terms.has(term) or @is_live(term))  // Rule 5.
+    @put_object(Object { ..object, terms: change.terms })
+    retagged += 1
+  }
+
+  FakeResponse { body: json.object().put("retagged", retagged).finish() }
 }

@@ -1,5 +1,5 @@
 // revise plan REVISION
-// revise apply REVISION
+// revise apply REVISION [--batch N] [--sweeps N] [--pause TIME]
 //
 // CATALOG_URL says where the catalog is, and CATALOG_TOKEN is its token.
 import cli
@@ -12,19 +12,21 @@ import ./plans { Plan }
 import ./reports
 import ./revisions { Revision }
 import ./sessions { Session }
+import ./sweeps
 import ./tree { Refusal }
 
 // Carries a revision of the subject vocabulary through the catalog at CATALOG_URL.
 type Command =
-  | plan(revision: cli.File)   // show what would be done, and change nothing
-  | apply(revision: cli.File)  // carry the revision out
+  | plan(revision: cli.File)                   // show what would be done, and change nothing
+  | apply(revision: cli.File, sweeps.Options)  // carry the revision out
 
 Command is cli.Cli
 
-table Exit    | code: u8 {
-  done        | 0
-  refused     | 2
-  interrupted | 3
+table Exit     | code: u8 {
+  done         | 0
+  needs_people | 1
+  refused      | 2
+  interrupted  | 3
 }
 
 data Failure { exit: Exit, message: Text }
@@ -51,16 +53,18 @@ fn show_plan(revision: Revision, catalog: Catalog) -> Exit {
   :done
 }
 
-fn apply(revision: Revision, catalog: Catalog) -> Exit {
+fn apply(revision: Revision, catalog: Catalog, options: sweeps.Options) -> Exit {
   var session = Session(catalog, revision)
   session.reshape()
-  :done
+  standings = sweeps.sweep_until_settled(edit session, options)
+  if standings.any(standing => standing.state is :unsettled(_)) { return :interrupted }
+  if standings.all(standing => standing.state is :unused) { :done } else { :needs_people }
 }
 
 fn run(command: Command) -> Exit {
   match command {
     :plan(file) => show_plan(read_revision(file), connect())
-    :apply(file) => apply(read_revision(file), connect())
+    :apply(file, options) => apply(read_revision(file), connect(), options)
   } catch e {
     fail match e {
       Failure(failure) => failure

@@ -3,7 +3,8 @@ import server/scenarios {
   CommandResult, Peers, checkpoint, peer_address, run_command, set_peer, write_file,
 }
 import ./fake_catalog { FakeCatalog }
-import ./samples { term_of, terms_of }
+import ./samples { object_of, term_of, terms_of }
+import ./tree { Term }
 
 const demo_revision: Str = embed "../demo/revision.json"
 
@@ -133,5 +134,77 @@ test "it gives up if the vocabulary changes before every write" {
       3,
       "stopped, and safe to run again: other edits got in the way of 20 writes in a row",
     )
+  })
+}
+
+// ## Retagging
+
+fn tags_of(id: Str) -> Text { Peers.objects[id].terms.join(" ") }
+
+fn add_mugs(count: Int) {
+  for i in 0..count { Peers.put_object(object_of("mug{i}", "mugs")) }
+}
+
+test "objects are retagged by merge, date and material" {
+  with_catalog(() => {
+    Peers.put_object(object_of("print", "ships harbours", 1780, 1849))
+    Peers.put_object(object_of("souvenir", "mugs ships plates", 1900, 1910, "Tin verf"))
+    expect run_command("apply revision.json").exit_code == 0
+    expect tags_of("print") == "sail harbours" and tags_of("souvenir") == "cups steam metalware"
+  })
+}
+
+test "objects are retagged in batches" {
+  with_catalog(() => {
+    add_mugs(7)
+    since = checkpoint()
+    expect run_command("apply revision.json --batch 3").exit_code == 0
+    expect since.outgoing_calls("POST /objects/retag").size == 3
+    expect Peers.users_of("cups").size == 7
+  })
+}
+
+test "an object that slips between two pages is found by the next sweep" {
+  with_catalog(() => {
+    add_mugs(4)
+    Peers.edits = [("objects", :tag("mug0", "places")), ("objects", :untag("mug0", "mugs"))]
+    run = run_command("apply revision.json --batch 2")
+    expect run.exit_code == 0 and run.stderr.contains("sweep 2")
+    expect ["mug0", "mug1", "mug2", "mug3"].map(id => tags_of(id))
+      == ["places", "cups", "cups", "cups"]
+  })
+}
+
+test "a curator's edit just before a batch is kept, and decides the split" {
+  with_catalog(() => {
+    Peers.put_object(object_of("model", "ships", 1800, 1810))
+    Peers.edits = [("retag", :redate("model", 1900, 1910)), ("retag", :tag("model", "harbours"))]
+    expect run_command("apply revision.json").exit_code == 0
+    expect tags_of("model") == "steam harbours"
+  })
+}
+
+test "no object is given a term that a curator has just retired" {
+  with_catalog(() => {
+    Peers.put_object(object_of("dish", "plates", materials: "tin"))
+    Peers.edits.push(("retag", :put_term(Term { ..term_of("metalware"), is_retired: true })))
+    run = run_command("apply revision.json")
+    expect run.exit_code == 2 and run.stderr.contains("metalware is retired")
+    expect tags_of("dish") == "plates"
+  })
+}
+
+test "an object that search never finds leaves the run unfinished" {
+  with_catalog(() => {
+    add_mugs(2)
+    Peers.unindexed = ["mug1"]
+    run = run_command("apply revision.json --sweeps 3")
+    expect run.exit_code == 3
+      and run.stderr.contains("sweep 3")
+      and not run.stderr.contains("sweep 4")
+    expect Peers.is_live("mugs")
+
+    Peers.unindexed = []
+    expect run_command("apply revision.json").exit_code == 0
   })
 }

@@ -1,4 +1,5 @@
 // Short ways to write test data.
+import ./fates { Object }
 import ./tree { Term, TermId }
 
 // In an outline such as "a b<a c<b", a is at the top, b is under a, and c is under b.
@@ -7,4 +8,21 @@ pub fn terms_of(outline: Str) -> List<Term> { outline.words().map(word => term_o
 pub fn term_of(word: Str) -> Term {
   (id, parent) = word.cut('<')
   Term { id, parent: parent.map(text => TermId(text)), nl: "{id} (nl)", en: "{id} (en)" }
+}
+
+pub fn object_of(
+  id: Str,
+  tags: Str,
+  earliest: Int? = none,
+  latest: Int? = none,
+  materials: Str = "",
+) -> Object {
+  Object {
+    id,
+    version: 0,
+    terms: tags.words().map(word => TermId(word)),
+    earliest,
+    latest,
+    materials: materials.words().map(word => Text(word)),
+  }
 }

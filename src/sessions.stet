@@ -4,14 +4,15 @@ import error
 import ./catalogs { Catalog, Conflict, Vocabulary }
 import ./plans { Plan }
 import ./reports
+import ./retags { Retag }
 import ./revisions { Revision }
 import ./tree { Step, Tree }
 
 const max_conflicts_in_a_row = 20
 
 pub type Session {
-  catalog: Catalog,
-  revision: Revision,
+  pub readonly catalog: Catalog,
+  pub readonly revision: Revision,
   vocabulary: Vocabulary,
   conflicts_in_a_row: Int = 0,
 }
@@ -28,6 +29,20 @@ pub fn Session.reshape(edit self) {
       @reread_after_conflict()
       continue
     }
+  }
+}
+
+// Returns how many of the objects the catalog confirmed.
+pub fn Session.retag(edit self, batch: [Retag]) -> Size {
+  loop {
+    confirmed = @catalog.retag(@vocabulary.version, batch) catch Conflict(_) {
+      @reread_after_conflict()
+      @reshape()  // This fails if a term that the batch gives out has been retired.
+      continue
+    }
+
+    @conflicts_in_a_row = 0
+    return confirmed
   }
 }
 

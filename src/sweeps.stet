@@ -1,0 +1,76 @@
+// Sweeps the old terms until every object that still has one is accounted for. Search results shift
+// and lag, so only the catalog's exact count can say when that is.
+import error
+import tasks
+import ./catalogs { BatchSize }
+import ./fates { Doubt, Fate, Object }
+import ./reports
+import ./retags
+import ./sessions { Session }
+
+pub data Options {
+  batch: BatchSize = 100,   // how many objects to read or retag in one call
+  sweeps: SweepCount = 10,  // stop after this many sweeps
+  pause: Pause = 5s,        // how long search gets to catch up between sweeps
+}
+
+pub type SweepCount = Int where it >= 1, "has to be at least 1"
+pub type Pause = Duration where it >= 0s, "can't be negative"
+
+pub data Choice { object: Object, doubt: Doubt }
+
+// Where a sweep left an old term.
+pub data Standing { term: Text, state: State, choices: List<Choice> }
+
+pub type State =
+  | unused
+  | needs_choices          // Its remaining objects are exactly those in `choices`.
+  | unsettled(count: Int)  // Some of its objects were missed, or were being edited.
+
+pub fn sweep_until_settled(edit session: Session, options: Options) -> List<Standing> {
+  var sweep = 1
+  loop {
+    reports.tell("sweep {sweep}")
+    terms = session.revision.old_terms.keys()
+    standings = terms.map(term => sweep_term(edit session, term, options.batch))
+    if sweep >= options.sweeps or not standings.any(each => each.state is :unsettled(_)) {
+      return standings
+    }
+
+    if tasks.sleep(options.pause) is not :woke { fail error.other("the run was canceled") }
+    sweep += 1
+  }
+}
+
+fn sweep_term(edit session: Session, term: Str, batch_size: BatchSize) -> Standing {
+  before = session.catalog.usage(term)
+
+  // Every page is read before anything is retagged, so that our own writes don't shift them.
+  found = if before.count == 0 { List<Object>() } else { session.catalog.search(term, batch_size) }
+  changes = found.filter_map(object => retags.retag_for(object, session.revision.old_terms))
+  for batch in changes.chunks(batch_size) {
+    accepted = session.retag(batch)
+    reports.tell("retag {term}: {accepted} of {batch.size} confirmed")
+  }
+
+  choices = choices_among(found, session.revision.old_terms[term])
+  after = session.catalog.usage(term)
+  state: State = if after.count == 0 {
+    :unused
+  } else if after == before and after.count == choices.size {
+    :needs_choices
+  } else {
+    :unsettled(after.count)
+  }
+
+  Standing { term, state, choices }
+}
+
+fn choices_among(objects: [Object], fate: Fate) -> List<Choice> {
+  var choices = List<Choice>()
+  for object in objects {
+    if fate.decide(object) is :ask_curator(doubt) { choices.push(Choice { object, doubt }) }
+  }
+
+  choices
+}
