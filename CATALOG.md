@@ -22,3 +22,6 @@ Every write is a POST whose `?vocabulary=` is the vocabulary version that it was
 | `/terms/create` | A term, as above | `{"version": 8}`, the vocabulary's version just after this write |
 | `/terms/move` | `{"id": "ships", "parent": "sea"}`, with no `parent` for the top | The same |
 | `/objects/retag` | `[{"id": "NG-1", "version": 3, "terms": ["sail"]}]` | `{"retagged": 1}`. Each object's tags are replaced, unless it's gone or has another version |
+| `/terms/retire` | `{"id": "ships", "usage_version": 12}` | `{"version": 8}`, or 409 if the term's usage has another version |
+
+Once a term is retired, the catalog mustn't let curators tag objects with it, or put terms under it.

@@ -43,6 +43,7 @@ pub FakeCatalog is Peers {
       }
       ["POST", "terms", "create"] => @create(body_of<Term>(request))
       ["POST", "terms", "move"] => @move(body_of<Placement>(request))
+      ["POST", "terms", "retire"] => @retire(request.text_at("id"), request.int_at("usage_version"))
       ["GET", "usage"] => @usage(request.query["term"])
       ["GET", "objects"] => @search(request.query)
       ["POST", "objects", "retag"] => @retag(body_of<List<Change>>(request))
@@ -79,6 +80,13 @@ fn FakeCatalog.create(edit self, term: Term) -> FakeResponse {
 
 fn FakeCatalog.move(edit self, placement: Placement) -> FakeResponse {
   @put_term(Term { ..@terms[placement.id], parent: placement.parent })
+}
+
+fn FakeCatalog.retire(edit self, id: Str, usage_version: Int) -> FakeResponse {
+  if usage_version != (@usage_versions.get(id) else 0) { return FakeResponse { status: 409 } }
+  expect @users_of(id).is_empty()                                               // Rule 1.
+  expect @terms.all((_, term) => term.is_retired or term.parent != TermId(id))  // Rule 5.
+  @put_term(Term { ..@terms[id], is_retired: true })
 }
 
 fn FakeCatalog.put_term(edit self, term: Term) -> FakeResponse {

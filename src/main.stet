@@ -15,6 +15,16 @@ import ./sessions { Session }
 import ./sweeps
 import ./tree { Refusal }
 
+// **A term is retired only when exactly zero objects use it.** The latest count was of that term,
+// and was zero, and its version goes with the request so that the catalog can tell it still holds.
+claim before Catalog.retire(_, _, id, usage_version) {
+  last Catalog.usage(_, id) returned usage and usage.count == 0 and usage.version == usage_version
+}
+
+claim never uses Catalog.write except [Catalog.create, Catalog.move, Catalog.retag, Catalog.retire]
+claim never uses Catalog.create except [Session.take_step]
+claim never uses Catalog.move except [Session.take_step]
+
 // Carries a revision of the subject vocabulary through the catalog at CATALOG_URL.
 type Command =
   | plan(revision: cli.File)                   // show what would be done, and change nothing
@@ -58,7 +68,7 @@ fn apply(revision: Revision, catalog: Catalog, options: sweeps.Options) -> Exit 
   session.reshape()
   standings = sweeps.sweep_until_settled(edit session, options)
   if standings.any(standing => standing.state is :unsettled(_)) { return :interrupted }
-  if standings.all(standing => standing.state is :unused) { :done } else { :needs_people }
+  if standings.all(standing => standing.state is :retired) { :done } else { :needs_people }
 }
 
 fn run(command: Command) -> Exit {

@@ -208,3 +208,48 @@ test "an object that search never finds leaves the run unfinished" {
     expect run_command("apply revision.json").exit_code == 0
   })
 }
+
+// ## Retiring
+
+test "an old term is retired once a curator has chosen for its last object" {
+  with_catalog(() => {
+    add_mugs(1)
+    Peers.put_object(object_of("clipper", "ships", 1849, 1850))
+    expect run_command("apply revision.json").exit_code == 1
+    expect tags_of("clipper") == "ships"
+    expect ["mugs", "plates", "ships"].map(id => Peers.is_live(id)) == [false, false, true]
+
+    Peers.edits = [("terms", :tag("clipper", "sail")), ("usage", :untag("clipper", "ships"))]
+    expect run_command("apply revision.json").exit_code == 0
+    expect tags_of("clipper") == "sail" and not Peers.is_live("ships")
+  })
+}
+
+test "a tag that's added between the count and the retirement is carried over first" {
+  with_catalog(() => {
+    Peers.put_object(object_of("late", "places"))
+    Peers.edits.push(("retire", :tag("late", "ships")))
+    expect run_command("apply revision.json").exit_code == 1
+    expect Peers.edits.is_empty() and Peers.is_live("ships")
+
+    Peers.edits.push(("terms", :redate("late", 1700, 1700)))
+    expect run_command("apply revision.json").exit_code == 0
+    expect tags_of("late") == "places sail"
+  })
+}
+
+test "a split term is kept while it has a child, even one added at the last moment" {
+  with_catalog(() => {
+    Peers.edits.push((each("terms", "retire"), :put_term(term_of("ferries<ships"))))
+    expect run_command("apply revision.json").exit_code == 1
+    expect Peers.is_live("ships") and parent_of("ferries") == "ships"
+  })
+}
+
+test "old terms below one another are retired from the bottom up" {
+  with_catalog(() => {
+    Peers.terms["plates"] = term_of("plates<ships")
+    expect run_command("apply revision.json --sweeps 1").exit_code == 0
+    expect not Peers.is_live("ships")
+  })
+}

@@ -44,7 +44,7 @@ test "both terms of a merge have to exist, and its target has to be live" {
   expect steps_for("b", revision) fails Refusal.unknown("a")
 
   var current = Tree(terms_of("a b"))
-  current.apply(:retire("b"))
+  current.retire("b")
   expect Plan(current, revisions.parse(revision)) fails Refusal.retired("b")
 }
 

@@ -10,7 +10,6 @@ pub fn step_line(step: Step) -> Text {
   match step {
     :create(term) => "create {term.id} ({term.nl} / {term.en}), {place(term.parent)}"
     :move(id, parent) => "put {id} {place(parent)}"
-    :retire(id) => "retire {id}"
   }
 }
 

@@ -1,12 +1,12 @@
 // Makes every change to the catalog. Each is checked against a copy of the vocabulary, and sent
 // with that copy's version, so the catalog accepts it only while the check still holds.
 import error
-import ./catalogs { Catalog, Conflict, Vocabulary }
+import ./catalogs { Catalog, Conflict, Usage, Vocabulary }
 import ./plans { Plan }
 import ./reports
 import ./retags { Retag }
 import ./revisions { Revision }
-import ./tree { Step, Tree }
+import ./tree { Step, TermId, Tree }
 
 const max_conflicts_in_a_row = 20
 
@@ -16,6 +16,8 @@ pub type Session {
   vocabulary: Vocabulary,
   conflicts_in_a_row: Int = 0,
 }
+
+pub type Retirement = retired | in_use(Usage) | has_children(List<TermId>)
 
 pub fn Session.new(catalog: Catalog, revision: Revision) -> Session {
   Session { catalog, revision, vocabulary: catalog.vocabulary() }
@@ -46,6 +48,36 @@ pub fn Session.retag(edit self, batch: [Retag]) -> Size {
   }
 }
 
+pub fn Session.retire_if_unused(edit self, id: Str) -> Retirement {
+  loop {
+    return @try_to_retire(id) catch Conflict(_) {
+      @reread_after_conflict()
+      @reshape()  // A curator may have given a merged term a new child.
+      continue
+    }
+  }
+}
+
+fn Session.try_to_retire(edit self, id: Str) -> Retirement {
+  usage = @catalog.usage(id)
+  if usage.count > 0 { return :in_use(usage) }
+
+  children = @vocabulary.tree.live_children(id)
+  if not children.is_empty() { return :has_children(children) }
+  if @vocabulary.tree.terms[id].is_retired { return :retired }
+
+  @vocabulary.tree.retire(id)
+  @vocabulary.version = @catalog.retire(@vocabulary.version, id, usage.version)
+  @conflicts_in_a_row = 0
+  reports.tell("retire {id}")
+  :retired
+}
+
+// Children come before their parents, since they have to be retired first.
+pub fn Session.old_terms_bottom_up(self) -> List<Text> {
+  @revision.old_terms.keys().sorted_by(id => -@vocabulary.tree.depth(id))
+}
+
 fn Session.take_planned_steps(edit self) {
   for step in Plan(@vocabulary.tree, @revision).steps { @take_step(step) }
 }
@@ -67,7 +99,6 @@ fn Session.take_step(edit self, step: Step) {
   @vocabulary.version = match step {
     :create(term) => @catalog.create(@vocabulary.version, term)
     :move(id, parent) => @catalog.move(@vocabulary.version, id, parent)
-    :retire(_) => panic("a plan retires nothing")
   }
 
   @conflicts_in_a_row = 0

@@ -7,6 +7,7 @@ import ./fates { Doubt, Fate, Object }
 import ./reports
 import ./retags
 import ./sessions { Session }
+import ./tree { TermId }
 
 pub data Options {
   batch: BatchSize = 100,   // how many objects to read or retag in one call
@@ -23,15 +24,16 @@ pub data Choice { object: Object, doubt: Doubt }
 pub data Standing { term: Text, state: State, choices: List<Choice> }
 
 pub type State =
-  | unused
-  | needs_choices          // Its remaining objects are exactly those in `choices`.
-  | unsettled(count: Int)  // Some of its objects were missed, or were being edited.
+  | retired
+  | has_children(List<TermId>)  // No object has it, but editors have to move these terms.
+  | needs_choices               // Its remaining objects are exactly those in `choices`.
+  | unsettled(count: Int)       // Some of its objects were missed, or were being edited.
 
 pub fn sweep_until_settled(edit session: Session, options: Options) -> List<Standing> {
   var sweep = 1
   loop {
     reports.tell("sweep {sweep}")
-    terms = session.revision.old_terms.keys()
+    terms = session.old_terms_bottom_up()
     standings = terms.map(term => sweep_term(edit session, term, options.batch))
     if sweep >= options.sweeps or not standings.any(each => each.state is :unsettled(_)) {
       return standings
@@ -54,13 +56,11 @@ fn sweep_term(edit session: Session, term: Str, batch_size: BatchSize) -> Standi
   }
 
   choices = choices_among(found, session.revision.old_terms[term])
-  after = session.catalog.usage(term)
-  state: State = if after.count == 0 {
-    :unused
-  } else if after == before and after.count == choices.size {
-    :needs_choices
-  } else {
-    :unsettled(after.count)
+  state: State = match session.retire_if_unused(term) {
+    :retired => :retired
+    :has_children(children) => :has_children(children)
+    :in_use(usage) if usage == before and usage.count == choices.size => :needs_choices
+    :in_use(usage) => :unsettled(usage.count)
   }
 
   Standing { term, state, choices }

@@ -7,7 +7,7 @@ pub type TermId = Text where not it.is_empty(), "can't be empty"
 pub data Term { id: TermId, parent: TermId?, nl: Text, en: Text, is_retired: Bool = false }
 pub Term is Json { is_retired as "retired" }
 
-pub type Step = create(Term) | move(term: TermId, parent: TermId?) | retire(TermId)
+pub type Step = create(Term) | move(term: TermId, parent: TermId?)
 
 pub type Refusal =
   | unknown(Text)
@@ -59,12 +59,24 @@ pub fn Tree.apply(edit self, step: Step) {
       if parent is some(new_parent) { _ = @live_term(new_parent) }
       @put(id, Term { ..term, parent })
     }
-    :retire(id) => {
-      term = @live_term(id)
-      if not @live_children(id).is_empty() { fail Refusal.has_children(id) }
-      @put(id, Term { ..term, is_retired: true })
-    }
   }
+}
+
+pub fn Tree.retire(edit self, id: Str) {
+  term = @live_term(id)
+  if not @live_children(id).is_empty() { fail Refusal.has_children(id) }
+  @put(id, Term { ..term, is_retired: true })
+}
+
+// Returns how many ancestors the term has.
+pub fn Tree.depth(self, id: Str) -> Int {
+  var current = id, depth = 0
+  while @terms[current].parent is some(parent) {
+    current = parent
+    depth += 1
+  }
+
+  depth
 }
 
 pub fn Tree.live_term(self, id: Str) -> Term {

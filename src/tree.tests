@@ -28,10 +28,10 @@ test "a new term needs a free id and a parent that exists" {
 
 test "no live term ends up under a retired one" {
   var tree = Tree(terms_of("a b<a c"))
-  expect tree.apply(:retire("a")) fails :has_children("a")
+  expect tree.retire("a") fails :has_children("a")
 
-  tree.apply(:retire("b"))
-  tree.apply(:retire("a"))
+  tree.retire("b")
+  tree.retire("a")
   expect tree.apply(:move("c", "a")) fails :retired("a")
   expect tree.apply(:create(term_of("d<a"))) fails :retired("a")
 }
