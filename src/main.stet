@@ -67,6 +67,16 @@ fn apply(revision: Revision, catalog: Catalog, options: sweeps.Options) -> Exit 
   var session = Session(catalog, revision)
   session.reshape()
   standings = sweeps.sweep_until_settled(edit session, options)
+  for standing in standings { reports.tell(reports.standing_line(standing)) }
+
+  io.write_stdout(reports.choices_csv(standings, revision, session.vocabulary.tree)) catch e {
+    fail Failure { exit: :interrupted, message: "the list was lost, so run this again: {e}" }
+  }
+
+  exit_for(standings)
+}
+
+fn exit_for(standings: [sweeps.Standing]) -> Exit {
   if standings.any(standing => standing.state is :unsettled(_)) { return :interrupted }
   if standings.all(standing => standing.state is :retired) { :done } else { :needs_people }
 }

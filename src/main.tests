@@ -1,10 +1,12 @@
 // These tests run the real main against a fake catalog, on a simulated network and clock.
+import csv
 import server/scenarios {
   CommandResult, Peers, checkpoint, peer_address, run_command, set_peer, write_file,
 }
 import ./fake_catalog { FakeCatalog }
 import ./samples { object_of, term_of, terms_of }
 import ./tree { Term }
+import ./fates { Object }
 
 const demo_revision: Str = embed "../demo/revision.json"
 
@@ -251,5 +253,73 @@ test "old terms below one another are retired from the bottom up" {
     Peers.terms["plates"] = term_of("plates<ships")
     expect run_command("apply revision.json --sweeps 1").exit_code == 0
     expect not Peers.is_live("ships")
+  })
+}
+
+// ## Reporting
+
+fn rows_of(run: CommandResult) -> List<Text> {
+  rows = csv.rows(run.stdout, ',') catch e { panic("{e}") }
+  rows.map(cells => cells.join("|"))
+}
+
+fn listed_objects(run: CommandResult) -> List<Text> {
+  rows_of(run)[1..].map(row => Text(row.cut('|').0))
+}
+
+const ship_terms = "sail (zeilschepen / sailing ships); steam (stoomschepen / steamships)"
+
+test "the objects that need a choice are listed, and each old term's state is given" {
+  with_catalog(() => {
+    Peers.put_object(object_of("fluit", "ships", 1640, 1660))
+    Peers.put_object(Object {
+      ..object_of("dish", "ships plates", 1840, 1860, "tin faience"),
+      title: "Schotel, blauw",
+    })
+
+    plate_terms =
+      "metalware (metalware (nl) / metalware (en)); ceramics (ceramics (nl) / ceramics (en))"
+    dish = "dish|Schotel, blauw|1840|1860|tin; faience"
+    run = run_command("apply revision.json")
+    expect run.exit_code == 1
+    expect rows_of(run) == [
+      "object|title|earliest|latest|materials|term|reason|candidates",
+      "{dish}|ships|its date range straddles the split|{ship_terms}",
+      "{dish}|plates|its materials lead to different terms|{plate_terms}",
+    ]
+    expect run.stderr == """
+      create sail (zeilschepen / sailing ships), under transport
+      create steam (stoomschepen / steamships), under transport
+      put harbours under places
+      put tankards under cups
+      sweep 1
+      retag ships: 1 of 1 confirmed
+      retire mugs
+      sweep 2
+      ships: kept until a curator chooses for 1 object
+      mugs: retired
+      plates: kept until a curator chooses for 1 object
+
+      """
+  })
+}
+
+test "a title can't run in a spreadsheet or a terminal" {
+  with_catalog(() => {
+    Peers.put_object(Object { ..object_of("x", "ships"), title: "=A1\u{1b}c" })
+    expect rows_of(run_command("apply revision.json"))[1]
+      == "x|'=A1\u{fffd}c||||ships|it has no date|{ship_terms}"
+  })
+}
+
+test "the list is right even if one object takes another's place during a sweep" {
+  with_catalog(() => {
+    for id in ["a", "b"] { Peers.put_object(object_of(id, "ships")) }
+    Peers.put_object(object_of("c", "places"))
+
+    // The first sweep sees a and c, and the count is 2 both before and after it.
+    Peers.edits = [("objects", :tag("c", "ships")), ("objects", :untag("a", "ships"))]
+    run = run_command("apply revision.json --batch 1")
+    expect run.exit_code == 1 and listed_objects(run) == ["b", "c"]
   })
 }

@@ -1,14 +1,18 @@
 // What the command tells its user.
+import csv
 import io
 import printf
-import ./tree { Step, TermId }
+import ./fates { Object }
+import ./revisions { Revision }
+import ./sweeps { Standing }
+import ./tree { Step, Term, TermId, Tree }
 
 // Progress goes to standard error. It may hold other people's text, such as labels.
 pub fn tell(line: Str) { io.print_error(printf.replace_control_chars(line)) }
 
 pub fn step_line(step: Step) -> Text {
   match step {
-    :create(term) => "create {term.id} ({term.nl} / {term.en}), {place(term.parent)}"
+    :create(term) => "create {with_labels(term)}, {place(term.parent)}"
     :move(id, parent) => "put {id} {place(parent)}"
   }
 }
@@ -16,3 +20,51 @@ pub fn step_line(step: Step) -> Text {
 fn place(parent: TermId?) -> Text {
   if parent is some(id) { "under {id}" } else { "at the top" }
 }
+
+pub fn standing_line(standing: Standing) -> Text {
+  status: Text = match standing.state {
+    :retired => "retired"
+    :has_children(children) => "kept until its narrower terms are gone: {children.join(", ")}"
+    :needs_choices => "kept until a curator chooses for {objects(standing.choices.size)}"
+    :unsettled(count) => "unfinished, and still on {objects(count)}, so run this again"
+  }
+
+  "{standing.term}: {status}"
+}
+
+fn objects(count: Int) -> Text { count.with_noun("object", "objects") }
+
+// Returns a spreadsheet with a row for each choice that a curator has to make.
+pub fn choices_csv(standings: [Standing], revision: Revision, revised: Tree) -> Text {
+  // A spreadsheet would take an inventory number such as 1923-4 for a date.
+  var sheet = csv.Writer.for_people(',', [:words, :words], line_ending: :lf)
+  sheet.write_row([
+    "object", "title", "earliest", "latest", "materials", "term", "reason", "candidates",
+  ])
+  for standing in standings {
+    targets = revision.old_terms[standing.term].targets()
+    candidates = targets.map(id => with_labels(revised.terms[id])).join("; ")
+    for choice in standing.choices {
+      cells = object_cells(choice.object) + [standing.term, Text(choice.doubt.reason), candidates]
+      sheet.write_row(cells.map(cell => printf.replace_control_chars(cell)))
+    }
+  }
+
+  sheet.take_text()
+}
+
+fn object_cells(object: Object) -> List<Text> {
+  [
+    object.id,
+    object.title,
+    year_cell(object.earliest),
+    year_cell(object.latest),
+    object.materials.join("; "),
+  ]
+}
+
+fn year_cell(year: Int?) -> Text {
+  if year is some(known) { "{known}" } else { "" }
+}
+
+fn with_labels(term: Term) -> Text { "{term.id} ({term.nl} / {term.en})" }

@@ -13,7 +13,7 @@ const max_conflicts_in_a_row = 20
 pub type Session {
   pub readonly catalog: Catalog,
   pub readonly revision: Revision,
-  vocabulary: Vocabulary,
+  pub readonly vocabulary: Vocabulary,
   conflicts_in_a_row: Int = 0,
 }
 
