@@ -5,7 +5,6 @@
 import cli
 import error
 import io
-import printf
 import system
 import ./catalogs { Catalog }
 import ./plans { Plan }
@@ -56,8 +55,16 @@ fn show_plan(revision: Revision, catalog: Catalog) -> Exit {
   claim Catalog.write never called
 
   plan = Plan(catalog.vocabulary().tree, revision)
-  for step in plan.steps {
-    Console.print(printf.replace_control_chars(reports.step_line(step)))
+  for step in plan.steps { reports.print(reports.step_line(step)) }
+
+  for term, fate in revision.old_terms {
+    found = catalog.search(term, sweeps.default_batch_size)
+    reports.print(reports.forecast_line(term, fate, catalog.usage(term).count, found))
+
+    staying = plan.outcome.live_children(term).filter(child => not revision.old_terms.has(child))
+    if not staying.is_empty() {
+      reports.print("keep {term}, unless these are moved: {staying.join(", ")}")
+    }
   }
 
   :done

@@ -35,6 +35,10 @@ fn with_catalog(story: fn()) {
 
 test "plan shows the steps, and changes nothing" {
   with_catalog(() => {
+    add_mugs(3)
+    Peers.unindexed = ["mug2"]
+    Peers.put_object(object_of("fluit", "ships plates", 1640, 1660))
+    Peers.terms["saucers"] = term_of("saucers<plates")
     since = checkpoint()
     expect run_command("plan revision.json") == CommandResult {
       stdout: """
@@ -42,6 +46,10 @@ test "plan shows the steps, and changes nothing" {
         create steam (stoomschepen / steamships), under transport
         put harbours under places
         put tankards under cups
+        retag mugs: 2 to cups, 1 not found by search
+        retag ships: 1 to sail, 0 to steam
+        retag plates: 0 to metalware, 0 to ceramics, 1 for a curator
+        keep plates, unless these are moved: saucers
 
         """,
     }

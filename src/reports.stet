@@ -2,13 +2,15 @@
 import csv
 import io
 import printf
-import ./fates { Object }
+import ./fates { Fate, Object }
 import ./revisions { Revision }
 import ./sweeps { Standing }
 import ./tree { Step, Term, TermId, Tree }
 
 // Progress goes to standard error. It may hold other people's text, such as labels.
 pub fn tell(line: Str) { io.print_error(printf.replace_control_chars(line)) }
+
+pub fn print(line: Str) { Console.print(printf.replace_control_chars(line)) }
 
 pub fn step_line(step: Step) -> Text {
   match step {
@@ -30,6 +32,19 @@ pub fn standing_line(standing: Standing) -> Text {
   }
 
   "{standing.term}: {status}"
+}
+
+// Says where an old term's objects would go. `count` is how many it has, found or not.
+pub fn forecast_line(term: Str, fate: Fate, count: Size, found: [Object]) -> Text {
+  decisions = found.map(object => fate.decide(object))
+  var parts = fate.targets().map(target => {
+    "{decisions.count(decision => decision == :assign(target))} to {target}"
+  })
+
+  undecided = decisions.count(decision => decision is :ask_curator(_))
+  if undecided > 0 { parts.push("{undecided} for a curator") }
+  if count > found.size { parts.push("{count - found.size} not found by search") }
+  "retag {term}: {parts.join(", ")}"
 }
 
 fn objects(count: Int) -> Text { count.with_noun("object", "objects") }

@@ -9,10 +9,12 @@ import ./retags
 import ./sessions { Session }
 import ./tree { TermId }
 
+pub const default_batch_size = 100
+
 pub data Options {
-  batch: BatchSize = 100,   // how many objects to read or retag in one call
-  sweeps: SweepCount = 10,  // stop after this many sweeps
-  pause: Pause = 5s,        // how long search gets to catch up between sweeps
+  batch: BatchSize = default_batch_size,  // how many objects to read or retag in one call
+  sweeps: SweepCount = 10,                // stop after this many sweeps
+  pause: Pause = 5s,                      // how long search gets to catch up between sweeps
 }
 
 pub type SweepCount = Int where it >= 1, "has to be at least 1"
