@@ -17,6 +17,11 @@ pub shared type FakeCatalog {
   pub unindexed: List<Text> = [],
   // The first of these is made just before the next call whose path ends in its word.
   pub edits: List<(Text, Edit)> = [],
+  // The tags that curators have added, by object.
+  pub added_tags: Map<Text, List<Text>> = Map(),
+  // Terms that were added after their own last count, with nothing but counts since. Some count has
+  // to come last, so no run could have noticed these.
+  pub added_too_late: Set<Text> = Set(),
 }
 
 pub fn FakeCatalog.new(terms: [Term]) -> FakeCatalog {
@@ -33,6 +38,7 @@ pub FakeCatalog is Peers {
       @curate(@edits.remove(0).1)
     }
 
+    @added_too_late.retain(term => request.route[1] == "usage" and request.query["term"] != term)
     if request.route[0] == "POST" and request.query["vocabulary"] != "{@version}" {
       return FakeResponse { status: 409 }
     }
@@ -61,6 +67,8 @@ fn FakeCatalog.curate(edit self, change: Edit) {
     :put_term(term) => if @can_hold(term) { _ = @put_term(term) }
     :tag(id, term) => if @is_live(term) and not @objects[id].terms.has(term) {
       @put_object(Object { ..@objects[id], terms: @objects[id].terms + [term] })
+      @added_tags.get_or_insert(id, []).push(term)
+      @added_too_late.add(term)
     }
     :untag(id, term) => {
       @put_object(Object { ..@objects[id], terms: @objects[id].terms.filter(tag => tag != term) })

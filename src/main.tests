@@ -1,5 +1,6 @@
 // These tests run the real main against a fake catalog, on a simulated network and clock.
 import csv
+import tasks
 import server/scenarios {
   CommandResult, Peers, checkpoint, peer_address, run_command, set_peer, write_file,
 }
@@ -329,5 +330,122 @@ test "the list is right even if one object takes another's place during a sweep"
     Peers.edits = [("objects", :tag("c", "ships")), ("objects", :untag("a", "ships"))]
     run = run_command("apply revision.json --batch 1")
     expect run.exit_code == 1 and listed_objects(run) == ["b", "c"]
+  })
+}
+
+test "the list has an object that was tagged while other terms were being swept" {
+  with_catalog(() => {
+    Peers.put_object(object_of("a", "ships"))
+    Peers.put_object(object_of("b", "places"))
+    Peers.edits = [("retire", :tag("b", "ships"))]
+    expect listed_objects(run_command("apply revision.json")) == ["a", "b"]
+  })
+}
+
+// ## Failures, and several at work at once
+
+fn add_collection() {
+  add_mugs(2)
+  Peers.put_object(object_of("fluit", "ships mugs", 1640, 1660))
+  Peers.put_object(object_of("clipper", "ships plates", 1840, 1860, "tin"))
+}
+
+fn expect_finished(run: CommandResult) {
+  expect run.exit_code == 1 and listed_objects(run) == ["clipper"]
+  expect Peers.objects.keys().map(id => tags_of(id))
+    == ["cups", "cups", "sail cups", "ships metalware"]
+  expect ["mugs", "plates", "ships"].map(id => Peers.is_live(id)) == [false, false, true]
+  expect parent_of("harbours") == "places" and parent_of("tankards") == "cups"
+}
+
+test "whatever fails, a run doesn't claim to have finished, and the next one finishes" {
+  set_time_limit(120s)
+  with_catalog(() => {
+    add_collection()
+    run = simulate(() => run_command("apply revision.json --batch 2"))
+    if run.exit_code is 0 | 1 { expect_finished(run) }
+    expect_finished(run_command("apply revision.json"))
+  })
+}
+
+test "two people can apply a revision at once, on a flaky catalog" {
+  set_time_limit(120s)
+  with_catalog(() => {
+    add_collection()
+    set_peer("catalog", :flaky(20))
+    runs = simulate(
+      only: [],
+      () => tasks.map_index(2, _ => run_command("apply revision.json --batch 2")),
+    )
+    for run in runs {
+      if run.exit_code != 3 { expect_finished(run) }
+    }
+
+    set_peer("catalog", :ok)
+    expect_finished(run_command("apply revision.json"))
+  })
+}
+
+// ## A plain model of the demo revision
+
+type Year = Int where 1848 <= it <= 1851
+type Tag = ships | mugs | plates | cups | places
+type Material = tin | zilver | faience | hout
+type Route = objects | usage | retag | retire
+
+// A curator adds each of `late_tags` during the run, just before a call to that route.
+data Piece {
+  tags: [Tag; 2],
+  earliest: Year?,
+  latest: Year?,
+  materials: [Material; 2],
+  late_tags: [(Route, Tag)?; 2],
+}
+
+fn expected_tag(piece: Piece, tag: Str) -> Text {
+  low = piece.earliest else 0
+  high = piece.latest else 9999
+  is_metal = piece.materials.has(:tin) or piece.materials.has(:zilver)
+  is_ceramic = piece.materials.has(:faience)
+  match tag {
+    "mugs" => "cups"
+    "ships" if low <= high <= 1849 => "sail"
+    "ships" if 1850 <= low <= high => "steam"
+    "plates" if is_metal and not is_ceramic => "metalware"
+    "plates" if is_ceramic and not is_metal => "ceramics"
+    else => tag
+  }
+}
+
+test "matches a plain model, while curators add tags" (pieces: [Piece; 4]) {
+  set_time_limit(120s)
+  with_catalog(() => {
+    for i, piece in pieces {
+      tags = piece.tags.map(tag => tag.name).join(" ")
+      materials = piece.materials.map(material => material.name).join(" ")
+      Peers.put_object(object_of("{i}", tags, piece.earliest, piece.latest, materials))
+      for (route, tag) in piece.late_tags.filter_map(late => late) {
+        Peers.edits.push((route.name, :tag("{i}", tag.name)))
+      }
+    }
+
+    var run = run_command("apply revision.json --batch 2")
+    while not Peers.added_too_late.is_empty() { run = run_command("apply revision.json") }
+
+    var waiting = List<Text>()
+    for i, piece in pieces {
+      given = piece.tags.map(tag => Text(tag.name)) + (Peers.added_tags.get("{i}") else [])
+      expected = Set.of(given.map(tag => expected_tag(piece, tag)))
+      expect Set.of(tags_of("{i}").words().map(word => Text(word))) == expected
+      for old_term in ["ships", "plates"] {
+        if expected.has(old_term) { waiting.push("{i}") }
+      }
+    }
+
+    expect listed_objects(run).sorted() == waiting
+    expect run.exit_code == if waiting.is_empty() { 0 } else { 1 }
+    for id in ["mugs", "plates", "ships"] {
+      expect Peers.is_live(id) == (Peers.users_of(id).size > 0)
+    }
   })
 }

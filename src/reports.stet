@@ -27,7 +27,7 @@ pub fn standing_line(standing: Standing) -> Text {
   status: Text = match standing.state {
     :retired => "retired"
     :has_children(children) => "kept until its narrower terms are gone: {children.join(", ")}"
-    :needs_choices => "kept until a curator chooses for {objects(standing.choices.size)}"
+    :needs_choices(_) => "kept until a curator chooses for {objects(standing.choices.size)}"
     :unsettled(count) => "unfinished, and still on {objects(count)}, so run this again"
   }
 

@@ -2,7 +2,7 @@
 // and lag, so only the catalog's exact count can say when that is.
 import error
 import tasks
-import ./catalogs { BatchSize }
+import ./catalogs { BatchSize, Catalog, Usage }
 import ./fates { Doubt, Fate, Object }
 import ./reports
 import ./retags
@@ -28,7 +28,7 @@ pub data Standing { term: Text, state: State, choices: List<Choice> }
 pub type State =
   | retired
   | has_children(List<TermId>)  // No object has it, but editors have to move these terms.
-  | needs_choices               // Its remaining objects are exactly those in `choices`.
+  | needs_choices(Usage)        // Its remaining objects are exactly those in `choices`.
   | unsettled(count: Int)       // Some of its objects were missed, or were being edited.
 
 pub fn sweep_until_settled(edit session: Session, options: Options) -> List<Standing> {
@@ -36,7 +36,9 @@ pub fn sweep_until_settled(edit session: Session, options: Options) -> List<Stan
   loop {
     reports.tell("sweep {sweep}")
     terms = session.old_terms_bottom_up()
-    standings = terms.map(term => sweep_term(edit session, term, options.batch))
+    var standings = terms.map(term => sweep_term(edit session, term, options.batch))
+    for edit standing in standings { standing.recount(session.catalog) }
+
     if sweep >= options.sweeps or not standings.any(each => each.state is :unsettled(_)) {
       return standings
     }
@@ -61,11 +63,18 @@ fn sweep_term(edit session: Session, term: Str, batch_size: BatchSize) -> Standi
   state: State = match session.retire_if_unused(term) {
     :retired => :retired
     :has_children(children) => :has_children(children)
-    :in_use(usage) if usage == before and usage.count == choices.size => :needs_choices
+    :in_use(usage) if usage == before and usage.count == choices.size => :needs_choices(usage)
     :in_use(usage) => :unsettled(usage.count)
   }
 
   Standing { term, state, choices }
+}
+
+// A sweep can be long, and curators go on using a term that was kept early in it.
+fn Standing.recount(edit self, catalog: Catalog) {
+  :needs_choices(counted) = @state else return
+  usage = catalog.usage(@term)
+  if usage != counted { @state = :unsettled(usage.count) }
 }
 
 fn choices_among(objects: [Object], fate: Fate) -> List<Choice> {
