@@ -1,0 +1,66 @@
+#!/usr/bin/env python3
+"""Runs the built program, $PROGRAM, against the demo's catalog over real HTTP."""
+import csv
+import json
+import os
+import sys
+from pathlib import Path
+
+DEMO = Path(__file__).resolve().parent.parent / "demo"
+sys.dont_write_bytecode = True
+sys.path.insert(0, str(DEMO))
+from catalog import run_against, small_museum
+
+
+def apply(catalog, revision, expected_code):
+    """Returns the ids of the objects that are listed for a curator."""
+    command = [os.environ["PROGRAM"], "apply", revision, "--pause", "0s"]
+    run = run_against(catalog, command, capture_output=True, encoding="utf-8", timeout=300)
+    assert run.returncode == expected_code, (run.returncode, run.stderr[-2000:])
+    return [row["object"] for row in csv.DictReader(run.stdout.splitlines())]
+
+
+def retired_terms(catalog):
+    return {id for id, term in catalog.terms.items() if term["retired"]}
+
+
+def test_demo():
+    catalog = small_museum()
+    assert apply(catalog, DEMO / "revision.json", 1) == ["NG-3", "BK-3"]
+    assert retired_terms(catalog) == {"mugs"}
+
+    catalog.set_tags("NG-3", ["sail"])
+    catalog.set_tags("BK-3", ["ceramics"])
+    assert apply(catalog, DEMO / "revision.json", 0) == []
+    assert retired_terms(catalog) == {"mugs", "plates", "ships"}
+
+
+def test_large_museum(term_count=50_000, merge_count=500, object_count=100_000):
+    def term(number):
+        return f"../één & {number}+?"  # An id can hold anything that's special in a URL.
+
+    catalog = small_museum()
+    for i in range(term_count):
+        catalog.add_term(term(i), f"onderwerp {i}", f"subject {i}", term(i // 4) if i else None)
+    for i in range(object_count):
+        tags, year = ["ships", term(1 + i % merge_count)], 1700 + i % 300
+        catalog.add_object(f"N{i}", "Prent", tags, earliest=year, latest=year + 10)
+
+    merged = [term(i) for i in range(1, merge_count + 1)]
+    revision = json.loads((DEMO / "revision.json").read_text())
+    revision["merge"] += [{"term": id, "into": "places"} for id in merged]
+    Path("large.json").write_text(json.dumps(revision))
+    listed = apply(catalog, "large.json", 1)
+
+    for i in range(object_count):
+        record = catalog.objects[f"N{i}"]
+        year = record["earliest"]
+        ship = "sail" if year < 1840 else "ships" if year < 1850 else "steam"
+        assert record["terms"] == [ship, "places"], record
+    assert listed == [*catalog.users["ships"], "BK-3"]  # BK-3 is the demo's doubtful plate.
+    assert retired_terms(catalog) == {"mugs", *merged}
+
+
+if __name__ == "__main__":
+    test_demo()
+    test_large_museum()
