@@ -95,6 +95,15 @@ test "a catalog that can't be used is reported" {
   })
 }
 
+test "the options are explained and checked" {
+  with_catalog(() => {
+    expect run_command("apply --help").stdout.contains("stop after this many sweeps")
+    for option in ["--batch=0", "--sweeps=0", "--pause=-1s"] {
+      expect run_command("apply revision.json {option}").exit_code == 2
+    }
+  })
+}
+
 // ## Reshaping the tree
 
 fn parent_of(id: Str) -> Text { Peers.terms[id].parent else "the top" }

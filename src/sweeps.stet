@@ -1,5 +1,6 @@
 // Sweeps the old terms until every object that still has one is accounted for. Search results shift
 // and lag, so only the catalog's exact count can say when that is.
+import cli
 import error
 import tasks
 import ./catalogs { BatchSize, Catalog, Usage }
@@ -17,7 +18,9 @@ pub data Options {
   pause: Pause = 5s,                      // how long search gets to catch up between sweeps
 }
 
-pub type SweepCount = Int where it >= 1, "has to be at least 1"
+pub Options is cli.Cli
+
+pub type SweepCount = Int where it >= 1
 pub type Pause = Duration where it >= 0s, "can't be negative"
 
 pub data Choice { object: Object, doubt: Doubt }
