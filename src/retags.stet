@@ -43,6 +43,10 @@ fn successor(term: TermId, object: Object, old_terms: Map<Text, Fate>) -> TermId
     result == term
   }
 
+  claim if old_terms.has(term) and old_terms[term].decide(object) is :assign(target) {
+    result == target
+  }
+
   if old_terms.get(term) is some(fate) and fate.decide(object) is :assign(target) {
     target
   } else {

@@ -48,6 +48,15 @@ pub fn Tree.new(terms: [Term]) -> Tree {
 pub fn Tree.apply(edit self, step: Step) {
   claim if fails { identical(self, old self) }
 
+  // An accepted step is made in full, so it's the catalog's next tree that has no cycle.
+  claim if succeeds and step is :create(term) {
+    parent_of(@terms, term.id) == term.parent and differ_only_at(old @terms, @terms, term.id)
+  }
+
+  claim if succeeds and step is :move(id, parent) {
+    parent_of(@terms, id) == parent and differ_only_at(old @terms, @terms, id)
+  }
+
   match step {
     :create(term) => {
       if @terms.has(term.id) { fail Refusal.exists(term.id) }
@@ -98,6 +107,9 @@ pub fn Tree.live_children(self, id: Str) -> List<TermId> {
 
 fn Tree.put(edit self, id: Str, take term: Term) {
   claim if fails { identical(self, old self) }
+  claim if succeeds {
+    parent_of(@terms, id) == (old term).parent and differ_only_at(old @terms, @terms, id)
+  }
 
   if term.parent is some(parent) and @is_within(parent, id) {
     fail Refusal.own_ancestor(id, parent)
