@@ -15,7 +15,7 @@ pub data Vocabulary { version: Int, tree: Tree }
 // Exactly how many objects have a term. `version` changes whenever one gains or loses it.
 pub data Usage is Json { count: Size, version: Int }
 
-pub type BatchSize = Size where it >= 1
+pub type BatchSize = Int where it >= 1
 
 data TermList is Json { version: Int, terms: List<Term> }
 data Page is Json { total: Size, objects: List<Object> }

@@ -101,6 +101,9 @@ test "the options are explained and checked" {
     for option in ["--batch=0", "--sweeps=0", "--pause=-1s"] {
       expect run_command("apply revision.json {option}").exit_code == 2
     }
+
+    add_mugs(2)
+    expect run_command("apply revision.json --batch {Int.max_value()}").exit_code == 0
   })
 }
 
