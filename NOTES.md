@@ -1,7 +1,8 @@
 # Notes
 
 ## Open questions
-- **What is the real catalog's API?** SPEC.md gives none, so this project defines one. It needs an exact count of a term's objects, and writes that the catalog refuses if what they were based on has changed. Without those, no client could keep rules 1, 3 and 4 while curators edit.
+- **What is the real catalog's API?** SPEC.md gives none, so CATALOG.md defines one, and only src/catalogs.stet calls it. It needs an exact count of a term's objects, and writes that the catalog refuses if what they were based on has changed. Without those, no client could keep rules 1, 3 and 4 while curators edit.
+- **Should a material that a split doesn't list send the object to a curator?** For now it's ignored, so a painted tin plate goes where tin does. An object with no listed material goes to a curator.
 
 ## Rules that must always hold
 1. A term is retired only when exactly zero objects use it.
@@ -10,3 +11,18 @@
 4. No curator's edit of an object is overwritten, and no object loses a subject: each tag stays, or becomes the term that replaces it.
 5. No live term is left under a retired one, and no object is given a retired term.
 6. A run that's stopped at any point can be run again, and it never reports unfinished work as finished.
+
+## Other rules
+- A revision changes each term once, and nothing can go into or under a term that it retires. So merges can't be chained.
+- A split needs two different targets. Its periods can't overlap, but may leave gaps, whose objects go to a curator.
+- A date with one unknown end could go on forever, so it fits only a period that's open at that end.
+- Materials match whatever their case and the spaces around them. Accents count.
+- A split ignores an object's other tags, so a curator has to remove the old tag as well as add the new one.
+- An object's decidable tags are replaced even if another waits for a curator.
+- A merged term's children follow it, unless the revision moves them. To merge a term into one below it, the revision has to move that one out.
+- A split term's children stay unless the revision moves them, and keep it from being retired.
+- A new term whose id exists counts as created if both labels match. Otherwise the revision is refused.
+- The revision has the last word on where its new and moved terms go: a run puts back one that it finds elsewhere.
+- The whole plan is checked before the first write, and again after each conflict. If a curator's edit has made it impossible, the run stops with 2, and what's done stays done.
+- A call gets four tries of 30 seconds each, and a run gives up after 20 conflicts in a row.
+- The list is as of each term's last count. "Confirmed" leaves out writes whose reply was lost.
