@@ -128,8 +128,6 @@ fn Tree.is_within(self, id: Str, top: Str) -> Bool {
   while current != top {
     invariant if leads_to(@terms, id, top) { leads_to(@terms, current, top) }
 
-    proof path_goes_through_parent(@terms, current, top)
-
     term = @terms.get(current) else return false
     current = term.parent else return false
   }
@@ -169,25 +167,6 @@ spec fn differ_only_at(before: Map<Text, Term>, after: Map<Text, Term>, moved: S
   every id: Text { id == moved or parent_of(after, id) == parent_of(before, id) }
 }
 
-proof fn climb_leads_to(terms: Map<Text, Term>, id: Str, top: Str, climb: Climb) {
-  claim if reaches(terms, id, top, climb.levels) { leads_to(terms, id, top) }
-}
-
-proof fn path_goes_through_parent(terms: Map<Text, Term>, id: Str, top: Str) {
-  require id != top
-
-  spec parent_leads_there = parent_of(terms, id) is some(parent) and leads_to(terms, parent, top)
-  claim if leads_to(terms, id, top) { parent_leads_there }
-
-  prove every climb: Climb {
-    if reaches(terms, id, top, climb.levels) { parent_leads_there }
-  } by {
-    if parent_of(terms, id) is some(parent) {
-      climb_leads_to(terms, parent, top, Climb { levels: climb.levels - 1 })
-    }
-  }
-}
-
 proof fn stays_without_cycle(before: Map<Text, Term>, after: Map<Text, Term>, moved: Str) {
   require has_no_cycle(before), differ_only_at(before, after, moved)
   require if parent_of(after, moved) is some(parent) { not leads_to(before, parent, moved) }
@@ -195,8 +174,6 @@ proof fn stays_without_cycle(before: Map<Text, Term>, after: Map<Text, Term>, mo
 
   prove every id: Text { not is_own_ancestor(after, id) } by {
     prove every climb: Climb { not has_ancestor(after, id, id, climb.levels) } by {
-      prove not is_own_ancestor(before, id)
-      prove not has_ancestor(before, id, id, climb.levels)
       new_cycle_passes_moved(before, after, moved, id, climb.levels)
     }
   }
@@ -222,7 +199,6 @@ proof fn new_cycle_passes_moved(
   if parent_of(after, moved) is some(new_parent) {
     paths_join(after, new_parent, id, moved, levels, levels + 1)
     path_is_old_or_passes_moved(before, after, moved, new_parent, moved, 2 * levels + 1)
-    climb_leads_to(before, new_parent, moved, Climb { levels: 2 * levels + 1 })
   }
 }
 
