@@ -26,6 +26,7 @@ class Catalog:
         self.objects = {}
         self.users = defaultdict(dict)  # For each term, its objects by id.
         self.usage_versions = Counter()
+        self.old_index = {}  # For a term whose search lags, the ids that it still finds.
 
     def add_term(self, id, nl, en, parent=None, retired=False):
         self.terms[id] = {"id": id}
@@ -50,6 +51,10 @@ class Catalog:
                 del self.users[term][id]
         record.update(terms=terms, version=record["version"] + 1)
 
+    def delete_object(self, id):
+        self.set_tags(id, [])
+        del self.objects[id]
+
     def read(self, path, query):
         if path == "/terms":
             return 200, {"version": self.version, "terms": list(self.terms.values())}
@@ -58,8 +63,10 @@ class Catalog:
             return 200, {"count": len(self.users[term]), "version": self.usage_versions[term]}
         if path == "/objects":
             offset, limit = int(query["offset"]), int(query["limit"])
-            page = list(islice(self.users[term].values(), offset, offset + limit))
-            return 200, {"total": len(self.users[term]), "objects": page}
+            hits = self.old_index.get(term, self.users[term])
+            ids = islice(hits, offset, offset + limit)
+            page = [self.objects[id] for id in ids if id in self.objects]
+            return 200, {"total": len(hits), "objects": page}
         return 404, {}
 
     def write(self, path, query, body):
@@ -74,7 +81,8 @@ class Catalog:
                 return 409, {}
             return 200, self.change_term(body["id"], retired=True)
         if path == "/objects/retag":
-            current = [c for c in body if self.objects[c["id"]]["version"] == c["version"]]
+            present = [c for c in body if c["id"] in self.objects]
+            current = [c for c in present if self.objects[c["id"]]["version"] == c["version"]]
             for change in current:
                 self.set_tags(change["id"], change["terms"])
             return 200, {"retagged": len(current)}

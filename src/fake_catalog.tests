@@ -6,7 +6,12 @@ import ./fates { Object }
 import ./tree { Term, TermId }
 
 // Something that a curator does.
-pub type Edit = put_term(Term) | tag(Text, TermId) | untag(Text, TermId) | redate(Text, Int, Int)
+pub type Edit =
+  | put_term(Term)
+  | tag(Text, TermId)
+  | untag(Text, TermId)
+  | redate(Text, Int, Int)
+  | delete(Text)
 
 pub shared type FakeCatalog {
   pub terms: Map<Text, Term>,
@@ -15,6 +20,9 @@ pub shared type FakeCatalog {
   usage_versions: Map<Text, Int> = Map(),
   // Search doesn't find these objects.
   pub unindexed: List<Text> = [],
+  // For this many more pages, search goes by the tags that the objects in `old_index` had.
+  lagging_pages: Int = 0,
+  old_index: List<Object> = [],
   // The first of these is made just before the next call whose path ends in its word.
   pub edits: List<(Text, Edit)> = [],
   // The tags that curators have added, by object.
@@ -74,6 +82,10 @@ fn FakeCatalog.curate(edit self, change: Edit) {
       @put_object(Object { ..@objects[id], terms: @objects[id].terms.filter(tag => tag != term) })
     }
     :redate(id, earliest, latest) => @put_object(Object { ..@objects[id], earliest, latest })
+    :delete(id) => {
+      for term in @objects[id].terms { @usage_versions.increment(term) }
+      @objects.retain((other, _) => other != id)
+    }
   }
 }
 
@@ -142,18 +154,27 @@ fn FakeCatalog.usage(self, term: Str) -> FakeResponse {
   }
 }
 
-fn FakeCatalog.search(self, query: Map<Text, Text>) -> FakeResponse {
+pub fn FakeCatalog.lag_for(edit self, pages: Int) {
+  @lagging_pages = pages
+  @old_index = @objects.values()
+}
+
+// The records are current even when the index isn't, so a deleted object leaves its page short.
+fn FakeCatalog.search(edit self, query: Map<Text, Text>) -> FakeResponse {
   offset = query["offset"].to_int() else panic("offset is a number")
   limit = query["limit"].to_int() else panic("limit is a number")
-  hits = @users_of(query["term"]).filter(object => not @unindexed.has(object.id))
-  page = copy hits[min(offset, hits.size)..].first_items(limit)
+  index = if @lagging_pages > 0 { @old_index } else { @objects.values() }
+  @lagging_pages -= 1
+
+  hits = index.filter(hit => hit.terms.has(query["term"]) and not @unindexed.has(hit.id))
+  page = hits[min(offset, hits.size)..].first_items(limit).filter_map(hit => @objects.get(hit.id))
   FakeResponse { body: json.object().put("total", hits.size).put("objects", page).finish() }
 }
 
 fn FakeCatalog.retag(edit self, changes: [Change]) -> FakeResponse {
   var retagged = 0
   for change in changes {
-    object = @objects[change.id]
+    object = @objects.get(change.id) else continue
     if object.version != change.version { continue }
     expect change.terms.all(term => object.terms.has(term) or @is_live(term))  // Rule 5.
     @put_object(Object { ..object, terms: change.terms })

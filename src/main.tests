@@ -232,6 +232,26 @@ test "an object that search never finds leaves the run unfinished" {
   })
 }
 
+test "an object that's deleted before its batch is skipped" {
+  with_catalog(() => {
+    add_mugs(3)
+    Peers.edits = [("retag", :delete("mug1"))]
+    run = run_command("apply revision.json")
+    expect run.exit_code == 0 and run.stderr.contains("retag mugs: 2 of 3 confirmed")
+    expect Peers.users_of("cups").map(mug => mug.id) == ["mug0", "mug2"]
+  })
+}
+
+test "a deleted object that empties a page doesn't hide the rest for good" {
+  with_catalog(() => {
+    add_mugs(3)
+    Peers.lag_for(2)
+    Peers.edits = [("objects", :delete("mug0"))]
+    expect run_command("apply revision.json --batch 1").exit_code == 0
+    expect Peers.users_of("cups").map(mug => mug.id) == ["mug1", "mug2"]
+  })
+}
+
 // ## Retiring
 
 test "an old term is retired once a curator has chosen for its last object" {
@@ -351,6 +371,22 @@ test "the list has an object that was tagged while other terms were being swept"
     Peers.put_object(object_of("b", "places"))
     Peers.edits = [("retire", :tag("b", "ships"))]
     expect listed_objects(run_command("apply revision.json")) == ["a", "b"]
+  })
+}
+
+test "an object that has lost the term can't stand in for one that search misses" {
+  with_catalog(() => {
+    Peers.put_object(object_of("chosen", "ships"))
+    Peers.put_object(object_of("missed", "places"))
+    Peers.lag_for(1)
+    Peers.edits = [("terms", :untag("chosen", "ships")), ("create", :tag("missed", "ships"))]
+
+    // Search gives one undated object, and the count is 1, but they aren't the same object.
+    lagging = run_command("apply revision.json --sweeps 1")
+    expect lagging.exit_code == 3 and listed_objects(lagging).is_empty()
+
+    caught_up = run_command("apply revision.json")
+    expect caught_up.exit_code == 1 and listed_objects(caught_up) == ["missed"]
   })
 }
 

@@ -35,6 +35,31 @@ def test_demo():
     assert retired_terms(catalog) == {"mugs", "plates", "ships"}
 
 
+def test_lagging_search():
+    catalog = small_museum()
+    catalog.old_index["ships"] = list(catalog.users["ships"])
+    catalog.set_tags("NG-3", ["sail"])
+    catalog.add_object("NG-4", "Scheepsmodel", ["ships"])
+    assert apply(catalog, DEMO / "revision.json", 3) == ["BK-3"]
+
+    catalog.old_index.clear()
+    assert apply(catalog, DEMO / "revision.json", 1) == ["NG-4", "BK-3"]
+
+
+def test_deletion_before_a_batch():
+    catalog = small_museum()
+    write = catalog.write
+
+    def delete_and_write(path, query, body):
+        if path == "/objects/retag" and body[0]["id"] == "NG-1":
+            catalog.delete_object("NG-1")
+        return write(path, query, body)
+
+    catalog.write = delete_and_write
+    assert apply(catalog, DEMO / "revision.json", 1) == ["NG-3", "BK-3"]
+    assert not catalog.users["sail"] and list(catalog.users["steam"]) == ["NG-2"]
+
+
 def test_large_museum(term_count=50_000, merge_count=500, object_count=100_000):
     def term(number):
         return f"../één & {number}+?"  # An id can hold anything that's special in a URL.
@@ -63,4 +88,6 @@ def test_large_museum(term_count=50_000, merge_count=500, object_count=100_000):
 
 if __name__ == "__main__":
     test_demo()
+    test_lagging_search()
+    test_deletion_before_a_batch()
     test_large_museum()
