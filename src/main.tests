@@ -374,6 +374,18 @@ test "the list has an object that was tagged while other terms were being swept"
   })
 }
 
+test "an object isn't listed once a curator has taken the term's last tag off it" {
+  with_catalog(() => {
+    Peers.put_object(object_of("clipper", "ships", 1840, 1860))
+    if each(false, true) { Peers.terms["ferries"] = term_of("ferries<ships") }
+
+    Peers.edits = [("objects", :tag("clipper", "sail")), ("usage", :untag("clipper", "ships"))]
+    run = run_command("apply revision.json")
+    expect run.exit_code == if Peers.is_live("ships") { 1 } else { 0 }
+    expect listed_objects(run).is_empty()
+  })
+}
+
 test "an object that has lost the term can't stand in for one that search misses" {
   with_catalog(() => {
     Peers.put_object(object_of("chosen", "ships"))

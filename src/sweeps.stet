@@ -26,7 +26,7 @@ pub type Pause = Duration where it >= 0s, "can't be negative"
 pub data Choice { object: Object, doubt: Doubt }
 
 // Where a sweep left an old term.
-pub data Standing { term: Text, state: State, choices: List<Choice> }
+pub data Standing { term: Text, state: State, choices: List<Choice> = [] }
 
 pub type State =
   | retired
@@ -64,8 +64,9 @@ fn sweep_term(edit session: Session, term: Str, batch_size: BatchSize) -> Standi
 
   choices = choices_among(found, session.revision.old_terms[term])
   state: State = match session.retire_if_unused(term) {
-    :retired => :retired
-    :has_children(children) => :has_children(children)
+    // No object has the term, so curators have already chosen for any that were found.
+    :retired => return Standing { term, state: :retired }
+    :has_children(children) => return Standing { term, state: :has_children(children) }
     :in_use(usage) if usage == before and usage.count == choices.size => :needs_choices(usage)
     :in_use(usage) => :unsettled(usage.count)
   }
