@@ -297,6 +297,20 @@ test "old terms below one another are retired from the bottom up" {
   })
 }
 
+test "a term isn't kept for a child that's retired later in the same sweep" {
+  with_catalog(() => {
+    // The sweep's order is settled by then, and has ships before plates.
+    Peers.edits = [("retire", :put_term(term_of("plates<ships")))]
+    if each(false, true) {
+      run = run_command("apply revision.json --sweeps 1")
+      expect run.exit_code == 3 and run.stderr.contains("ships: unfinished, so run this again")
+    }
+
+    expect run_command("apply revision.json").exit_code == 0
+    expect not Peers.is_live("ships")
+  })
+}
+
 // ## Reporting
 
 fn rows_of(run: CommandResult) -> List<Text> {
@@ -371,6 +385,16 @@ test "the list has an object that was tagged while other terms were being swept"
     Peers.put_object(object_of("b", "places"))
     Peers.edits = [("retire", :tag("b", "ships"))]
     expect listed_objects(run_command("apply revision.json")) == ["a", "b"]
+  })
+}
+
+test "the list has an object that was given a term that's kept for its children" {
+  with_catalog(() => {
+    Peers.terms["ferries"] = term_of("ferries<ships")
+    Peers.put_object(object_of("late", "places"))
+    Peers.edits = [("retire", :tag("late", "ships"))]
+    run = run_command("apply revision.json")
+    expect run.exit_code == 1 and listed_objects(run) == ["late"]
   })
 }
 

@@ -26,8 +26,9 @@ fn place(parent: TermId?) -> Text {
 pub fn standing_line(standing: Standing) -> Text {
   status: Text = match standing.state {
     :retired => "retired"
-    :has_children(children) => "kept until its narrower terms are gone: {children.join(", ")}"
+    :has_children(_, children) => "kept until its narrower terms are gone: {children.join(", ")}"
     :needs_choices(_) => "kept until a curator chooses for {objects(standing.choices.size)}"
+    :unsettled(0) => "unfinished, so run this again"
     :unsettled(count) => "unfinished, and still on {objects(count)}, so run this again"
   }
 

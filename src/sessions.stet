@@ -17,7 +17,7 @@ pub type Session {
   conflicts_in_a_row: Int = 0,
 }
 
-pub type Retirement = retired | in_use(Usage) | has_children(List<TermId>)
+pub type Retirement = retired | in_use(Usage) | has_children(Usage, List<TermId>)
 
 pub fn Session.new(catalog: Catalog, revision: Revision) -> Session {
   Session { catalog, revision, vocabulary: catalog.vocabulary() }
@@ -63,7 +63,7 @@ fn Session.try_to_retire(edit self, id: Str) -> Retirement {
   if usage.count > 0 { return :in_use(usage) }
 
   children = @vocabulary.tree.live_children(id)
-  if not children.is_empty() { return :has_children(children) }
+  if not children.is_empty() { return :has_children(usage, children) }
   if @vocabulary.tree.terms[id].is_retired { return :retired }
 
   @vocabulary.tree.retire(id)

@@ -3,7 +3,7 @@
 import cli
 import error
 import tasks
-import ./catalogs { BatchSize, Catalog, Usage }
+import ./catalogs { BatchSize, Usage }
 import ./fates { Doubt, Fate, Object }
 import ./reports
 import ./retags
@@ -30,9 +30,9 @@ pub data Standing { term: Text, state: State, choices: List<Choice> = [] }
 
 pub type State =
   | retired
-  | has_children(List<TermId>)  // No object has it, but editors have to move these terms.
-  | needs_choices(Usage)        // Its remaining objects are exactly those in `choices`.
-  | unsettled(count: Int)       // Some of its objects were missed, or were being edited.
+  | has_children(Usage, List<TermId>)  // No object has it, but editors have to move these terms.
+  | needs_choices(Usage)               // Its remaining objects are exactly those in `choices`.
+  | unsettled(count: Int)              // Some objects were missed, or it changed during the sweep.
 
 pub fn sweep_until_settled(edit session: Session, options: Options) -> List<Standing> {
   var sweep = 1
@@ -40,7 +40,7 @@ pub fn sweep_until_settled(edit session: Session, options: Options) -> List<Stan
     reports.tell("sweep {sweep}")
     terms = session.old_terms_bottom_up()
     var standings = terms.map(term => sweep_term(edit session, term, options.batch))
-    for edit standing in standings { standing.recount(session.catalog) }
+    for edit standing in standings { standing.recheck(session) }
 
     if sweep >= options.sweeps or not standings.any(each => each.state is :unsettled(_)) {
       return standings
@@ -66,7 +66,9 @@ fn sweep_term(edit session: Session, term: Str, batch_size: BatchSize) -> Standi
   state: State = match session.retire_if_unused(term) {
     // No object has the term, so curators have already chosen for any that were found.
     :retired => return Standing { term, state: :retired }
-    :has_children(children) => return Standing { term, state: :has_children(children) }
+    :has_children(usage, children) => {
+      return Standing { term, state: :has_children(usage, children) }
+    }
     :in_use(usage) if usage == before and usage.count == choices.size => :needs_choices(usage)
     :in_use(usage) => :unsettled(usage.count)
   }
@@ -74,11 +76,18 @@ fn sweep_term(edit session: Session, term: Str, batch_size: BatchSize) -> Standi
   Standing { term, state, choices }
 }
 
-// A sweep can be long, and curators go on using a term that was kept early in it.
-fn Standing.recount(edit self, catalog: Catalog) {
-  :needs_choices(counted) = @state else return
-  usage = catalog.usage(@term)
-  if usage != counted { @state = :unsettled(usage.count) }
+// A sweep can be long. Curators go on using a term that was kept early in it, and the children that
+// it was kept for may have been moved or retired since.
+fn Standing.recheck(edit self, session: Session) {
+  (counted, has_same_children) = match @state {
+    :retired | :unsettled(_) => return
+    :needs_choices(usage) => (usage, true)
+    :has_children(usage, children) =>
+      (usage, children == session.vocabulary.tree.live_children(@term))
+  }
+
+  usage = session.catalog.usage(@term)
+  if usage != counted or not has_same_children { @state = :unsettled(usage.count) }
 }
 
 fn choices_among(objects: [Object], fate: Fate) -> List<Choice> {
