@@ -8,10 +8,15 @@ import ./tree { Term, TermId }
 // Something that a curator does.
 pub type Edit =
   | put_term(Term)
+  | retire(Text)
   | tag(Text, TermId)
   | untag(Text, TermId)
   | redate(Text, Int, Int)
+  | set_material(Text, Text)
   | delete(Text)
+
+// A write of the program's that the catalog accepted, with what it replaced.
+pub type Write = move(Term, parent: TermId?) | retire(Text) | retag(Object, tags: List<TermId>)
 
 pub shared type FakeCatalog {
   pub terms: Map<Text, Term>,
@@ -25,6 +30,13 @@ pub shared type FakeCatalog {
   old_index: List<Object> = [],
   // The first of these is made just before the next call whose path ends in its word.
   pub edits: List<(Text, Edit)> = [],
+  // The first of these is made once that many more calls have been answered.
+  pub timed_edits: List<(Int, Edit)> = [],
+  pub writes: List<Write> = [],
+  // Whether a curator has changed a term since the vocabulary was last read.
+  pub has_unread_terms: Bool = false,
+  // For each term that was counted after the last call of another kind, the objects that it had.
+  pub closing_counts: Map<Text, List<Text>> = Map(),
   // The tags that curators have added, by object.
   pub added_tags: Map<Text, List<Text>> = Map(),
   // Terms that were added after their own last count, with nothing but counts since. Some count has
@@ -46,15 +58,17 @@ pub FakeCatalog is Peers {
       @curate(@edits.remove(0).1)
     }
 
+    while @timed_edits.first() is some((0, _)) { @curate(@timed_edits.remove(0).1) }
+    if not @timed_edits.is_empty() { @timed_edits[0].0 -= 1 }
+
+    if request.route[1] != "usage" { @closing_counts.clear() }
     @added_too_late.retain(term => request.route[1] == "usage" and request.query["term"] != term)
     if request.route[0] == "POST" and request.query["vocabulary"] != "{@version}" {
       return FakeResponse { status: 409 }
     }
 
     match request.route {
-      ["GET", "terms"] => FakeResponse {
-        body: json.object().put("version", @version).put("terms", @terms.values()).finish(),
-      }
+      ["GET", "terms"] => @vocabulary()
       ["POST", "terms", "create"] => @create(body_of<Term>(request))
       ["POST", "terms", "move"] => @move(body_of<Placement>(request))
       ["POST", "terms", "retire"] => @retire(request.text_at("id"), request.int_at("usage_version"))
@@ -70,28 +84,51 @@ fn body_of<T: json.Json + Owned>(request: PeerRequest) -> T {
   json.decode_strict<T>(request.body) catch e { panic("{e}") }
 }
 
-fn FakeCatalog.curate(edit self, change: Edit) {
+// An edit that can't be made, such as one of a deleted object, is left out.
+pub fn FakeCatalog.curate(edit self, change: Edit) {
   match change {
-    :put_term(term) => if @can_hold(term) { _ = @put_term(term) }
-    :tag(id, term) => if @is_live(term) and not @objects[id].terms.has(term) {
-      @put_object(Object { ..@objects[id], terms: @objects[id].terms + [term] })
+    :put_term(term) => if not @is_retired(term.id) and @can_hold(term) { @curate_term(term) }
+    :retire(id) => if @is_live(id) and @users_of(id).is_empty() and not @has_live_child(id) {
+      @curate_term(Term { ..@terms[id], is_retired: true })
+    }
+    :tag(id, term) => {
+      object = @objects.get(id) else return
+      if not @is_live(term) or object.terms.has(term) { return }
+      @put_object(Object { ..object, terms: object.terms + [term] })
       @added_tags.get_or_insert(id, []).push(term)
       @added_too_late.add(term)
     }
-    :untag(id, term) => {
-      @put_object(Object { ..@objects[id], terms: @objects[id].terms.filter(tag => tag != term) })
+    :untag(id, term) => if @objects.get(id) is some(object) {
+      @put_object(Object { ..object, terms: object.terms.filter(tag => tag != term) })
     }
-    :redate(id, earliest, latest) => @put_object(Object { ..@objects[id], earliest, latest })
-    :delete(id) => {
-      for term in @objects[id].terms { @usage_versions.increment(term) }
+    :redate(id, earliest, latest) => if @objects.get(id) is some(object) {
+      @put_object(Object { ..object, earliest, latest })
+    }
+    :set_material(id, material) => if @objects.get(id) is some(object) {
+      @put_object(Object { ..object, materials: [material] })
+    }
+    :delete(id) => if @objects.get(id) is some(object) {
+      for term in object.terms { @usage_versions.increment(term) }
       @objects.retain((other, _) => other != id)
     }
   }
 }
 
+fn FakeCatalog.curate_term(edit self, term: Term) {
+  _ = @put_term(term)
+  @has_unread_terms = true
+}
+
 // ## Terms
 
 data Placement is json.Json { id: Text, parent: TermId? }
+
+fn FakeCatalog.vocabulary(edit self) -> FakeResponse {
+  @has_unread_terms = false
+  FakeResponse {
+    body: json.object().put("version", @version).put("terms", @terms.values()).finish(),
+  }
+}
 
 fn FakeCatalog.create(edit self, term: Term) -> FakeResponse {
   expect not @terms.has(term.id)
@@ -99,13 +136,15 @@ fn FakeCatalog.create(edit self, term: Term) -> FakeResponse {
 }
 
 fn FakeCatalog.move(edit self, placement: Placement) -> FakeResponse {
+  @writes.push(:move(@terms[placement.id], placement.parent))
   @put_term(Term { ..@terms[placement.id], parent: placement.parent })
 }
 
 fn FakeCatalog.retire(edit self, id: Str, usage_version: Int) -> FakeResponse {
   if usage_version != (@usage_versions.get(id) else 0) { return FakeResponse { status: 409 } }
-  expect @users_of(id).is_empty()                                               // Rule 1.
-  expect @terms.all((_, term) => term.is_retired or term.parent != TermId(id))  // Rule 5.
+  expect @users_of(id).is_empty()  // Rule 1.
+  expect not @has_live_child(id)   // Rule 5.
+  @writes.push(:retire(id))
   @put_term(Term { ..@terms[id], is_retired: true })
 }
 
@@ -130,6 +169,12 @@ pub fn FakeCatalog.is_live(self, id: Str) -> Bool {
   @terms.get(id) is some(term) and not term.is_retired
 }
 
+fn FakeCatalog.is_retired(self, id: Str) -> Bool { @terms.has(id) and not @is_live(id) }
+
+pub fn FakeCatalog.has_live_child(self, id: Str) -> Bool {
+  @terms.any((_, term) => not term.is_retired and term.parent == TermId(id))
+}
+
 // ## Objects
 
 data Change is json.Json { id: Text, version: Int, terms: List<TermId> }
@@ -147,7 +192,8 @@ pub fn FakeCatalog.users_of(self, term: Str) -> List<Object> {
   @objects.values().filter(object => object.terms.any(tag => tag == term))
 }
 
-fn FakeCatalog.usage(self, term: Str) -> FakeResponse {
+fn FakeCatalog.usage(edit self, term: Str) -> FakeResponse {
+  @closing_counts[term] = @users_of(term).map(object => object.id)
   version = @usage_versions.get(term) else 0
   FakeResponse {
     body: json.object().put("count", @users_of(term).size).put("version", version).finish(),
@@ -177,6 +223,7 @@ fn FakeCatalog.retag(edit self, changes: [Change]) -> FakeResponse {
     object = @objects.get(change.id) else continue
     if object.version != change.version { continue }
     expect change.terms.all(term => object.terms.has(term) or @is_live(term))  // Rule 5.
+    @writes.push(:retag(object, change.terms))
     @put_object(Object { ..object, terms: change.terms })
     retagged += 1
   }

@@ -5,6 +5,7 @@ import server/scenarios {
   CommandResult, Peers, checkpoint, peer_address, run_command, set_peer, write_file,
 }
 import ./fake_catalog { FakeCatalog }
+import ./model { Action, Draft, Material, Museum, Year }
 import ./samples { object_of, term_of, terms_of }
 import ./tree { Term }
 import ./fates { Object }
@@ -472,9 +473,7 @@ test "two people can apply a revision at once, on a flaky catalog" {
 
 // ## A plain model of the demo revision
 
-type Year = Int where 1848 <= it <= 1851
 type Tag = ships | mugs | plates | cups | places
-type Material = tin | zilver | faience | hout
 type Route = objects | usage | retag | retire
 
 // A curator adds each of `late_tags` during the run, just before a call to that route.
@@ -532,4 +531,92 @@ test "matches a plain model, while curators add tags" (pieces: [Piece; 4]) {
       expect Peers.is_live(id) == (Peers.users_of(id).size > 0)
     }
   })
+}
+
+// ## Any revision, while curators make any edit
+
+type Gap = Int where 0 <= it <= 8
+type PageSize = Int where 1 <= it <= 3
+
+// Each action comes `Gap` calls after the one before it.
+data Workday { actions: [(Gap, Action); 8], lagging_pages: Gap, batch: PageSize }
+
+test "a drawn revision keeps every rule, whatever curators do" (
+  draft: Draft,
+  drawn: Museum,
+  day: Workday,
+) {
+  set_time_limit(120s)
+  with_catalog(() => {
+    write_file("revision.json", draft.file())
+    Peers.terms = drawn.terms()
+    for object in drawn.objects() { Peers.put_object(object) }
+    Peers.lag_for(day.lagging_pages)
+    Peers.timed_edits = day.actions.map(((gap, action)) => (Int(gap), action.as_edit()))
+
+    // Search catches up and the edits end, so there are enough sweeps.
+    expect_true_report(draft, run_command("apply revision.json --batch {day.batch} --sweeps 30"))
+
+    for (_, change) in replace(edit Peers.timed_edits, []) { Peers.curate(change) }
+    Peers.lag_for(0)
+    expect_exact_result_of_quiet_run(draft)
+    expect_only_the_revisions_writes(draft)
+  })
+}
+
+fn listed_under(term: Str, run: CommandResult) -> List<Text> {
+  rows = rows_of(run)[1..].filter(row => row.split('|').get(5) == term)
+  rows.map(row => Text(row.cut('|').0)).sorted()
+}
+
+// Rule 6. A run can't know of an edit that came after it last looked, but it has to look last.
+fn expect_true_report(draft: Draft, run: CommandResult) {
+  if run.exit_code == 2 {
+    expect draft.reshaped(Peers.terms) is none
+    return
+  }
+
+  kept = draft.old_terms().keys().filter(id => Peers.is_live(id))
+  expect kept.all(id => Peers.closing_counts.has(id))
+  for id, _ in draft.old_terms() {
+    expect listed_under(id, run) == (Peers.closing_counts.get(id) else []).sorted()
+  }
+
+  if Peers.has_unread_terms {
+    expect run.exit_code == 1 or (run.exit_code == 0 and kept.is_empty())
+    return
+  }
+
+  expect draft.reshaped(Peers.terms) == Peers.terms
+  expect kept.all(id => not Peers.closing_counts[id].is_empty() or Peers.has_live_child(id))
+  is_finished = kept.is_empty() and listed_objects(run).is_empty()
+  expect run.exit_code == if is_finished { 0 } else { 1 }
+}
+
+fn expect_exact_result_of_quiet_run(draft: Draft) {
+  reshaped = draft.reshaped(Peers.terms)
+  tags = Peers.objects.map((_, object) => draft.tags_for(object))
+  since = checkpoint()
+  run = run_command("apply revision.json")
+  expect_true_report(draft, run)
+
+  terms = reshaped else {
+    expect run.exit_code == 2 and since.outgoing_calls("POST").is_empty()
+    return
+  }
+
+  expect run.exit_code != 2
+  expect terms.all((id, term) => Peers.terms[id].parent == term.parent)
+  expect Peers.objects.map((_, object) => Set.of(object.terms)) == tags
+}
+
+// Rules 2 and 4. Each write is judged by the record that it replaced, with curators' edits so far.
+fn expect_only_the_revisions_writes(draft: Draft) {
+  for write in Peers.writes {
+    match write {
+      :move(term, parent) => expect parent == draft.parent_for(term)
+      :retire(id) => expect draft.old_terms().has(id)
+      :retag(object, tags) => expect Set.of(tags) == draft.tags_for(object)
+    }
+  }
 }

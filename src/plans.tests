@@ -31,6 +31,12 @@ test "a merged term's children follow it, unless they're moved" {
   expect steps_for("a b<a c<a d<b z", revision) == [:move("c", none), :move("b", "z")]
 }
 
+test "a merged term's retired child stays where it is" {
+  var current = Tree(terms_of("a b<a z"))
+  current.retire("b")
+  expect Plan(current, revisions.parse(`{"merge": [{"term": "a", "into": "z"}]}`)).steps.is_empty()
+}
+
 test "a term is merged into one below it only if that's moved out" {
   merge = `"merge": [{"term": "a", "into": "c"}]`
   expect steps_for("a b<a c<b", `{` + merge + `}`) fails Refusal.own_ancestor("b", "c")

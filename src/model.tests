@@ -1,0 +1,208 @@
+// A drawn revision, museum and curators' edits, and what README.md and NOTES.md say should come of
+// them. It shares no logic with the program.
+import json
+import ./fake_catalog { Edit, FakeCatalog }
+import ./fates { Object }
+import ./samples { object_of, term_of }
+import ./tree { Term, TermId }
+
+// ## What's drawn
+//
+// The catalog has terms 0 to 5. The revision may merge or split 0 to 2, and move 3 to 5. It creates
+// 6 and 7. Only a curator creates 8.
+
+type Old = Int where 0 <= it <= 2
+type Stable = Int where 3 <= it <= 5
+type Existing = Int where 0 <= it <= 5
+type Target = Int where 3 <= it <= 7
+type AnyTerm = Int where 0 <= it <= 8
+type ObjectId = Int where 0 <= it <= 3
+
+pub type Year = Int where 1848 <= it <= 1851
+pub type Material = tin | zilver | faience | hout
+
+data Targets { first: Target, second: Target } where first != second
+type Change = merge(Target) | by_date(Targets, has_gap: Bool) | by_material(Targets) | keep
+
+pub data Draft { changes: [Change; 3], moves: [(Stable, Target?)?; 2], new_parents: [Stable?; 2] }
+
+data Piece { tags: (Old, Existing), earliest: Year?, latest: Year?, materials: [Material; 2] }
+pub data Museum { parents: [Existing?; 6], pieces: [Piece; 4] }
+
+pub type Action =
+  | tag(ObjectId, Old)
+  | untag(ObjectId, Old)
+  | redate(ObjectId, Year, Year)
+  | set_material(ObjectId, Material)
+  | delete(ObjectId)
+  | put_term(AnyTerm, parent: AnyTerm?)
+  | retire(AnyTerm)
+
+fn id_of(index: Int) -> TermId { "t{index}" }
+
+fn term_at(index: Int, parent: Int?) -> Term {
+  Term { ..term_of(id_of(index)), parent: parent.map(above => id_of(above)) }
+}
+
+// A parent that would make a cycle is left out.
+pub fn Museum.terms(self) -> Map<Text, Term> {
+  var catalog = FakeCatalog(List.filled_by(6, index => term_at(index, none)))
+  for index, parent in @parents { catalog.curate(:put_term(term_at(index, parent))) }
+  catalog.terms
+}
+
+pub fn Museum.objects(self) -> List<Object> {
+  List.filled_by(@pieces.size, index => {
+    piece = @pieces[index]
+    tags = Set.of([id_of(piece.tags.0), id_of(piece.tags.1)]).keys().join(" ")
+    materials = piece.materials.map(material => material.name).join(" ")
+    object_of("{index}", tags, piece.earliest, piece.latest, materials)
+  })
+}
+
+pub fn Action.as_edit(self) -> Edit {
+  match self {
+    :tag(object, term) => :tag("{object}", id_of(term))
+    :untag(object, term) => :untag("{object}", id_of(term))
+    :redate(object, earliest, latest) => :redate("{object}", earliest, latest)
+    :set_material(object, material) => :set_material("{object}", material.name)
+    :delete(object) => :delete("{object}")
+    :put_term(term, parent) => :put_term(term_at(term, parent))
+    :retire(term) => :retire(id_of(term))
+  }
+}
+
+// ## The revision
+
+pub fn Draft.old_terms(self) -> Map<Text, Change> {
+  var changes = Map<Text, Change>()
+  for index, change in @changes {
+    if change is not :keep { changes[id_of(index)] = change }
+  }
+
+  changes
+}
+
+fn Draft.new_terms(self) -> List<Term> {
+  [term_at(6, @new_parents[0]), term_at(7, @new_parents[1])]
+}
+
+fn Draft.moved_terms(self) -> Map<Text, Term> {
+  moved = @moves.filter_map(move => move).map(((index, parent)) => term_at(index, parent))
+  Map.of(moved, term => (Text(term.id), term))
+}
+
+pub fn Draft.file(self) -> Text {
+  var merges = List<Text>(), splits = List<Text>()
+  for id, change in @old_terms() {
+    start = `{"term": "` + id + `", `
+    match change {
+      :merge(target) => merges.push(start + into(target) + "}")
+      :by_date(targets, has_gap) => splits.push(start + periods(targets, has_gap) + "}")
+      :by_material(targets) => splits.push(start + material_groups(targets) + "}")
+      :keep => {}
+    }
+  }
+
+  creations = @new_terms().map(term => json.encode(term).replace(`,"retired":false`, ""))
+  moves = @moved_terms().map((id, term) => {
+    json.object().put("term", id).put("parent", term.parent).finish()
+  })
+
+  lists = [("create", creations), ("move", moves), ("merge", merges), ("split", splits)]
+  "\{" + lists.map(((name, entries)) => "\"{name}\": [{entries.join(", ")}]").join(", ") + "}"
+}
+
+fn into(target: Target) -> Text { "\"into\": \"{id_of(target)}\"" }
+
+fn periods(targets: Targets, has_gap: Bool) -> Text {
+  early = `{"through": 1849, ` + into(targets.first) + "}"
+  late = `{"from": ` + (if has_gap { "1851, " } else { "1850, " }) + into(targets.second) + "}"
+  "\"by_date\": [{early}, {late}]"
+}
+
+fn material_groups(targets: Targets) -> Text {
+  metal = `{"materials": ["tin", "zilver"], ` + into(targets.first) + "}"
+  ceramic = `{"materials": ["faience"], ` + into(targets.second) + "}"
+  "\"by_material\": [{metal}, {ceramic}]"
+}
+
+// ## What should come of it
+
+// Returns where each year or listed material that the object may have would send it.
+fn Change.outcomes(self, object: Object) -> List<Target?> {
+  var outcomes = List<Target?>()
+  match self {
+    :merge(target) => outcomes.push(target)
+    :by_date(targets, has_gap) => for year in (object.earliest else 1847)..=(object.latest
+        else 1852) {
+      target: Target = if year <= 1849 { targets.first } else { targets.second }
+      outcomes.push(if has_gap and year == 1850 { none } else { target })
+    }
+    :by_material(targets) => for material in object.materials {
+      if material is "tin" | "zilver" { outcomes.push(targets.first) }
+      if material is "faience" { outcomes.push(targets.second) }
+    }
+    :keep => {}
+  }
+
+  outcomes
+}
+
+pub fn Draft.tags_for(self, object: Object) -> Set<TermId> {
+  Set.of(object.terms.map(tag => {
+    outcomes = (@old_terms().get(tag) else :keep).outcomes(object)
+    if outcomes.first() is some(some(target)) and outcomes.all(other => other == target) {
+      id_of(target)
+    } else {
+      tag
+    }
+  }))
+}
+
+pub fn Draft.parent_for(self, term: Term) -> TermId? {
+  if @placed_terms().first_where(each => each.id == term.id) is some(placed) {
+    return placed.parent
+  }
+
+  parent = try term.parent
+  if not term.is_retired and @old_terms().get(parent) is some(:merge(target)) {
+    id_of(target)
+  } else {
+    parent
+  }
+}
+
+fn Draft.placed_terms(self) -> List<Term> { @new_terms() + @moved_terms().values() }
+
+// Returns the terms once they're created and moved, or none if the revision doesn't fit them.
+pub fn Draft.reshaped(self, current: Map<Text, Term>) -> Map<Text, Term>? {
+  var terms = copy current
+  for term in @new_terms() { _ = terms.get_or_insert(term.id, term) }
+  terms =
+    Map.of(terms.values(), term => (Text(term.id), Term { ..term, parent: @parent_for(term) }))
+
+  if @terms_that_must_be_live().any(id => terms[id].is_retired) { return none }
+  for _, term in terms {
+    var ancestor = term.parent
+    for _ in 0..terms.size { ancestor = terms[ancestor else break].parent }
+    if ancestor is not none { return none }
+  }
+
+  terms
+}
+
+fn Draft.terms_that_must_be_live(self) -> List<TermId> {
+  var ids = @placed_terms().map(term => term.id) + @placed_terms().filter_map(term => term.parent)
+  for change in @changes {
+    match change {
+      :merge(target) => ids.push(id_of(target))
+      :by_date(targets, _) | :by_material(targets) => {
+        ids.append([id_of(targets.first), id_of(targets.second)])
+      }
+      :keep => {}
+    }
+  }
+
+  ids
+}
