@@ -54,6 +54,40 @@ pub fn Fate.targets(self) -> List<TermId> {
 }
 
 pub fn Fate.decide(self, object: Object) -> Decision {
+  claim if self is :merge(target) { result == :assign(target) }
+  claim if result is :assign(target) { @targets().has(target) }
+
+  // **No guesswork.** In whichever year the object was really made, that year belongs to the
+  // assigned term, and to no other.
+  claim if self is :split_by_date(periods) and result is :assign(target) {
+    every year: Int {
+      if spans(object.earliest, object.latest, year) {
+        (any period in periods { spans(period.first, period.last, year) })
+          and every period in periods {
+            if spans(period.first, period.last, year) { period.into == target }
+          }
+      }
+    }
+  }
+
+  // An object with no date, or an impossible one, is always left to a curator.
+  claim if self is :split_by_date(_) and not has_a_date(object) { result is :ask_curator(_) }
+
+  // No curator is asked about a range that lies within one period, even if one end is unknown.
+  claim if self is :split_by_date(periods) and has_a_date(object) {
+    every period in periods {
+      if lies_within(object, period) { result == :assign(period.into) }
+    }
+  }
+
+  // **No guesswork,** and no needless question. An object gets a term exactly when one of its
+  // materials leads there, and none leads elsewhere.
+  claim if self is :split_by_material(targets) {
+    every target: TermId {
+      (result == :assign(target)) == leads_only_to(object, targets, target)
+    }
+  }
+
   match self {
     :merge(target) => :assign(target)
     :split_by_date(periods) => decide_by_date(periods, object.earliest, object.latest)
@@ -64,34 +98,6 @@ pub fn Fate.decide(self, object: Object) -> Decision {
 }
 
 fn decide_by_date(periods: Periods, earliest: Int?, latest: Int?) -> Decision {
-  // **No guesswork.** In whichever year the object was really made, that year belongs to the
-  // assigned term, and to no other.
-  claim if result is :assign(target) {
-    every year: Int {
-      if spans(earliest, latest, year) {
-        (any period in periods { spans(period.first, period.last, year) })
-          and every period in periods {
-            if spans(period.first, period.last, year) { period.into == target }
-          }
-      }
-    }
-  }
-
-  // An object with no date, or an impossible one, is always left to a curator.
-  claim if earliest is none and latest is none { result is :ask_curator(_) }
-  claim if earliest is some(low) and latest is some(high) and low > high {
-    result is :ask_curator(_)
-  }
-
-  // No curator is asked about a range that lies within one period.
-  claim if earliest is some(low) and latest is some(high) and low <= high {
-    every period in periods {
-      if spans(period.first, period.last, low) and spans(period.first, period.last, high) {
-        result is :assign(_)
-      }
-    }
-  }
-
   if earliest is none and latest is none { return :ask_curator(:undated) }
   if is_before(latest, earliest) { return :ask_curator(:reversed_dates) }
   if periods.first_where(each => each.covers(earliest, latest)) is some(covering) {
@@ -104,13 +110,6 @@ fn decide_by_date(periods: Periods, earliest: Int?, latest: Int?) -> Decision {
 
 // Materials that the split doesn't list play no part.
 fn decide_by_material(targets: Map<Text, TermId>, materials: [Text]) -> Decision {
-  // **No guesswork.** A material leads to the assigned term, and none leads elsewhere.
-  claim if result is :assign(target) {
-    (any material in materials { targets.has(material) }) and every material in materials {
-      if targets.has(material) { targets[material] == target }
-    }
-  }
-
   listed = materials.first_where(material => targets.has(material))
     else return :ask_curator(:no_listed_material)
   chosen = targets[listed]
@@ -123,6 +122,26 @@ fn decide_by_material(targets: Map<Text, TermId>, materials: [Text]) -> Decision
 
 spec fn spans(first: Int?, last: Int?, year: Int) -> Bool {
   (first else year) <= year <= (last else year)
+}
+
+spec fn has_a_date(object: Object) -> Bool {
+  match (object.earliest, object.latest) {
+    (none, none) => false
+    (some(low), some(high)) => low <= high
+    else => true
+  }
+}
+
+spec fn lies_within(object: Object, period: Period) -> Bool {
+  (period.first is none or (object.earliest is some(low) and spans(period.first, none, low)))
+    and (period.last is none or (object.latest is some(high) and spans(none, period.last, high)))
+}
+
+spec fn leads_only_to(object: Object, targets: Map<Text, TermId>, target: TermId) -> Bool {
+  (any material in object.materials { targets.has(material_key(material)) })
+    and every material in object.materials {
+      if targets.get(material_key(material)) is some(listed) { listed == target }
+    }
 }
 
 // An open end is never before a beginning, and no end is before an open beginning.
