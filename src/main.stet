@@ -20,9 +20,16 @@ claim before Catalog.retire(_, _, id, usage_version) {
   last Catalog.usage(_, id) returned usage and usage.count == 0 and usage.version == usage_version
 }
 
+// A term is retired only if the editors' revision merges or splits it.
+claim before Catalog.retire(_, _, id, _) {
+  last revisions.parse(_) returned revision and revision.old_terms.has(id)
+}
+
+claim never uses network except [Catalog.fetch, Catalog.write]
 claim never uses Catalog.write except [Catalog.create, Catalog.move, Catalog.retag, Catalog.retire]
 claim never uses Catalog.create except [Session.take_step]
 claim never uses Catalog.move except [Session.take_step]
+claim never uses Catalog.retire except [Session.try_to_retire]
 
 // Carries a revision of the subject vocabulary through the catalog at CATALOG_URL.
 type Command =

@@ -16,6 +16,7 @@ pub type Session {
   pub readonly vocabulary: Vocabulary,
   conflicts_in_a_row: Int = 0,
 }
+  claim every method { identical(@revision, old @revision) }
 
 pub type Retirement = retired | in_use(Usage) | has_children(Usage, List<TermId>)
 
@@ -59,6 +60,13 @@ pub fn Session.retire_if_unused(edit self, id: Str) -> Retirement {
 }
 
 fn Session.try_to_retire(edit self, id: Str) -> Retirement {
+  // **No live term is left under a retired one,** in the version that the request is based on.
+  claim before Catalog.retire(_, based_on, retired, _) {
+    retired == id
+      and based_on == old @vocabulary.version
+      and not (old @vocabulary.tree).has_live_child(id)
+  }
+
   usage = @catalog.usage(id)
   if usage.count > 0 { return :in_use(usage) }
 

@@ -9,6 +9,13 @@ pub Term is Json { is_retired as "retired" }
 
 pub type Step = create(Term) | move(term: TermId, parent: TermId?)
 
+spec fn Step.new_parent(self) -> TermId? {
+  match self {
+    :create(term) => term.parent
+    :move(_, parent) => parent
+  }
+}
+
 pub type Refusal =
   | unknown(Text)
   | retired(Text)
@@ -29,6 +36,16 @@ pub fn Refusal.message(self) -> Text {
 pub type Tree { pub readonly terms: Map<Text, Term> }
   // **No term is its own ancestor,** however many levels up you look.
   claim has_no_cycle(@terms)
+
+pub spec fn Tree.is_live(self, id: Str) -> Bool {
+  @terms.get(id) is some(term) and not term.is_retired
+}
+
+pub spec fn Tree.has_live_child(self, id: Str) -> Bool {
+  any _, term in @terms {
+    not term.is_retired and term.parent is some(parent) and parent == id
+  }
+}
 
 // The terms may come in any order.
 pub fn Tree.new(terms: [Term]) -> Tree {
@@ -56,6 +73,9 @@ pub fn Tree.apply(edit self, step: Step) {
   claim if succeeds and step is :move(id, parent) {
     parent_of(@terms, id) == parent and differ_only_at(old @terms, @terms, id)
   }
+
+  // **No term is put under a retired one.**
+  claim if succeeds and step.new_parent() is some(parent) { (old self).is_live(parent) }
 
   match step {
     :create(term) => {
@@ -95,6 +115,8 @@ pub fn Tree.live_term(self, id: Str) -> Term {
 }
 
 pub fn Tree.live_children(self, id: Str) -> List<TermId> {
+  claim result.is_empty() == not @has_live_child(id)
+
   var children = List<TermId>()
   for _, term in @terms {
     if not term.is_retired and term.parent is some(parent) and parent == id {
