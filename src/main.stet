@@ -9,6 +9,7 @@ import system
 import ./catalogs { Catalog }
 import ./plans { Plan }
 import ./reports
+import ./retags
 import ./revisions { Revision }
 import ./sessions { Session }
 import ./sweeps
@@ -25,10 +26,19 @@ claim before Catalog.retire(_, _, id, _) {
   last revisions.parse(_) returned revision and revision.old_terms.has(id)
 }
 
+// **No curator's edit is overwritten, and no subject is lost.** Each object in a batch is one that
+// the latest search gave, with that record's version and the tags that the revision makes of it.
+claim before Catalog.retag(_, _, batch) {
+  last revisions.parse(_) returned revision
+    and last Catalog.search(_, _, _) returned found
+    and retags.are_retags_of(batch, found, revision.old_terms)
+}
+
 claim never uses network except [Catalog.fetch, Catalog.write]
 claim never uses Catalog.write except [Catalog.create, Catalog.move, Catalog.retag, Catalog.retire]
 claim never uses Catalog.create except [Session.take_step]
 claim never uses Catalog.move except [Session.take_step]
+claim never uses Catalog.retag except [Session.send_batch]
 claim never uses Catalog.retire except [Session.try_to_retire]
 
 // Carries a revision of the subject vocabulary through the catalog at CATALOG_URL.

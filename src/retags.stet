@@ -37,6 +37,15 @@ pub fn retag_for(object: Object, old_terms: Map<Text, Fate>) -> Retag? {
   Retag { id: object.id, version: object.version, terms }
 }
 
+// Whether each entry of the batch is what the revision makes of one of these objects.
+pub spec fn are_retags_of(batch: [Retag], objects: [Object], old_terms: Map<Text, Fate>) -> Bool {
+  every retag in batch {
+    any object in objects {
+      retag_for(object, old_terms) is some(made) and identical(made, retag)
+    }
+  }
+}
+
 fn successor(term: TermId, object: Object, old_terms: Map<Text, Fate>) -> TermId {
   // A tag stays if the revision doesn't mention it, or if a curator has to choose.
   claim if not old_terms.has(term) or old_terms[term].decide(object) is :ask_curator(_) {

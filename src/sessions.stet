@@ -21,6 +21,8 @@ pub type Session {
 pub type Retirement = retired | in_use(Usage) | has_children(Usage, List<TermId>)
 
 pub fn Session.new(catalog: Catalog, revision: Revision) -> Session {
+  claim if succeeds { identical(result.revision, revision) }
+
   Session { catalog, revision, vocabulary: catalog.vocabulary() }
 }
 
@@ -37,8 +39,10 @@ pub fn Session.reshape(edit self) {
 
 // Returns how many of the objects the catalog confirmed.
 pub fn Session.retag(edit self, batch: [Retag]) -> Size {
+  claim before Catalog.retag(_, _, sent) { identical(sent, batch) }
+
   loop {
-    confirmed = @catalog.retag(@vocabulary.version, batch) catch Conflict(_) {
+    confirmed = @send_batch(batch) catch Conflict(_) {
       @reread_after_conflict()
       @reshape()  // This fails if a term that the batch gives out has been retired.
       continue
@@ -47,6 +51,14 @@ pub fn Session.retag(edit self, batch: [Retag]) -> Size {
     @conflicts_in_a_row = 0
     return confirmed
   }
+}
+
+fn Session.send_batch(self, batch: [Retag]) -> Size {
+  claim before Catalog.retag(_, based_on, sent) {
+    based_on == @vocabulary.version and identical(sent, batch)
+  }
+
+  @catalog.retag(@vocabulary.version, batch)
 }
 
 pub fn Session.retire_if_unused(edit self, id: Str) -> Retirement {

@@ -3,7 +3,7 @@
 import cli
 import error
 import tasks
-import ./catalogs { BatchSize, Usage }
+import ./catalogs { BatchSize, Catalog, Usage }
 import ./fates { Doubt, Fate, Object }
 import ./reports
 import ./retags
@@ -37,9 +37,17 @@ pub type State =
 pub fn sweep_until_settled(edit session: Session, options: Options) -> List<Standing> {
   var sweep = 1
   loop {
+    invariant identical(session.revision, old session.revision)
+
     reports.tell("sweep {sweep}")
     terms = session.old_terms_bottom_up()
-    var standings = terms.map(term => sweep_term(edit session, term, options.batch))
+    var standings = List<Standing>()
+    for term in terms {
+      invariant identical(session.revision, old session.revision)
+
+      standings.push(sweep_term(edit session, term, options.batch))
+    }
+
     for edit standing in standings { standing.recheck(session) }
 
     if sweep >= options.sweeps or not standings.any(each => each.state is :unsettled(_)) {
@@ -52,15 +60,13 @@ pub fn sweep_until_settled(edit session: Session, options: Options) -> List<Stan
 }
 
 fn sweep_term(edit session: Session, term: Str, batch_size: BatchSize) -> Standing {
+  claim identical(session.revision, old session.revision)
+
   before = session.catalog.usage(term)
 
   // Every page is read before anything is retagged, so that our own writes don't shift them.
   found = if before.count == 0 { List<Object>() } else { session.catalog.search(term, batch_size) }
-  changes = found.filter_map(object => retags.retag_for(object, session.revision.old_terms))
-  for batch in changes.chunks(batch_size) {
-    accepted = session.retag(batch)
-    reports.tell("retag {term}: {accepted} of {batch.size} confirmed")
-  }
+  retag_in_batches(edit session, term, found, batch_size)
 
   choices = choices_among(found, session.revision.old_terms[term])
   state: State = match session.retire_if_unused(term) {
@@ -74,6 +80,25 @@ fn sweep_term(edit session: Session, term: Str, batch_size: BatchSize) -> Standi
   }
 
   Standing { term, state, choices }
+}
+
+fn retag_in_batches(edit session: Session, term: Str, found: [Object], batch_size: BatchSize) {
+  claim before Catalog.retag(_, _, batch) {
+    not found.is_empty() and retags.are_retags_of(batch, found, old session.revision.old_terms)
+  }
+
+  changes = found.filter_map(object => retags.retag_for(object, session.revision.old_terms))
+  prove retags.are_retags_of(changes, found, session.revision.old_terms)
+  for batch in changes.chunks(batch_size) {
+    invariant identical(session.revision, old session.revision)
+
+    prove every retag in batch {
+      any change in changes { identical(change, retag) }
+    }
+
+    accepted = session.retag(batch)
+    reports.tell("retag {term}: {accepted} of {batch.size} confirmed")
+  }
 }
 
 // A sweep can be long. Curators go on using a term that was kept early in it, and the children that
