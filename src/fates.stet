@@ -44,8 +44,18 @@ pub type Decision = assign(TermId) | ask_curator(Doubt)
 
 pub fn material_key(material: Str) -> Text { unicode.name_key(material) }
 
+pub spec fn Fate.has_target(self, id: TermId) -> Bool {
+  match self {
+    :merge(target) => target == id
+    :split_by_date(periods) => any period in periods { period.into == id }
+    :split_by_material(targets) => any _, target in targets { target == id }
+  }
+}
+
 // Returns the terms that may replace the old one, each once.
 pub fn Fate.targets(self) -> List<TermId> {
+  claim every id: TermId { result.has(id) == @has_target(id) }
+
   match self {
     :merge(target) => [target]
     :split_by_date(periods) => Set.of(periods.map(period => period.into)).keys()
@@ -55,7 +65,7 @@ pub fn Fate.targets(self) -> List<TermId> {
 
 pub fn Fate.decide(self, object: Object) -> Decision {
   claim if self is :merge(target) { result == :assign(target) }
-  claim if result is :assign(target) { @targets().has(target) }
+  claim if result is :assign(target) { @has_target(target) }
 
   // **No guesswork.** In whichever year the object was really made, that year belongs to the
   // assigned term, and to no other.

@@ -1,13 +1,20 @@
 // Finds the steps that give the tree its revised shape. They come from comparing the revision with
 // the tree as it is now, so a run keeps no record of what it has done.
-import ./revisions { Move, Revision }
-import ./tree { Refusal, Step, Tree }
+import ./revisions { Move, Revision, is_target }
+import ./tree { Refusal, Step, TermId, Tree }
 
 // `outcome` is the tree after the steps. They create and move terms, and retire none.
 pub data Plan { steps: List<Step>, outcome: Tree }
 
 // Fails with a Refusal if the revision doesn't fit the tree.
 pub fn Plan.new(current: Tree, revision: Revision) -> Plan {
+  // Each term that objects may be given is live already, or is created by a step.
+  claim if succeeds {
+    every id: TermId {
+      if is_target(id, revision.old_terms) { current.is_live(id) or creates(result.steps, id) }
+    }
+  }
+
   check_named_terms(current, revision)
 
   var plan = Plan { steps: [], outcome: current }
@@ -16,7 +23,21 @@ pub fn Plan.new(current: Tree, revision: Revision) -> Plan {
   plan
 }
 
+pub spec fn creates(steps: [Step], id: TermId) -> Bool {
+  any step in steps {
+    step is :create(term) and term.id == id and not term.is_retired
+  }
+}
+
 fn check_named_terms(current: Tree, revision: Revision) {
+  claim if succeeds {
+    every id: TermId {
+      if is_target(id, revision.old_terms) and not current.is_live(id) {
+        not current.terms.has(id) and any term in revision.new_terms { term.id == id }
+      }
+    }
+  }
+
   for id, _ in revision.old_terms {
     if not current.terms.has(id) { fail Refusal.unknown(id) }
   }
@@ -28,6 +49,10 @@ fn check_named_terms(current: Tree, revision: Revision) {
 }
 
 fn missing_terms(current: Tree, revision: Revision) -> List<Step> {
+  claim if succeeds {
+    every term in revision.new_terms { current.terms.has(term.id) or result.has(:create(term)) }
+  }
+
   var steps = List<Step>()
   for term in revision.new_terms {
     if current.terms.get(term.id) is some(existing) {
@@ -64,10 +89,20 @@ fn needed_moves(current: Tree, revision: Revision) -> List<Step> {
 // Puts off each step until the tree accepts it. If the revised tree has no cycle, this can't get
 // stuck: the waiting term that will be nearest the top already has its final ancestors in place.
 fn Plan.add_in_safe_order(edit self, take steps: List<Step>) {
+  claim if succeeds {
+    every step in old @steps + old steps { @steps.has(step) }
+  }
+
   var waiting = steps
   while not waiting.is_empty() {
+    invariant every step in old @steps + old steps { @steps.has(step) or waiting.has(step) }
+
     var refused = List<(Step, Refusal)>()
-    for step in waiting {
+    for at, step in waiting {
+      invariant every given in old @steps + old steps {
+        @steps.has(given) or waiting[at..].has(given) or any pair in refused { pair.0 == given }
+      }
+
       @outcome.apply(step) catch refusal {
         refused.push((step, refusal))
         continue

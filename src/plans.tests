@@ -1,7 +1,7 @@
 import json
 import ./revisions
 import ./samples { term_of, terms_of }
-import ./tree { Term, TermId }
+import ./tree { Term }
 
 fn steps_for(outline: Str, revision: Str) -> List<Step> {
   Plan(Tree(terms_of(outline)), revisions.parse(revision)).steps

@@ -1,6 +1,7 @@
 // Works out an object's new tags.
 import json { Json }
 import ./fates { Fate, Object }
+import ./revisions { is_target }
 import ./tree { TermId }
 
 // All of an object's tags after the change, and the version that they were worked out from.
@@ -27,6 +28,11 @@ pub fn retag_for(object: Object, old_terms: Map<Text, Fate>) -> Retag? {
     every tag in retag.terms {
       any term in object.terms { successor(term, object, old_terms) == tag }
     }
+  }
+
+  // Any tag that it gains is the target of a merge or a split.
+  claim if result is some(retag) {
+    every tag in retag.terms { object.terms.has(tag) or is_target(tag, old_terms) }
   }
 
   if object.terms.all(term => successor(term, object, old_terms) == term) { return none }

@@ -5,11 +5,19 @@ import ./fates { Fate, Periods }
 import ./tree { Term, TermId }
 
 pub type Revision {
-  pub readonly new_terms: List<Term> = [],
+  pub readonly new_terms: List<Term>,
   // Where each new or moved term belongs.
-  pub readonly moves: List<Move> = [],
+  pub readonly moves: List<Move>,
   // The terms that are merged or split, and so are to be retired.
-  pub readonly old_terms: Map<Text, Fate> = Map(),
+  pub readonly old_terms: Map<Text, Fate>,
+}
+  // No object is sent to a term that's to be retired.
+  claim every id: TermId { not (is_target(id, @old_terms) and @old_terms.has(id)) }
+  claim every term in @new_terms { not term.is_retired }
+
+// Whether a merge or a split may give objects this term.
+pub spec fn is_target(id: TermId, old_terms: Map<Text, Fate>) -> Bool {
+  any _, fate in old_terms { fate.has_target(id) }
 }
 
 pub data Move is Json { term: TermId, parent: TermId? }
@@ -34,29 +42,31 @@ pub fn parse(source: [u8]) -> Revision {
   file = json.decode_strict<RevisionFile>(source) catch e { fail Invalid { message: "{e}" } }
   check_one_change_per_term(file)
 
-  var revision = Revision {}
-  for term in file.create {
-    revision.new_terms.push(Term { id: term.id, parent: term.parent, nl: term.nl, en: term.en })
-    revision.moves.push(Move { term: term.id, parent: term.parent })
+  new_terms =
+    file.create.map(term => Term { id: term.id, parent: term.parent, nl: term.nl, en: term.en })
+  moves = new_terms.map(term => Move { term: term.id, parent: term.parent }) + file.move
+
+  var old_terms = Map<Text, Fate>()
+  for merge in file.merge { old_terms[merge.term] = :merge(merge.into) }
+  for split in file.split { old_terms[split.term] = split.fate() }
+
+  if destinations_of(moves, old_terms).first_where(id => old_terms.has(id)) is some(id) {
+    fail Invalid { message: "{id} is to be retired, so nothing can go into it or under it" }
   }
 
-  revision.moves.extend(file.move)
-  for merge in file.merge { revision.old_terms[merge.term] = :merge(merge.into) }
-  for split in file.split { revision.old_terms[split.term] = split.fate() }
-
-  for id in revision.destinations() {
-    if revision.old_terms.has(id) {
-      fail Invalid { message: "{id} is to be retired, so nothing can go into it or under it" }
-    }
-  }
-
-  revision
+  Revision { new_terms, moves, old_terms }
 }
 
 // Returns the terms that are to receive objects or narrower terms.
-pub fn Revision.destinations(self) -> List<TermId> {
-  var ids = @moves.filter_map(move => move.parent)
-  for _, fate in @old_terms { ids.append(fate.targets()) }
+pub fn Revision.destinations(self) -> List<TermId> { destinations_of(@moves, @old_terms) }
+
+fn destinations_of(moves: [Move], old_terms: Map<Text, Fate>) -> List<TermId> {
+  claim every id: TermId {
+    if is_target(id, old_terms) { result.has(id) }
+  }
+
+  var ids = moves.filter_map(move => move.parent)
+  for _, fate in old_terms { ids.append(fate.targets()) }
   ids
 }
 

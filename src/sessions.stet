@@ -5,7 +5,7 @@ import ./catalogs { Catalog, Conflict, Usage, Vocabulary }
 import ./plans { Plan }
 import ./reports
 import ./retags { Retag }
-import ./revisions { Revision }
+import ./revisions { Revision, is_target }
 import ./tree { Step, TermId, Tree }
 
 const max_conflicts_in_a_row = 20
@@ -26,9 +26,18 @@ pub fn Session.new(catalog: Catalog, revision: Revision) -> Session {
   Session { catalog, revision, vocabulary: catalog.vocabulary() }
 }
 
+// Whether the copy has every term that objects may be given, and none of them is retired.
+pub spec fn Session.has_live_targets(self) -> Bool {
+  every id: TermId {
+    if is_target(id, @revision.old_terms) { @vocabulary.tree.is_live(id) }
+  }
+}
+
 // Creates and moves terms until the tree has its revised shape. The whole plan is checked before
 // its first step is taken.
 pub fn Session.reshape(edit self) {
+  claim if succeeds { @has_live_targets() }
+
   loop {
     return @take_planned_steps() catch Conflict(_) {
       @reread_after_conflict()
@@ -39,9 +48,13 @@ pub fn Session.reshape(edit self) {
 
 // Returns how many of the objects the catalog confirmed.
 pub fn Session.retag(edit self, batch: [Retag]) -> Size {
+  proved require @has_live_targets()
+  claim if succeeds { @has_live_targets() }
   claim before Catalog.retag(_, _, sent) { identical(sent, batch) }
 
   loop {
+    invariant @has_live_targets()
+
     confirmed = @send_batch(batch) catch Conflict(_) {
       @reread_after_conflict()
       @reshape()  // This fails if a term that the batch gives out has been retired.
@@ -54,6 +67,8 @@ pub fn Session.retag(edit self, batch: [Retag]) -> Size {
 }
 
 fn Session.send_batch(self, batch: [Retag]) -> Size {
+  // **No object is given a retired term,** in the version that the request is based on.
+  proved require @has_live_targets()
   claim before Catalog.retag(_, based_on, sent) {
     based_on == @vocabulary.version and identical(sent, batch)
   }
@@ -62,7 +77,12 @@ fn Session.send_batch(self, batch: [Retag]) -> Size {
 }
 
 pub fn Session.retire_if_unused(edit self, id: Str) -> Retirement {
+  proved require @has_live_targets() and @revision.old_terms.has(id)
+  claim if succeeds { @has_live_targets() }
+
   loop {
+    invariant @has_live_targets() and identical(@revision, old @revision)
+
     return @try_to_retire(id) catch Conflict(_) {
       @reread_after_conflict()
       @reshape()  // A curator may have given a merged term a new child.
@@ -72,6 +92,9 @@ pub fn Session.retire_if_unused(edit self, id: Str) -> Retirement {
 }
 
 fn Session.try_to_retire(edit self, id: Str) -> Retirement {
+  proved require @has_live_targets() and @revision.old_terms.has(id)
+  claim @has_live_targets()
+
   // **No live term is left under a retired one,** in the version that the request is based on.
   claim before Catalog.retire(_, based_on, retired, _) {
     retired == id
@@ -95,11 +118,25 @@ fn Session.try_to_retire(edit self, id: Str) -> Retirement {
 
 // Children come before their parents, since they have to be retired first.
 pub fn Session.old_terms_bottom_up(self) -> List<Text> {
+  claim every id: Text { result.has(id) == @revision.old_terms.has(id) }
+
   @revision.old_terms.keys().sorted_by(id => -@vocabulary.tree.depth(id))
 }
 
 fn Session.take_planned_steps(edit self) {
-  for step in Plan(@vocabulary.tree, @revision).steps { @take_step(step) }
+  claim if succeeds { @has_live_targets() }
+
+  steps = Plan(@vocabulary.tree, @revision).steps
+  for at, step in steps {
+    invariant identical(@revision, old @revision)
+    invariant every id: TermId {
+      if is_target(id, @revision.old_terms) {
+        @vocabulary.tree.is_live(id) or plans.creates(steps[at..], id)
+      }
+    }
+
+    @take_step(step)
+  }
 }
 
 // If the catalog refuses the step, the copy is ahead of it, and has to be read again.

@@ -35,15 +35,17 @@ pub type State =
   | unsettled(count: Int)              // Some objects were missed, or it changed during the sweep.
 
 pub fn sweep_until_settled(edit session: Session, options: Options) -> List<Standing> {
+  proved require session.has_live_targets()
+
   var sweep = 1
   loop {
-    invariant identical(session.revision, old session.revision)
+    invariant session.has_live_targets() and identical(session.revision, old session.revision)
 
     reports.tell("sweep {sweep}")
     terms = session.old_terms_bottom_up()
     var standings = List<Standing>()
     for term in terms {
-      invariant identical(session.revision, old session.revision)
+      invariant session.has_live_targets() and identical(session.revision, old session.revision)
 
       standings.push(sweep_term(edit session, term, options.batch))
     }
@@ -60,6 +62,8 @@ pub fn sweep_until_settled(edit session: Session, options: Options) -> List<Stan
 }
 
 fn sweep_term(edit session: Session, term: Str, batch_size: BatchSize) -> Standing {
+  proved require session.has_live_targets() and session.revision.old_terms.has(term)
+  claim if succeeds { session.has_live_targets() }
   claim identical(session.revision, old session.revision)
 
   before = session.catalog.usage(term)
@@ -83,6 +87,8 @@ fn sweep_term(edit session: Session, term: Str, batch_size: BatchSize) -> Standi
 }
 
 fn retag_in_batches(edit session: Session, term: Str, found: [Object], batch_size: BatchSize) {
+  proved require session.has_live_targets()
+  claim if succeeds { session.has_live_targets() }
   claim before Catalog.retag(_, _, batch) {
     not found.is_empty() and retags.are_retags_of(batch, found, old session.revision.old_terms)
   }
@@ -90,7 +96,7 @@ fn retag_in_batches(edit session: Session, term: Str, found: [Object], batch_siz
   changes = found.filter_map(object => retags.retag_for(object, session.revision.old_terms))
   prove retags.are_retags_of(changes, found, session.revision.old_terms)
   for batch in changes.chunks(batch_size) {
-    invariant identical(session.revision, old session.revision)
+    invariant session.has_live_targets() and identical(session.revision, old session.revision)
 
     prove every retag in batch {
       any change in changes { identical(change, retag) }

@@ -74,6 +74,12 @@ pub fn Tree.apply(edit self, step: Step) {
     parent_of(@terms, id) == parent and differ_only_at(old @terms, @terms, id)
   }
 
+  claim every id: Text {
+    if (old self).is_live(id) { @is_live(id) }
+  }
+
+  claim if succeeds and step is :create(term) and not term.is_retired { @is_live(term.id) }
+
   // **No term is put under a retired one.**
   claim if succeeds and step.new_parent() is some(parent) { (old self).is_live(parent) }
 
@@ -92,6 +98,8 @@ pub fn Tree.apply(edit self, step: Step) {
 }
 
 pub fn Tree.retire(edit self, id: Str) {
+  claim every other: Text { other == id or @terms.get(other) == (old @terms).get(other) }
+
   term = @live_term(id)
   if not @live_children(id).is_empty() { fail Refusal.has_children(id) }
   @put(id, Term { ..term, is_retired: true })
