@@ -87,6 +87,12 @@ pub fn Catalog.retire(self, based_on: Int, id: Str, usage_version: Int) -> Int {
   @write("/terms/retire?vocabulary={based_on}", body).parse_json<NewVersion>().version
 }
 
+// Whether the catalog has accepted the term's retirement, or has listed it as retired.
+pub spec fn said_retired(id: Str) -> Bool {
+  (any Catalog.retire(_, _, retired, _) returned _ { retired == id })
+    or any Catalog.vocabulary(_) returned vocabulary { vocabulary.tree.is_retired(id) }
+}
+
 // Returns how many objects were changed. The catalog skips any that was edited since it was read.
 pub fn Catalog.retag(self, based_on: Int, batch: [Retag]) -> Size {
   @write("/objects/retag?vocabulary={based_on}", json.encode(batch)).parse_json<Retagged>().retagged

@@ -87,7 +87,13 @@ fn show_plan(revision: Revision, catalog: Catalog) -> Exit {
   :done
 }
 
+spec fn are_all_retired(revision: Revision) -> Bool {
+  every id, _ in revision.old_terms { catalogs.said_retired(id) }
+}
+
 fn apply(revision: Revision, catalog: Catalog, options: sweeps.Options) -> Exit {
+  claim if succeeds and result == :done { are_all_retired(revision) }
+
   var session = Session(catalog, revision)
   session.reshape()
   standings = sweeps.sweep_until_settled(edit session, options)
@@ -106,6 +112,14 @@ fn exit_for(standings: [sweeps.Standing]) -> Exit {
 }
 
 fn run(command: Command) -> Exit {
+  claim if fails Failure(failure) { failure.exit is :refused | :interrupted }
+
+  // **Unfinished work is never reported as finished.** `apply` is done only if the catalog has said
+  // that each of the revision's old terms is retired.
+  claim if command is :apply(_, _) and succeeds and result == :done {
+    last revisions.parse(_) returned revision and are_all_retired(revision)
+  }
+
   match command {
     :plan(file) => show_plan(read_revision(file), connect())
     :apply(file, options) => apply(read_revision(file), connect(), options)
@@ -125,6 +139,13 @@ fn run(command: Command) -> Exit {
 }
 
 fn main() -> u8 {
+  // Once a command has been read, 0 and 1 come only from a run that ended that way.
+  claim if result <= 1 {
+    after cli.read<Command> returned command {
+      any run(given) returned exit { given == command and exit.code == result }
+    }
+  }
+
   command = cli.read<Command>("revise") catch e { return cli.report(e) }
   exit = run(command) catch failure {
     return io.report(failure.exit.code, "revise: {system.unquoted_line(failure.message)}")

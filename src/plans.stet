@@ -8,6 +8,8 @@ pub data Plan { steps: List<Step>, outcome: Tree }
 
 // Fails with a Refusal if the revision doesn't fit the tree.
 pub fn Plan.new(current: Tree, revision: Revision) -> Plan {
+  claim if succeeds { retire_nothing(result.steps) }
+
   // Each term that objects may be given is live already, or is created by a step.
   claim if succeeds {
     every id: TermId {
@@ -27,6 +29,10 @@ pub spec fn creates(steps: [Step], id: TermId) -> Bool {
   any step in steps {
     step is :create(term) and term.id == id and not term.is_retired
   }
+}
+
+pub spec fn retire_nothing(steps: [Step]) -> Bool {
+  every step in steps { step.retires_nothing() }
 }
 
 fn check_named_terms(current: Tree, revision: Revision) {
@@ -49,6 +55,7 @@ fn check_named_terms(current: Tree, revision: Revision) {
 }
 
 fn missing_terms(current: Tree, revision: Revision) -> List<Step> {
+  claim if succeeds { retire_nothing(result) }
   claim if succeeds {
     every term in revision.new_terms { current.terms.has(term.id) or result.has(:create(term)) }
   }
@@ -68,6 +75,8 @@ fn missing_terms(current: Tree, revision: Revision) -> List<Step> {
 
 // A merged term's children follow it, unless the revision moves them elsewhere.
 fn needed_moves(current: Tree, revision: Revision) -> List<Step> {
+  claim if succeeds { retire_nothing(result) }
+
   var steps = List<Step>()
   for move in revision.moves {
     if current.live_term(move.term).parent != move.parent {
@@ -89,16 +98,20 @@ fn needed_moves(current: Tree, revision: Revision) -> List<Step> {
 // Puts off each step until the tree accepts it. If the revised tree has no cycle, this can't get
 // stuck: the waiting term that will be nearest the top already has its final ancestors in place.
 fn Plan.add_in_safe_order(edit self, take steps: List<Step>) {
+  proved require retire_nothing(@steps) and retire_nothing(steps)
+  claim retire_nothing(@steps)
   claim if succeeds {
     every step in old @steps + old steps { @steps.has(step) }
   }
 
   var waiting = steps
   while not waiting.is_empty() {
+    invariant retire_nothing(@steps) and retire_nothing(waiting)
     invariant every step in old @steps + old steps { @steps.has(step) or waiting.has(step) }
 
     var refused = List<(Step, Refusal)>()
     for at, step in waiting {
+      invariant retire_nothing(@steps) and every pair in refused { pair.0.retires_nothing() }
       invariant every given in old @steps + old steps {
         @steps.has(given) or waiting[at..].has(given) or any pair in refused { pair.0 == given }
       }

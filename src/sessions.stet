@@ -21,7 +21,9 @@ pub type Session {
 pub type Retirement = retired | in_use(Usage) | has_children(Usage, List<TermId>)
 
 pub fn Session.new(catalog: Catalog, revision: Revision) -> Session {
-  claim if succeeds { identical(result.revision, revision) }
+  claim if succeeds {
+    identical(result.revision, revision) and is_latest_read(result.vocabulary)
+  }
 
   Session { catalog, revision, vocabulary: catalog.vocabulary() }
 }
@@ -33,12 +35,35 @@ pub spec fn Session.has_live_targets(self) -> Bool {
   }
 }
 
+// Whether the catalog has vouched for each term that's retired in the copy, and wasn't in
+// `earlier`.
+spec fn Session.has_confirmed_retirements(self, earlier: Session) -> Bool {
+  every id: Text {
+    if @vocabulary.tree.is_retired(id) {
+      earlier.vocabulary.tree.is_retired(id) or catalogs.said_retired(id)
+    }
+  }
+}
+
+// What each part of a run leaves true for the next.
+pub spec fn Session.carries_on_from(self, earlier: Session) -> Bool {
+  identical(@revision, earlier.revision)
+    and @has_live_targets()
+    and @has_confirmed_retirements(earlier)
+}
+
+spec fn is_latest_read(vocabulary: Vocabulary) -> Bool {
+  last Catalog.vocabulary(_) returned fetched and identical(fetched, vocabulary)
+}
+
 // Creates and moves terms until the tree has its revised shape. The whole plan is checked before
 // its first step is taken.
 pub fn Session.reshape(edit self) {
-  claim if succeeds { @has_live_targets() }
+  claim if succeeds { @carries_on_from(old self) }
 
   loop {
+    invariant @has_confirmed_retirements(old self)
+
     return @take_planned_steps() catch Conflict(_) {
       @reread_after_conflict()
       continue
@@ -49,11 +74,11 @@ pub fn Session.reshape(edit self) {
 // Returns how many of the objects the catalog confirmed.
 pub fn Session.retag(edit self, batch: [Retag]) -> Size {
   proved require @has_live_targets()
-  claim if succeeds { @has_live_targets() }
+  claim if succeeds { @carries_on_from(old self) }
   claim before Catalog.retag(_, _, sent) { identical(sent, batch) }
 
   loop {
-    invariant @has_live_targets()
+    invariant @carries_on_from(old self)
 
     confirmed = @send_batch(batch) catch Conflict(_) {
       @reread_after_conflict()
@@ -78,10 +103,13 @@ fn Session.send_batch(self, batch: [Retag]) -> Size {
 
 pub fn Session.retire_if_unused(edit self, id: Str) -> Retirement {
   proved require @has_live_targets() and @revision.old_terms.has(id)
-  claim if succeeds { @has_live_targets() }
+  claim if succeeds { @carries_on_from(old self) }
+  claim if succeeds and result is :retired {
+    (old @vocabulary.tree).is_retired(id) or catalogs.said_retired(id)
+  }
 
   loop {
-    invariant @has_live_targets() and identical(@revision, old @revision)
+    invariant @carries_on_from(old self)
 
     return @try_to_retire(id) catch Conflict(_) {
       @reread_after_conflict()
@@ -93,7 +121,10 @@ pub fn Session.retire_if_unused(edit self, id: Str) -> Retirement {
 
 fn Session.try_to_retire(edit self, id: Str) -> Retirement {
   proved require @has_live_targets() and @revision.old_terms.has(id)
-  claim @has_live_targets()
+  claim if succeeds { @carries_on_from(old self) }
+  claim if succeeds and result is :retired {
+    (old @vocabulary.tree).is_retired(id) or catalogs.said_retired(id)
+  }
 
   // **No live term is left under a retired one,** in the version that the request is based on.
   claim before Catalog.retire(_, based_on, retired, _) {
@@ -124,11 +155,11 @@ pub fn Session.old_terms_bottom_up(self) -> List<Text> {
 }
 
 fn Session.take_planned_steps(edit self) {
-  claim if succeeds { @has_live_targets() }
+  claim if succeeds { @carries_on_from(old self) }
 
   steps = Plan(@vocabulary.tree, @revision).steps
   for at, step in steps {
-    invariant identical(@revision, old @revision)
+    invariant identical(@revision, old @revision) and @has_confirmed_retirements(old self)
     invariant every id: TermId {
       if is_target(id, @revision.old_terms) {
         @vocabulary.tree.is_live(id) or plans.creates(steps[at..], id)
@@ -163,6 +194,9 @@ fn Session.take_step(edit self, step: Step) {
 }
 
 fn Session.reread_after_conflict(edit self) {
+  // The version and the tree come from the same reply.
+  claim if succeeds { is_latest_read(@vocabulary) }
+
   @conflicts_in_a_row += 1
   if @conflicts_in_a_row >= max_conflicts_in_a_row {
     fail error.other("other edits got in the way of {max_conflicts_in_a_row} writes in a row")

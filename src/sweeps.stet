@@ -34,18 +34,35 @@ pub type State =
   | needs_choices(Usage)               // Its remaining objects are exactly those in `choices`.
   | unsettled(count: Int)              // Some objects were missed, or it changed during the sweep.
 
+spec fn Standing.is_retired_only_if_confirmed(self, earlier: Session) -> Bool {
+  @state is not :retired
+    or earlier.vocabulary.tree.is_retired(@term)
+    or catalogs.said_retired(@term)
+}
+
 pub fn sweep_until_settled(edit session: Session, options: Options) -> List<Standing> {
   proved require session.has_live_targets()
+  claim if succeeds {
+    every id, _ in old session.revision.old_terms {
+      any standing in result { standing.term == id }
+    }
+  }
+
+  claim if succeeds {
+    every standing in result { standing.is_retired_only_if_confirmed(old session) }
+  }
 
   var sweep = 1
   loop {
-    invariant session.has_live_targets() and identical(session.revision, old session.revision)
+    invariant session.carries_on_from(old session)
 
     reports.tell("sweep {sweep}")
     terms = session.old_terms_bottom_up()
     var standings = List<Standing>()
-    for term in terms {
-      invariant session.has_live_targets() and identical(session.revision, old session.revision)
+    for at, term in terms {
+      invariant session.carries_on_from(old session)
+      invariant standings.size == at and every i in 0..at { standings[i].term == terms[i] }
+      invariant every standing in standings { standing.is_retired_only_if_confirmed(old session) }
 
       standings.push(sweep_term(edit session, term, options.batch))
     }
@@ -63,8 +80,11 @@ pub fn sweep_until_settled(edit session: Session, options: Options) -> List<Stan
 
 fn sweep_term(edit session: Session, term: Str, batch_size: BatchSize) -> Standing {
   proved require session.has_live_targets() and session.revision.old_terms.has(term)
-  claim if succeeds { session.has_live_targets() }
-  claim identical(session.revision, old session.revision)
+  claim if succeeds { session.carries_on_from(old session) }
+
+  claim if succeeds {
+    result.term == term and result.is_retired_only_if_confirmed(old session)
+  }
 
   before = session.catalog.usage(term)
 
@@ -88,7 +108,8 @@ fn sweep_term(edit session: Session, term: Str, batch_size: BatchSize) -> Standi
 
 fn retag_in_batches(edit session: Session, term: Str, found: [Object], batch_size: BatchSize) {
   proved require session.has_live_targets()
-  claim if succeeds { session.has_live_targets() }
+  claim if succeeds { session.carries_on_from(old session) }
+
   claim before Catalog.retag(_, _, batch) {
     not found.is_empty() and retags.are_retags_of(batch, found, old session.revision.old_terms)
   }
@@ -96,7 +117,7 @@ fn retag_in_batches(edit session: Session, term: Str, found: [Object], batch_siz
   changes = found.filter_map(object => retags.retag_for(object, session.revision.old_terms))
   prove retags.are_retags_of(changes, found, session.revision.old_terms)
   for batch in changes.chunks(batch_size) {
-    invariant session.has_live_targets() and identical(session.revision, old session.revision)
+    invariant session.carries_on_from(old session)
 
     prove every retag in batch {
       any change in changes { identical(change, retag) }

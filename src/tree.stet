@@ -16,6 +16,8 @@ spec fn Step.new_parent(self) -> TermId? {
   }
 }
 
+pub spec fn Step.retires_nothing(self) -> Bool { not (self is :create(term) and term.is_retired) }
+
 pub type Refusal =
   | unknown(Text)
   | retired(Text)
@@ -39,6 +41,10 @@ pub type Tree { pub readonly terms: Map<Text, Term> }
 
 pub spec fn Tree.is_live(self, id: Str) -> Bool {
   @terms.get(id) is some(term) and not term.is_retired
+}
+
+pub spec fn Tree.is_retired(self, id: Str) -> Bool {
+  @terms.get(id) is some(term) and term.is_retired
 }
 
 pub spec fn Tree.has_live_child(self, id: Str) -> Bool {
@@ -79,6 +85,9 @@ pub fn Tree.apply(edit self, step: Step) {
   }
 
   claim if succeeds and step is :create(term) and not term.is_retired { @is_live(term.id) }
+  claim if step.retires_nothing() {
+    every id: Text { @is_retired(id) == (old self).is_retired(id) }
+  }
 
   // **No term is put under a retired one.**
   claim if succeeds and step.new_parent() is some(parent) { (old self).is_live(parent) }
@@ -98,6 +107,7 @@ pub fn Tree.apply(edit self, step: Step) {
 }
 
 pub fn Tree.retire(edit self, id: Str) {
+  claim if succeeds { @is_retired(id) }
   claim every other: Text { other == id or @terms.get(other) == (old @terms).get(other) }
 
   term = @live_term(id)
