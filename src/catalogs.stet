@@ -39,8 +39,12 @@ pub fn Catalog.usage(self, term: Str) -> Usage { @fetch("/usage?term={term}").pa
 
 // Returns objects that have this term, each once. It may miss some, since results shift and lag.
 pub fn Catalog.search(self, term: Str, page_size: BatchSize) -> List<Object> {
+  claim if succeeds { are_different_users(result, term) }
+
   var found = Map<Text, Object>(), offset = 0
   loop {
+    invariant every id, object in found { object.id == id }
+
     page = @fetch("/objects?term={term}&offset={offset}&limit={page_size}").parse_json<Page>()
     for object in page.objects { found[object.id] = object }
 
@@ -50,6 +54,11 @@ pub fn Catalog.search(self, term: Str, page_size: BatchSize) -> List<Object> {
 
   found.retain((_, object) => object.terms.any(tag => tag == term))
   found.values()
+}
+
+pub spec fn are_different_users(objects: [Object], term: Str) -> Bool {
+  objects.all_distinct(object => object.id)
+    and every object in objects { object.terms.any(tag => tag == term) }
 }
 
 // A cache's answer could say that work is finished when it isn't.

@@ -108,6 +108,8 @@ pub fn Session.retire_if_unused(edit self, id: Str) -> Retirement {
     (old @vocabulary.tree).is_retired(id) or catalogs.said_retired(id)
   }
 
+  claim if succeeds and result is :has_children(usage, _) { usage.count == 0 }
+
   loop {
     invariant @carries_on_from(old self)
 
@@ -125,6 +127,8 @@ fn Session.try_to_retire(edit self, id: Str) -> Retirement {
   claim if succeeds and result is :retired {
     (old @vocabulary.tree).is_retired(id) or catalogs.said_retired(id)
   }
+
+  claim if succeeds and result is :has_children(usage, _) { usage.count == 0 }
 
   // **No live term is left under a retired one,** in the version that the request is based on.
   claim before Catalog.retire(_, based_on, retired, _) {
@@ -150,6 +154,7 @@ fn Session.try_to_retire(edit self, id: Str) -> Retirement {
 // Children come before their parents, since they have to be retired first.
 pub fn Session.old_terms_bottom_up(self) -> List<Text> {
   claim every id: Text { result.has(id) == @revision.old_terms.has(id) }
+  claim result.all_distinct(id => id)
 
   @revision.old_terms.keys().sorted_by(id => -@vocabulary.tree.depth(id))
 }

@@ -26,7 +26,26 @@ pub type Pause = Duration where it >= 0s, "can't be negative"
 pub data Choice { object: Object, doubt: Doubt }
 
 // Where a sweep left an old term.
-pub data Standing { term: Text, state: State, choices: List<Choice> = [] }
+pub type Standing {
+  pub readonly term: Text,
+  pub readonly state: State,
+  pub readonly choices: List<Choice> = [],
+}
+  // **The list is complete.** Unless the term is unsettled, it has as many choices as the catalog
+  // counted objects. They're for different objects, which each had the term.
+  claim match @state {
+    :retired => @choices.is_empty()
+    :has_children(usage, _) => @choices.is_empty() and usage.count == 0
+    :needs_choices(usage) => @choices.size == usage.count
+    :unsettled(_) => true
+  }
+
+  claim are_for_different_users(@choices, @term)
+
+spec fn are_for_different_users(choices: [Choice], term: Str) -> Bool {
+  choices.all_distinct(choice => choice.object.id)
+    and every choice in choices { choice.object.terms.any(tag => tag == term) }
+}
 
 pub type State =
   | retired
@@ -40,6 +59,13 @@ spec fn Standing.is_retired_only_if_confirmed(self, earlier: Session) -> Bool {
     or catalogs.said_retired(@term)
 }
 
+// Whether a kept term's usage is what the catalog gave the last time that it was asked.
+pub spec fn Standing.has_latest_usage(self) -> Bool {
+  if @state is :has_children(usage, _) | :needs_choices(usage) {
+    last Catalog.usage(_, @term) returned latest and latest == usage
+  }
+}
+
 pub fn sweep_until_settled(edit session: Session, options: Options) -> List<Standing> {
   proved require session.has_live_targets()
   claim if succeeds {
@@ -50,6 +76,10 @@ pub fn sweep_until_settled(edit session: Session, options: Options) -> List<Stan
 
   claim if succeeds {
     every standing in result { standing.is_retired_only_if_confirmed(old session) }
+  }
+
+  claim if succeeds {
+    every standing in result { standing.has_latest_usage() }
   }
 
   var sweep = 1
@@ -67,7 +97,15 @@ pub fn sweep_until_settled(edit session: Session, options: Options) -> List<Stan
       standings.push(sweep_term(edit session, term, options.batch))
     }
 
-    for edit standing in standings { standing.recheck(session) }
+    for at, edit standing in standings {
+      invariant standings.size == terms.size
+        and every i in 0..terms.size { standings[i].term == terms[i] }
+      invariant every i in 0..at { standings[i].has_latest_usage() }
+
+      prove every i in 0..at { terms[i] != terms[at] }
+
+      standing.recheck(session)
+    }
 
     if sweep >= options.sweeps or not standings.any(each => each.state is :unsettled(_)) {
       return standings
@@ -84,6 +122,20 @@ fn sweep_term(edit session: Session, term: Str, batch_size: BatchSize) -> Standi
 
   claim if succeeds {
     result.term == term and result.is_retired_only_if_confirmed(old session)
+  }
+
+  // A curator is asked only what the revision can't decide.
+  claim if succeeds {
+    are_doubtful(result.choices, (old session).revision.old_terms[term])
+  }
+
+  // No object gained or lost the term during the search, so none has taken another's place.
+  claim before Catalog.search(_, searched, _) {
+    searched == term and Catalog.usage(_, term) returned _
+  }
+
+  claim if succeeds and result.state is :needs_choices(usage) {
+    after Catalog.usage(_, _) returned earlier { earlier == usage or Catalog.search never called }
   }
 
   before = session.catalog.usage(term)
@@ -131,6 +183,11 @@ fn retag_in_batches(edit session: Session, term: Str, found: [Object], batch_siz
 // A sweep can be long. Curators go on using a term that was kept early in it, and the children that
 // it was kept for may have been moved or retired since.
 fn Standing.recheck(edit self, session: Session) {
+  claim @term == old @term and identical(@choices, old @choices)
+  claim @state == old @state or @state is :unsettled(_)
+  claim if succeeds { @has_latest_usage() }
+  claim every other: Text { other == @term or Catalog.usage(_, other) never called }
+
   (counted, has_same_children) = match @state {
     :retired | :unsettled(_) => return
     :needs_choices(usage) => (usage, true)
@@ -142,9 +199,26 @@ fn Standing.recheck(edit self, session: Session) {
   if usage != counted or not has_same_children { @state = :unsettled(usage.count) }
 }
 
+spec fn are_doubtful(choices: [Choice], fate: Fate) -> Bool {
+  every choice in choices { fate.decide(choice.object) == :ask_curator(choice.doubt) }
+}
+
 fn choices_among(objects: [Object], fate: Fate) -> List<Choice> {
+  claim are_doubtful(result, fate)
+  claim every choice in result {
+    any object in objects { object == choice.object }
+  }
+
+  claim if objects.all_distinct(object => object.id) {
+    result.all_distinct(choice => choice.object.id)
+  }
+
   var choices = List<Choice>()
-  for object in objects {
+  for at, object in objects {
+    invariant every choice in choices {
+      any i in 0..at { objects[i] == choice.object }
+    }
+
     if fate.decide(object) is :ask_curator(doubt) { choices.push(Choice { object, doubt }) }
   }
 
