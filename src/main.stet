@@ -94,6 +94,25 @@ spec fn are_all_retired(revision: Revision) -> Bool {
 fn apply(revision: Revision, catalog: Catalog, options: sweeps.Options) -> Exit {
   claim if succeeds and result == :done { are_all_retired(revision) }
 
+  // The exit code and the list come from the last sweep, and the whole list has been written.
+  claim if succeeds {
+    last sweeps.sweep_until_settled(_, _) returned standings
+      and result == exit_for(standings)
+      and last reports.choices_csv(listed, _, _) returned sheet
+      and listed == standings
+      and last io.write_stdout(written) returned _
+      and written == sheet.bytes
+  }
+
+  // With 0 or 1, every old term is retired, or has a choice for each object in its latest count.
+  claim if succeeds and result != :interrupted {
+    last sweeps.sweep_until_settled(_, _) returned standings and every id, _ in revision.old_terms {
+      any standing in standings {
+        standing.term == id and standing.state is not :unsettled(_) and standing.has_latest_usage()
+      }
+    }
+  }
+
   var session = Session(catalog, revision)
   session.reshape()
   standings = sweeps.sweep_until_settled(edit session, options)
@@ -107,12 +126,23 @@ fn apply(revision: Revision, catalog: Catalog, options: sweeps.Options) -> Exit 
 }
 
 fn exit_for(standings: [sweeps.Standing]) -> Exit {
+  claim (result == :done) == every standing in standings { standing.state is :retired }
+  claim (result == :interrupted) == any standing in standings { standing.state is :unsettled(_) }
+  claim result != :refused
+
   if standings.any(standing => standing.state is :unsettled(_)) { return :interrupted }
   if standings.all(standing => standing.state is :retired) { :done } else { :needs_people }
 }
 
 fn run(command: Command) -> Exit {
   claim if fails Failure(failure) { failure.exit is :refused | :interrupted }
+
+  claim if command is :apply(_, _) and succeeds {
+    last revisions.parse(_) returned revision
+      and last apply(applied, _, _) returned exit
+      and identical(applied, revision)
+      and exit == result
+  }
 
   // **Unfinished work is never reported as finished.** `apply` is done only if the catalog has said
   // that each of the revision's old terms is retired.

@@ -52,6 +52,8 @@ fn objects(count: Int) -> Text { count.with_noun("object", "objects") }
 
 // Returns a spreadsheet with a row for each choice that a curator has to make.
 pub fn choices_csv(standings: [Standing], revision: Revision, revised: Tree) -> Text {
+  claim csv.Writer.write_row.calls.size == 1 + standings.sum(standing => standing.choices.size)
+
   // A spreadsheet would take an inventory number such as 1923-4 for a date.
   var sheet = csv.Writer.for_people(',', [:words, :words], line_ending: :lf)
   sheet.write_row([
