@@ -137,6 +137,14 @@ fn Session.try_to_retire(edit self, id: Str) -> Retirement {
       and not (old @vocabulary.tree).has_live_child(id)
   }
 
+  // The copy changes only by a retirement, and then has the version that the catalog gave for it.
+  claim if succeeds {
+    identical(@vocabulary, old @vocabulary)
+      or (@vocabulary.tree.is_retired(id)
+        and last Catalog.retire returned version
+        and version == @vocabulary.version)
+  }
+
   usage = @catalog.usage(id)
   if usage.count > 0 { return :in_use(usage) }
 
@@ -186,6 +194,19 @@ fn Session.take_step(edit self, step: Step) {
     based_on == old @vocabulary.version
       and step == :move(id, parent)
       and Tree.apply(_, step) returned _
+  }
+
+  // The copy gets the step, and the version that the catalog gave for it.
+  claim if succeeds and step is :create(term) {
+    tree.parent_of(@vocabulary.tree.terms, term.id) == term.parent
+      and last Catalog.create returned version
+      and version == @vocabulary.version
+  }
+
+  claim if succeeds and step is :move(id, parent) {
+    tree.parent_of(@vocabulary.tree.terms, id) == parent
+      and last Catalog.move returned version
+      and version == @vocabulary.version
   }
 
   @vocabulary.tree.apply(step)

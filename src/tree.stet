@@ -177,7 +177,7 @@ fn Tree.is_within(self, id: Str, top: Str) -> Bool {
 
 // ## Why one walk up from the new parent rules out every cycle
 
-spec fn parent_of(terms: Map<Text, Term>, id: Str) -> TermId? { (try terms.get(id)).parent }
+pub spec fn parent_of(terms: Map<Text, Term>, id: Str) -> TermId? { (try terms.get(id)).parent }
 
 // Whether climbing from `id` comes to `top` within this many levels.
 spec fn reaches(terms: Map<Text, Term>, id: Str, top: Str, levels: Int) -> Bool {
