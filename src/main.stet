@@ -170,10 +170,13 @@ fn run(command: Command) -> Exit {
 }
 
 fn main() -> u8 {
-  // Once a command has been read, 0 and 1 come only from a run that ended that way.
+  // Once a command has been read, 0 comes only from a run that's done, and 1 from one that needs
+  // people.
   claim if result <= 1 {
     after cli.read<Command> returned command {
-      any run(given) returned exit { given == command and exit.code == result }
+      any run(given) returned exit {
+        given == command and exit == if result == 0 { :done } else { :needs_people }
+      }
     }
   }
 
