@@ -62,7 +62,9 @@ pub fn Session.reshape(edit self) {
   claim if succeeds { @carries_on_from(old self) }
 
   loop {
-    invariant @has_confirmed_retirements(old self)
+    // The copy is the one that this began with, or has just been read.
+    invariant identical(@vocabulary, old @vocabulary) or is_latest_read(@vocabulary)
+    invariant identical(@revision, old @revision) and @has_confirmed_retirements(old self)
 
     return @take_planned_steps() catch Conflict(_) {
       @reread_after_conflict()
@@ -78,8 +80,6 @@ pub fn Session.retag(edit self, batch: [Retag]) -> Size {
   claim before Catalog.retag(_, _, sent) { identical(sent, batch) }
 
   loop {
-    invariant @carries_on_from(old self)
-
     confirmed = @send_batch(batch) catch Conflict(_) {
       @reread_after_conflict()
       @reshape()  // This fails if a term that the batch gives out has been retired.
@@ -111,8 +111,6 @@ pub fn Session.retire_if_unused(edit self, id: Str) -> Retirement {
   claim if succeeds and result is :has_children(usage, _) { usage.count == 0 }
 
   loop {
-    invariant @carries_on_from(old self)
-
     return @try_to_retire(id) catch Conflict(_) {
       @reread_after_conflict()
       @reshape()  // A curator may have given a merged term a new child.
@@ -172,7 +170,6 @@ fn Session.take_planned_steps(edit self) {
 
   steps = Plan(@vocabulary.tree, @revision).steps
   for at, step in steps {
-    invariant identical(@revision, old @revision) and @has_confirmed_retirements(old self)
     invariant every id: TermId {
       if is_target(id, @revision.old_terms) {
         @vocabulary.tree.is_live(id) or plans.creates(steps[at..], id)

@@ -90,7 +90,6 @@ pub fn sweep_until_settled(edit session: Session, options: Options) -> List<Stan
     terms = session.old_terms_bottom_up()
     var standings = List<Standing>()
     for at, term in terms {
-      invariant session.carries_on_from(old session)
       invariant standings.size == at and every i in 0..at { standings[i].term == terms[i] }
       invariant every standing in standings { standing.is_retired_only_if_confirmed(old session) }
 
@@ -98,11 +97,10 @@ pub fn sweep_until_settled(edit session: Session, options: Options) -> List<Stan
     }
 
     for at, edit standing in standings {
+      // No term comes twice, so counting this one leaves the earlier ones' counts the latest.
       invariant standings.size == terms.size
         and every i in 0..terms.size { standings[i].term == terms[i] }
       invariant every i in 0..at { standings[i].has_latest_usage() }
-
-      prove every i in 0..at { terms[i] != terms[at] }
 
       standing.recheck(session)
     }
