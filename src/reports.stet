@@ -53,16 +53,24 @@ fn objects(count: Int) -> Text { count.with_noun("object", "objects") }
 // Returns a spreadsheet with a row for each choice that a curator has to make.
 pub fn choices_csv(standings: [Standing], revision: Revision, revised: Tree) -> Text {
   claim csv.Writer.write_row.calls.size == 1 + standings.sum(standing => standing.choices.size)
+  claim last csv.Writer.take_text(_) returned text and text == result
 
   // A spreadsheet would take an inventory number such as 1923-4 for a date.
   var sheet = csv.Writer.for_people(',', [:words, :words], line_ending: :lf)
   sheet.write_row([
     "object", "title", "earliest", "latest", "materials", "term", "reason", "candidates",
   ])
-  for standing in standings {
+  for at, standing in standings {
+    // The heading, and the rows of the earlier terms.
+    spec rows = 1 + standings[..at].sum(each => each.choices.size)
+
+    invariant csv.Writer.write_row.calls.size == rows
+
     targets = revision.old_terms[standing.term].targets()
     candidates = targets.map(id => with_labels(revised.terms[id])).join("; ")
-    for choice in standing.choices {
+    for done, choice in standing.choices {
+      invariant csv.Writer.write_row.calls.size == rows + done
+
       cells = object_cells(choice.object) + [standing.term, Text(choice.doubt.reason), candidates]
       sheet.write_row(cells.map(cell => printf.replace_control_chars(cell)))
     }

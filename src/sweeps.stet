@@ -68,6 +68,7 @@ pub spec fn Standing.has_latest_usage(self) -> Bool {
 
 pub fn sweep_until_settled(edit session: Session, options: Options) -> List<Standing> {
   proved require session.has_live_targets()
+  claim if succeeds { result.size == old session.revision.old_terms.size }
   claim if succeeds {
     every id, _ in old session.revision.old_terms {
       any standing in result { standing.term == id }
@@ -122,9 +123,12 @@ fn sweep_term(edit session: Session, term: Str, batch_size: BatchSize) -> Standi
     result.term == term and result.is_retired_only_if_confirmed(old session)
   }
 
-  // A curator is asked only what the revision can't decide.
+  // A curator is asked only about records that search gave, and that the revision can't decide.
   claim if succeeds {
     are_doubtful(result.choices, (old session).revision.old_terms[term])
+      and every choice in result.choices {
+        last Catalog.search(_, term, _) returned found and found.has(choice.object)
+      }
   }
 
   // No object gained or lost the term during the search, so none has taken another's place.

@@ -55,6 +55,10 @@ pub spec fn Tree.has_live_child(self, id: Str) -> Bool {
 
 // The terms may come in any order.
 pub fn Tree.new(terms: [Term]) -> Tree {
+  claim if succeeds {
+    result.terms.size == terms.size and every term in terms { result.terms.get(term.id) == term }
+  }
+
   var tree = Tree { terms: Map() }
   for term in terms {
     if tree.terms.has(term.id) { fail Refusal.exists(term.id) }
