@@ -25,4 +25,6 @@
 - The revision has the last word on where its new and moved terms go: a run puts back one that it finds elsewhere.
 - The whole plan is checked before the first write, and again after each conflict. If a curator's edit has made it impossible, the run stops with 2, and what's done stays done.
 - A call gets four tries of 30 seconds each, and a run gives up after 20 conflicts in a row.
-- The list is as of each term's last count. "Confirmed" leaves out writes whose reply was lost.
+- Which objects are listed is as of each term's last count, and every kept term is counted again at the end of a sweep. An object's details are as of the search, so one that's redated after that is still listed, and the next run retags it.
+- What a run says of the tree is as of its last read of the vocabulary, or its last accepted write.
+- An object that's deleted before its batch is skipped. "Confirmed" leaves those out, and writes whose reply was lost.

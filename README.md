@@ -32,19 +32,36 @@ It's a JSON object with up to four lists, as in [demo/revision.json](demo/revisi
 A period includes both of its years, and either may be left out. An object is assigned only if its whole date range is within one period, or if all its listed materials lead to one term. [NOTES.md](NOTES.md) has the finer rules.
 
 ## What's proved
-- It asks to retire a term only when the catalog's latest count was of that term and was zero, and it passes on that count's version.
-- When a split by date assigns a term, every year in the range belongs to that term and to no other. A missing or reversed range is never assigned, and one whose two years are in the same period always is.
-- When a split by material assigns a term, one of the materials leads to it, and none leads elsewhere.
-- No term is ever its own ancestor in the program's copy of the tree. Every creation and move is made in that copy before it's sent, along with the copy's version.
-- An object's new tags are exactly its old ones with each decided term replaced, and they carry the version that they came from.
+The program checks each write against its own copy of the vocabulary, and sends that copy's version with it. So "in the copy" below means in the catalog too, as long as the catalog counts exactly and refuses out-of-date writes.
+
+**Deciding**
+- When a split by date assigns a term, every year in the object's range belongs to that term and to no other. An undated object or a reversed range is never assigned, and a range within one period always gets that period's term.
+- A split by material assigns a term exactly when one of the object's materials leads to it, and none leads elsewhere. A merge always assigns its term.
+
+**Writing**
+- Each object in a batch is a record from the latest search, and carries that record's version. Its new tags are exactly its old ones, with each term that the revision decides replaced.
+- A batch is sent only when every term that it can give out is live in the copy.
+- It asks to retire a term only if the revision merges or splits it, it has no live child in the copy, and the catalog's latest count of it was zero. It passes on that count's version.
+- No term is ever its own ancestor in the copy. Every creation and move is made in the copy before it's sent, and puts nothing under a term that's retired there.
+- The copy's version and terms are read together, and after a term is created, moved or retired its version is the one that the catalog replied with.
 - `plan` makes none of the catalog's four writes.
 
+**Reporting**
+- `apply` exits with 0 only if the catalog has accepted each old term's retirement, or has listed it as retired.
+- If it exits with 0 or 1, the list was written. For each old term that's kept, the list has as many choices as the catalog's latest count. They're for different objects, which search gave with that term and which the revision can't decide, and the count's version was the same before that search. A retired term has no choices.
+- The CSV has as many rows as there are choices, besides its heading.
+
+The proofs start at the revision as it was parsed and the replies as src/catalogs.stet returns them, and stop before it encodes a request. Those about writing say what's never sent, and not that anything is.
+
 ## What's only tested
-- Reading the revision, passing an object's dates and materials to the split, and matching how materials are spelled.
-- Finding a safe order for the moves, and leaving no live term under a retired one, or new tag on one.
-- The HTTP requests, keeping the copy of the tree up to date, and recovering from conflicts.
-- That the list is complete, the exit code is right, and a second run finishes what the first left.
+- Reading the revision, and matching how materials are spelled.
+- That the creations and moves are the revision's, and that a safe order for them is found.
+- The HTTP requests and replies, paging through search, and recovering from conflicts. So it's only tested that the copy matches the catalog in every respect.
+- What's in the list's cells, the messages, `plan`'s forecast, and the choice between exit codes 2 and 3.
+- That kept terms are counted again after the sweep's last write.
+- That a run does all that it can, and that a second one finishes what the first left.
 
-The tests use a fake catalog with curators' edits between calls, lost and late replies, and two runs at once. A script runs the built program on 50,000 terms and 100,000 objects.
+The tests use a fake catalog with lagging search, lost and late replies, and two runs at once. One compares drawn revisions with a plain model, while curators tag, untag, redate and delete objects, change their materials, and add, move and retire terms. A script runs the built program over real HTTP, on up to 50,000 terms and 100,000 objects.
 
-All of this relies on the catalog to count exactly and to refuse out-of-date writes.
+## What's checked as it runs
+A revision whose periods overlap is refused as it's read, and so is a vocabulary that has a cycle. Each step is tried in the copy first, and the run stops if it would make a cycle or use a retired term.
