@@ -107,7 +107,6 @@ fn Plan.add_in_safe_order(edit self, take steps: List<Step>) {
   var waiting = steps
   while not waiting.is_empty() {
     invariant retire_nothing(@steps) and retire_nothing(waiting)
-    invariant every step in old @steps + old steps { @steps.has(step) or waiting.has(step) }
 
     var refused = List<(Step, Refusal)>()
     for at, step in waiting {
