@@ -253,6 +253,16 @@ test "a deleted object that empties a page doesn't hide the rest for good" {
   })
 }
 
+test "a page of deleted objects doesn't hide the rest while search lags" {
+  with_catalog(() => {
+    add_mugs(4)
+    Peers.lag_for(1000)
+    for id in ["mug0", "mug1"] { Peers.curate(:delete(id)) }
+    expect run_command("apply revision.json --batch 2").exit_code == 0
+    expect Peers.users_of("cups").map(mug => mug.id) == ["mug2", "mug3"]
+  })
+}
+
 // ## Retiring
 
 test "an old term is retired once a curator has chosen for its last object" {
