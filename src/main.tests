@@ -263,6 +263,29 @@ test "a page of deleted objects doesn't hide the rest while search lags" {
   })
 }
 
+// What has happened to an object since search indexed it.
+type Hit = unchanged | untagged | deleted
+
+test "one sweep retags all that search can give, however stale its index" (
+  hits: [Hit; 7],
+  batch: PageSize,
+) {
+  set_time_limit(120s)
+  with_catalog(() => {
+    add_mugs(hits.size)
+    Peers.lag_for(1000)
+    for i, hit in hits {
+      if hit is :untagged { Peers.curate(:untag("mug{i}", "mugs")) }
+      if hit is :deleted { Peers.curate(:delete("mug{i}")) }
+    }
+
+    mugs = Peers.users_of("mugs").map(mug => mug.id)
+    run = run_command("apply revision.json --batch {batch} --sweeps 1")
+    expect Peers.users_of("cups").map(mug => mug.id) == mugs
+    expect run.exit_code == 0
+  })
+}
+
 // ## Retiring
 
 test "an old term is retired once a curator has chosen for its last object" {
