@@ -48,8 +48,11 @@ pub fn Catalog.search(self, term: Str, page_size: BatchSize) -> List<Object> {
     page = @fetch("/objects?term={term}&offset={offset}&limit={page_size}").parse_json<Page>()
     for object in page.objects { found[object.id] = object }
 
-    offset += page.objects.size
-    if page.objects.is_empty() or offset >= page.total { break }
+    // A page is empty if all of its objects were deleted, and more may follow. A short one may
+    // also come from a catalog with a lower limit of its own, so the next starts right after it.
+    covered: Int = if page.objects.is_empty() { page_size } else { page.objects.size }
+    if covered >= page.total - offset { break }
+    offset += covered
   }
 
   found.retain((_, object) => object.terms.any(tag => tag == term))
