@@ -1,3 +1,5 @@
+import ./samples { object_of, term_of }
+
 fn catalog() -> Catalog {
   Catalog { api: web.Client { site: web.site("https://catalog.example") } }
 }
@@ -10,4 +12,28 @@ fn search_giving(record: Str) -> List<Object> {
 test "an object whose title is null is found" {
   record = `{"id": "NG-1", "version": 3, "title": null, "terms": ["ships"]}`
   expect search_giving(record).map(object => object.id) == ["NG-1"]
+}
+
+// Tries each field both left out and null.
+fn absent(fields: [Str]) -> Text {
+  var members = ""
+  for field in fields {
+    if each(false, true) { members.add(", \"{field}\": null") }
+  }
+
+  members
+}
+
+test "an object's optional fields may be missing or null" {
+  optional = absent(["title", "earliest", "latest", "materials"])
+  expect search_giving(`{"id": "NG-1", "version": 0, "terms": ["ships"]` + optional + "}")
+    == [object_of("NG-1", "ships")]
+}
+
+test "a term's optional field may be missing or null" {
+  term = `{"id": "a", "nl": "a (nl)", "en": "a (en)", "retired": false` + absent(["parent"]) + "}"
+  list = `{"version": 1, "terms": [` + term + "]}"
+  with web.Http = web.FakeHttp { replies: [web.reply(200, list)] } {
+    expect catalog().vocabulary().tree.terms.values() == [term_of("a")]
+  }
 }
