@@ -1,5 +1,5 @@
 # The catalog's API
-This is what the command expects of the server at `CATALOG_URL`. Every request has `Authorization: Bearer` and the token, and every body is JSON. Other fields in a reply are ignored.
+This is what the command expects of the server at `CATALOG_URL`. Every request has `Authorization: Bearer` and the token, and every body is JSON. Other fields in a reply are ignored, and one that may be missing may also be null.
 
 ## Reading
 `GET /terms` returns every term, including retired ones. A term with no `parent` is at the top. The vocabulary's `version` rises whenever anyone changes a term.

@@ -8,7 +8,7 @@ import ./tree { TermId }
 pub data Object {
   id: Text,
   version: Int,
-  title: Text = "",
+  title: Text? = none,
   terms: List<TermId>,
   earliest: Int?,
   latest: Int?,

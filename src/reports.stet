@@ -82,7 +82,7 @@ pub fn choices_csv(standings: [Standing], revision: Revision, revised: Tree) -> 
 fn object_cells(object: Object) -> List<Text> {
   [
     object.id,
-    object.title,
+    object.title else "",
     year_cell(object.earliest),
     year_cell(object.latest),
     object.materials.join("; "),
