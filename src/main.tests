@@ -345,6 +345,30 @@ test "a term isn't kept for a child that's retired later in the same sweep" {
   })
 }
 
+test "a term isn't kept for a child that a curator moves away during the run" {
+  with_catalog(() => {
+    Peers.terms["ferries"] = term_of("ferries<ships")
+    expect run_command("apply revision.json").exit_code == 1
+
+    // This run has nothing to write at first, so no conflict tells it of the move.
+    Peers.edits = [("usage", :put_term(term_of("ferries<transport")))]
+    if each(false, true) { Peers.edits.push(("usage", :retire("ships"))) }
+    expect run_command("apply revision.json").exit_code == 0
+    expect not Peers.is_live("ships")
+  })
+}
+
+test "curators aren't offered a term that was retired during the run" {
+  with_catalog(() => {
+    Peers.put_object(object_of("clipper", "ships", 1840, 1860))
+    expect run_command("apply revision.json").exit_code == 1
+
+    Peers.edits = [("objects", :retire("steam"))]
+    run = run_command("apply revision.json")
+    expect run.exit_code == 2 and run.stderr.contains("steam is retired") and run.stdout == ""
+  })
+}
+
 // ## Reporting
 
 fn rows_of(run: CommandResult) -> List<Text> {
