@@ -33,8 +33,9 @@ pub shared type FakeCatalog {
   // The first of these is made once that many more calls have been answered.
   pub timed_edits: List<(Int, Edit)> = [],
   pub writes: List<Write> = [],
-  // Whether a curator has changed a term since the vocabulary was last read.
-  pub has_unread_terms: Bool = false,
+  // Whether a curator has changed a term, with nothing since but one count of each term. The counts
+  // have to come last, so no run could have noticed that.
+  pub has_late_term_edit: Bool = false,
   // For each term that was counted after the last call of another kind, the objects that it had.
   pub closing_counts: Map<Text, List<Text>> = Map(),
   // The tags that curators have added, by object.
@@ -60,6 +61,10 @@ pub FakeCatalog is Peers {
 
     while @timed_edits.first() is some((0, _)) { @curate(@timed_edits.remove(0).1) }
     if not @timed_edits.is_empty() { @timed_edits[0].0 -= 1 }
+
+    if request.route[1] != "usage" or @closing_counts.has(request.query["term"]) {
+      @has_late_term_edit = false
+    }
 
     if request.route[1] != "usage" { @closing_counts.clear() }
     @added_too_late.retain(term => request.route[1] == "usage" and request.query["term"] != term)
@@ -116,15 +121,14 @@ pub fn FakeCatalog.curate(edit self, change: Edit) {
 
 fn FakeCatalog.curate_term(edit self, term: Term) {
   _ = @put_term(term)
-  @has_unread_terms = true
+  @has_late_term_edit = true
 }
 
 // ## Terms
 
 data Placement is json.Json { id: Text, parent: TermId? }
 
-fn FakeCatalog.vocabulary(edit self) -> FakeResponse {
-  @has_unread_terms = false
+fn FakeCatalog.vocabulary(self) -> FakeResponse {
   FakeResponse {
     body: json.object().put("version", @version).put("terms", @terms.values()).finish(),
   }

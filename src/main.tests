@@ -639,7 +639,7 @@ fn expect_true_report(draft: Draft, run: CommandResult) {
     expect listed_under(id, run) == (Peers.closing_counts.get(id) else []).sorted()
   }
 
-  if Peers.has_unread_terms {
+  if Peers.has_late_term_edit {
     expect run.exit_code == 1 or (run.exit_code == 0 and kept.is_empty())
     return
   }
