@@ -23,8 +23,8 @@
 - A split term's children stay unless the revision moves them, and keep it from being retired.
 - A new term whose id exists counts as created if both labels match. Otherwise the revision is refused.
 - The revision has the last word on where its new and moved terms go: a run puts back one that it finds elsewhere.
-- The whole plan is checked before the first write, and again after each conflict. If a curator's edit has made it impossible, the run stops with 2, and what's done stays done.
+- The whole plan is checked before the first write, and again after each conflict and each sweep. If a curator's edit has made it impossible, the run stops with 2 and no list, and what's done stays done.
 - A call gets four tries of 30 seconds each, and a run gives up after 20 conflicts in a row.
 - Which objects are listed is as of each term's last count, and every kept term is counted again at the end of a sweep. An object's details are as of the search, so one that's redated after that is still listed, and the next run retags it.
-- What a run says of the tree is as of its last read of the vocabulary, or its last accepted write.
+- The vocabulary is read again at the end of each sweep, just before the closing counts. What a run says of the tree is as of then.
 - An object that's deleted before its batch is skipped. "Confirmed" leaves those out, and writes whose reply was lost.

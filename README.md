@@ -58,7 +58,7 @@ The proofs start at the revision as it was parsed and the replies as src/catalog
 - That the creations and moves are the revision's, and that a safe order for them is found.
 - The HTTP requests and replies, paging through search, and recovering from conflicts. So it's only tested that the copy matches the catalog in every respect.
 - What's in the list's cells, the messages, `plan`'s forecast, and the choice between exit codes 2 and 3.
-- That kept terms are counted again after the sweep's last write.
+- That each sweep ends by reading the vocabulary again, and counts the kept terms after its last write.
 - That a run does all that it can, and that a second one finishes what the first left.
 
 The tests use a fake catalog with lagging search, lost and late replies, and two runs at once. One compares drawn revisions with a plain model, while curators tag, untag, redate and delete objects, change their materials, and add, move and retire terms. A script runs the built program over real HTTP, on up to 50,000 terms and 100,000 objects.

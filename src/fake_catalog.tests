@@ -21,6 +21,7 @@ pub type Write = move(Term, parent: TermId?) | retire(Text) | retag(Object, tags
 pub shared type FakeCatalog {
   pub terms: Map<Text, Term>,
   version: Int = 1,
+  lists_backward: Bool = false,
   pub objects: Map<Text, Object> = Map(),
   usage_versions: Map<Text, Int> = Map(),
   // Search doesn't find these objects.
@@ -128,10 +129,11 @@ fn FakeCatalog.curate_term(edit self, term: Term) {
 
 data Placement is json.Json { id: Text, parent: TermId? }
 
-fn FakeCatalog.vocabulary(self) -> FakeResponse {
-  FakeResponse {
-    body: json.object().put("version", @version).put("terms", @terms.values()).finish(),
-  }
+// CATALOG.md promises no order, so it changes with every read.
+fn FakeCatalog.vocabulary(edit self) -> FakeResponse {
+  terms = if @lists_backward { @terms.values().reversed() } else { @terms.values() }
+  @lists_backward = not @lists_backward
+  FakeResponse { body: json.object().put("version", @version).put("terms", terms).finish() }
 }
 
 fn FakeCatalog.create(edit self, term: Term) -> FakeResponse {

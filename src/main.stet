@@ -40,7 +40,7 @@ claim never uses Catalog.create except [Session.take_step]
 claim never uses Catalog.move except [Session.take_step]
 claim never uses Catalog.retag except [Session.send_batch]
 claim never uses Catalog.retire except [Session.try_to_retire]
-claim never uses Catalog.vocabulary except [show_plan, Session.new, Session.reread_after_conflict]
+claim never uses Catalog.vocabulary except [show_plan, Session.new, Session.reread]
 
 // Carries a revision of the subject vocabulary through the catalog at CATALOG_URL.
 type Command =

@@ -323,6 +323,13 @@ test "a split term is kept while it has a child, even one added at the last mome
   })
 }
 
+test "a term's children count as unchanged in whatever order they're listed" {
+  with_catalog(() => {
+    for term in terms_of("ferries<ships tugs<ships") { Peers.terms[term.id] = term }
+    expect run_command("apply revision.json --sweeps 1").exit_code == 1
+  })
+}
+
 test "old terms below one another are retired from the bottom up" {
   with_catalog(() => {
     Peers.terms["plates"] = term_of("plates<ships")

@@ -73,6 +73,14 @@ pub fn Session.reshape(edit self) {
   }
 }
 
+// Only a write meets a conflict, so without one the copy misses what curators do to the terms.
+pub fn Session.catch_up(edit self) {
+  claim if succeeds { @carries_on_from(old self) }
+
+  @reread()
+  @reshape()
+}
+
 // Returns how many of the objects the catalog confirmed.
 pub fn Session.retag(edit self, batch: [Retag]) -> Size {
   proved require @has_live_targets()
@@ -217,13 +225,19 @@ fn Session.take_step(edit self, step: Step) {
 }
 
 fn Session.reread_after_conflict(edit self) {
-  // The version and the tree come from the same reply.
   claim if succeeds { is_latest_read(@vocabulary) }
 
   @conflicts_in_a_row += 1
   if @conflicts_in_a_row >= max_conflicts_in_a_row {
     fail error.other("other edits got in the way of {max_conflicts_in_a_row} writes in a row")
   }
+
+  @reread()
+}
+
+fn Session.reread(edit self) {
+  // The version and the tree come from the same reply.
+  claim if succeeds { is_latest_read(@vocabulary) }
 
   @vocabulary = @catalog.vocabulary()
 }

@@ -97,6 +97,7 @@ pub fn sweep_until_settled(edit session: Session, options: Options) -> List<Stan
       standings.push(sweep_term(edit session, term, options.batch))
     }
 
+    session.catch_up()
     for at, edit standing in standings {
       // No term comes twice, so counting this one leaves the earlier ones' counts the latest.
       invariant standings.size == terms.size
@@ -194,7 +195,7 @@ fn Standing.recheck(edit self, session: Session) {
     :retired | :unsettled(_) => return
     :needs_choices(usage) => (usage, true)
     :has_children(usage, children) =>
-      (usage, children == session.vocabulary.tree.live_children(@term))
+      (usage, Set.of(children) == Set.of(session.vocabulary.tree.live_children(@term)))
   }
 
   usage = session.catalog.usage(@term)
