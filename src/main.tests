@@ -60,6 +60,17 @@ test "plan shows the steps, and changes nothing" {
   })
 }
 
+test "plan warns of a term that's kept for an old term below it" {
+  with_catalog(() => {
+    Peers.terms["plates"] = term_of("plates<ships")
+    expect not run_command("plan revision.json").stdout.contains("keep")
+
+    Peers.put_object(object_of("dish", "plates", materials: "hout"))
+    expect run_command("plan revision.json").stdout
+      .contains("keep ships, unless these are moved: plates")
+  })
+}
+
 fn failed(exit_code: u8, message: Str) -> CommandResult {
   CommandResult { exit_code, stderr: "revise: {message}\n" }
 }
