@@ -672,8 +672,10 @@ fn expect_exact_result_of_quiet_run(draft: Draft) {
   reshaped = draft.reshaped(Peers.terms)
   tags = Peers.objects.map((_, object) => draft.tags_for(object))
   since = checkpoint()
+  forecast = run_command("plan revision.json")
   run = run_command("apply revision.json")
   expect_true_report(draft, run)
+  expect_true_forecast(draft, forecast, run)
 
   terms = reshaped else {
     expect run.exit_code == 2 and since.outgoing_calls("POST").is_empty()
@@ -683,6 +685,32 @@ fn expect_exact_result_of_quiet_run(draft: Draft) {
   expect run.exit_code != 2
   expect terms.all((id, term) => Peers.terms[id].parent == term.parent)
   expect Peers.objects.map((_, object) => Set.of(object.terms)) == tags
+}
+
+// With nobody editing, `apply` does what `plan` said it would.
+fn expect_true_forecast(draft: Draft, forecast: CommandResult, run: CommandResult) {
+  expect forecast.exit_code == if run.exit_code == 2 { 2 } else { 0 }
+  if run.exit_code == 2 { return }
+
+  for verb in ["create ", "put "] {
+    expect lines_starting(verb, forecast.stdout) == lines_starting(verb, run.stderr)
+  }
+
+  for id, _ in draft.old_terms() {
+    expect forecast.stdout.contains("keep {id},") == Peers.has_live_child(id)
+
+    line = lines_starting("retag {id}:", forecast.stdout)[0]
+    choices = listed_under(id, run).size
+    expect if choices == 0 {
+      not line.contains("curator")
+    } else {
+      line.ends_with(" {choices} for a curator")
+    }
+  }
+}
+
+fn lines_starting(prefix: Str, output: Str) -> List<Text> {
+  output.lines().filter(line => line.starts_with(prefix)).map(line => Text(line)).sorted()
 }
 
 // Rules 2 and 4. Each write is judged by the record that it replaced, with curators' edits so far.
