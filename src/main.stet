@@ -75,14 +75,15 @@ fn show_plan(revision: Revision, catalog: Catalog) -> Exit {
   plan = Plan(catalog.vocabulary().tree, revision)
   for step in plan.steps { reports.print(reports.step_line(step)) }
 
+  var in_use = Set<Text>()
   for term, fate in revision.old_terms {
     found = catalog.search(term, sweeps.default_batch_size)
     reports.print(reports.forecast_line(term, fate, catalog.usage(term).count, found))
+    if found.any(object => fate.decide(object) is :ask_curator(_)) { in_use.add(term) }
+  }
 
-    staying = plan.outcome.live_children(term).filter(child => not revision.old_terms.has(child))
-    if not staying.is_empty() {
-      reports.print("keep {term}, unless these are moved: {staying.join(", ")}")
-    }
+  for term, children in plan.staying_children(revision, in_use) {
+    reports.print("keep {term}, unless these are moved: {children.join(", ")}")
   }
 
   :done

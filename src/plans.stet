@@ -25,6 +25,25 @@ pub fn Plan.new(current: Tree, revision: Revision) -> Plan {
   plan
 }
 
+// Returns the old terms that will still have live children, with those children. `in_use` has the
+// old terms that will still have objects.
+pub fn Plan.staying_children(
+  self,
+  revision: Revision,
+  in_use: Set<Text>,
+) -> Map<Text, List<TermId>> {
+  var staying = Map<Text, List<TermId>>()
+  for term in revision.old_terms.keys().sorted_by(id => -@outcome.depth(id)) {
+    children = @outcome.live_children(term).filter(child => {
+      not revision.old_terms.has(child) or in_use.has(child) or staying.has(child)
+    })
+
+    if not children.is_empty() { staying[term] = children }
+  }
+
+  staying
+}
+
 pub spec fn creates(steps: [Step], id: TermId) -> Bool {
   any step in steps {
     step is :create(term) and term.id == id and not term.is_retired
