@@ -443,6 +443,17 @@ test "a title can't run in a spreadsheet or a terminal" {
   })
 }
 
+test "ids that a spreadsheet would read as numbers or dates are marked as text" {
+  with_catalog(() => {
+    id: Str = each("11E1", "1.10", "007", "3-4")
+    write_file("revision.json", demo_revision.replace(`"ships"`, "\"{id}\""))
+    Peers.terms[id] = term_of(id)
+    Peers.put_object(object_of(id, id, -50, 1900))
+    expect rows_of(run_command("apply revision.json"))[1]
+      == "'{id}||-50|1900||'{id}|its date range straddles the split|{ship_terms}"
+  })
+}
+
 test "the list is right even if one object takes another's place during a sweep" {
   with_catalog(() => {
     for id in ["a", "b"] { Peers.put_object(object_of(id, "ships")) }
