@@ -28,3 +28,4 @@
 - Which objects are listed is as of each term's last count, and every kept term is counted again at the end of a sweep. An object's details are as of the search, so one that's redated after that is still listed, and the next run retags it.
 - The vocabulary is read again at the end of each sweep, just before the closing counts. What a run says of the tree is as of then.
 - An object that's deleted before its batch is skipped. "Confirmed" leaves those out, and writes whose reply was lost.
+- In the list, a cell that a spreadsheet would run, or change as it would 1923-4 or 007, starts with `'`. Control characters, including line breaks, become U+FFFD.

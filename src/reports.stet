@@ -55,8 +55,18 @@ pub fn choices_csv(standings: [Standing], revision: Revision, revised: Tree) -> 
   claim csv.Writer.write_row.calls.size == 1 + standings.sum(standing => standing.choices.size)
   claim last csv.Writer.take_text(_) returned text and text == result
 
-  // A spreadsheet would take an inventory number such as 1923-4 for a date.
-  var sheet = csv.Writer.for_people(',', [:words, :words], line_ending: :lf)
+  // Only the years are numbers. A spreadsheet would take an id such as 1923-4 for a date.
+  formats: List<csv.ColumnFormat> = [
+    :words,
+    :words,
+    :general,
+    :general,
+    :words,
+    :words,
+    :words,
+    :words,
+  ]
+  var sheet = csv.Writer.for_people(',', formats, line_ending: :lf)
   sheet.write_row([
     "object", "title", "earliest", "latest", "materials", "term", "reason", "candidates",
   ])
