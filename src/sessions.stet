@@ -188,17 +188,29 @@ fn Session.take_planned_steps(edit self) {
   }
 }
 
+// Whether the parent is live in `current`, and putting the term there has given a Tree, which can't
+// have a cycle.
+spec fn is_safe_placement(current: Tree, id: Str, parent: TermId?) -> Bool {
+  (if parent is some(above) { current.is_live(above) } else { true })
+    and any Tree.apply(next, _) returned _ {
+      tree.parent_of(next.terms, id) == parent
+        and tree.differ_only_at(current.terms, next.terms, id)
+    }
+}
+
 // If the catalog refuses the step, the copy is ahead of it, and has to be read again.
 fn Session.take_step(edit self, step: Step) {
-  // **No step makes a term its own ancestor,** since the tree has accepted each one that's sent.
+  // **No step makes a term its own ancestor,** since the copy has accepted each one that's sent.
   claim before Catalog.create(_, based_on, term) {
-    based_on == old @vocabulary.version and step == :create(term) and Tree.apply(_, step) returned _
+    based_on == old @vocabulary.version
+      and step == :create(term)
+      and is_safe_placement(old @vocabulary.tree, term.id, term.parent)
   }
 
   claim before Catalog.move(_, based_on, id, parent) {
     based_on == old @vocabulary.version
       and step == :move(id, parent)
-      and Tree.apply(_, step) returned _
+      and is_safe_placement(old @vocabulary.tree, id, parent)
   }
 
   // The copy gets the step, and the version that the catalog gave for it.

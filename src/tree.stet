@@ -207,7 +207,7 @@ spec fn has_no_cycle(terms: Map<Text, Term>) -> Bool {
   every id: Text { not is_own_ancestor(terms, id) }
 }
 
-spec fn differ_only_at(before: Map<Text, Term>, after: Map<Text, Term>, moved: Str) -> Bool {
+pub spec fn differ_only_at(before: Map<Text, Term>, after: Map<Text, Term>, moved: Str) -> Bool {
   every id: Text { id == moved or parent_of(after, id) == parent_of(before, id) }
 }
 
