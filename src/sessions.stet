@@ -20,6 +20,14 @@ pub type Session {
 
 pub type Retirement = retired | in_use(Usage) | has_children(Usage, List<TermId>)
 
+pub spec fn Retirement.has_its_reason(self) -> Bool {
+  match self {
+    :retired => true
+    :in_use(usage) => usage.count > 0
+    :has_children(usage, children) => usage.count == 0 and not children.is_empty()
+  }
+}
+
 pub fn Session.new(catalog: Catalog, revision: Revision) -> Session {
   claim if succeeds {
     identical(result.revision, revision) and is_latest_read(result.vocabulary)
@@ -116,7 +124,7 @@ pub fn Session.retire_if_unused(edit self, id: Str) -> Retirement {
     (old @vocabulary.tree).is_retired(id) or catalogs.said_retired(id)
   }
 
-  claim if succeeds and result is :has_children(usage, _) { usage.count == 0 }
+  claim if succeeds { result.has_its_reason() }
 
   loop {
     return @try_to_retire(id) catch Conflict(_) {
@@ -134,7 +142,7 @@ fn Session.try_to_retire(edit self, id: Str) -> Retirement {
     (old @vocabulary.tree).is_retired(id) or catalogs.said_retired(id)
   }
 
-  claim if succeeds and result is :has_children(usage, _) { usage.count == 0 }
+  claim if succeeds { result.has_its_reason() }
 
   // **No live term is left under a retired one,** in the version that the request is based on.
   claim before Catalog.retire(_, based_on, retired, _) {

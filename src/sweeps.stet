@@ -42,6 +42,10 @@ pub type Standing {
 
   claim are_for_different_users(@choices, @term)
 
+  // A term waits for people only if there's something for them to do.
+  claim if @state is :has_children(_, children) { not children.is_empty() }
+  claim if @state is :needs_choices(_) { not @choices.is_empty() }
+
 spec fn are_for_different_users(choices: [Choice], term: Str) -> Bool {
   choices.all_distinct(choice => choice.object.id)
     and every choice in choices { choice.object.terms.any(tag => tag == term) }
