@@ -70,6 +70,16 @@ pub spec fn Standing.has_latest_usage(self) -> Bool {
   }
 }
 
+spec fn Standing.comes_from_a_sweep(self) -> Bool {
+  any sweep_term(_, _, _) returned swept { @is_same_or_unsettled(swept) }
+}
+
+spec fn Standing.is_same_or_unsettled(self, earlier: Standing) -> Bool {
+  @term == earlier.term
+    and identical(@choices, earlier.choices)
+    and (@state == earlier.state or @state is :unsettled(_))
+}
+
 pub fn sweep_until_settled(edit session: Session, options: Options) -> List<Standing> {
   proved require session.has_live_targets()
   claim if succeeds { result.size == old session.revision.old_terms.size }
@@ -87,29 +97,19 @@ pub fn sweep_until_settled(edit session: Session, options: Options) -> List<Stan
     every standing in result { standing.has_latest_usage() }
   }
 
+  // So what `sweep_term` claims of a term's choices holds of those that are listed.
+  claim if succeeds {
+    every standing in result { standing.comes_from_a_sweep() }
+  }
+
   var sweep = 1
   loop {
     invariant session.carries_on_from(old session)
 
     reports.tell("sweep {sweep}")
-    terms = session.old_terms_bottom_up()
-    var standings = List<Standing>()
-    for at, term in terms {
-      invariant standings.size == at and every i in 0..at { standings[i].term == terms[i] }
-      invariant every standing in standings { standing.is_retired_only_if_confirmed(old session) }
-
-      standings.push(sweep_term(edit session, term, options.batch))
-    }
-
+    var standings = sweep_terms(edit session, options.batch)
     session.catch_up()
-    for at, edit standing in standings {
-      // No term comes twice, so counting this one leaves the earlier ones' counts the latest.
-      invariant standings.size == terms.size
-        and every i in 0..terms.size { standings[i].term == terms[i] }
-      invariant every i in 0..at { standings[i].has_latest_usage() }
-
-      standing.recheck(session)
-    }
+    recheck_all(edit standings, session)
 
     if sweep >= options.sweeps or not standings.any(each => each.state is :unsettled(_)) {
       return standings
@@ -118,6 +118,39 @@ pub fn sweep_until_settled(edit session: Session, options: Options) -> List<Stan
     if tasks.sleep(options.pause) is not :woke { fail error.other("the run was canceled") }
     sweep += 1
   }
+}
+
+fn sweep_terms(edit session: Session, batch_size: BatchSize) -> List<Standing> {
+  proved require session.has_live_targets()
+  claim if succeeds { session.carries_on_from(old session) }
+  claim if succeeds { are_one_for_each(result, old session.revision.old_terms) }
+  claim if succeeds {
+    every standing in result { standing.is_retired_only_if_confirmed(old session) }
+  }
+
+  claim if succeeds {
+    every standing in result { standing.comes_from_a_sweep() }
+  }
+
+  terms = session.old_terms_bottom_up()
+  var standings = List<Standing>()
+  for at, term in terms {
+    invariant standings.size == at and every i in 0..at { standings[i].term == terms[i] }
+    invariant every standing in standings { standing.is_retired_only_if_confirmed(old session) }
+    invariant every standing in standings { standing.comes_from_a_sweep() }
+
+    standings.push(sweep_term(edit session, term, batch_size))
+  }
+
+  standings
+}
+
+spec fn are_one_for_each(standings: [Standing], old_terms: Map<Text, Fate>) -> Bool {
+  standings.size == old_terms.size
+    and standings.all_distinct(standing => standing.term)
+    and every id, _ in old_terms {
+      any standing in standings { standing.term == id }
+    }
 }
 
 fn sweep_term(edit session: Session, term: Str, batch_size: BatchSize) -> Standing {
@@ -187,11 +220,27 @@ fn retag_in_batches(edit session: Session, term: Str, found: [Object], batch_siz
   }
 }
 
+fn recheck_all(edit standings: List<Standing>, session: Session) {
+  // No term comes twice, so counting one leaves the earlier ones' counts the latest.
+  proved require standings.all_distinct(standing => standing.term)
+  claim if succeeds {
+    every standing in standings { standing.has_latest_usage() }
+  }
+
+  claim standings.size == old standings.size
+    and every i in 0..standings.size { standings[i].is_same_or_unsettled((old standings)[i]) }
+
+  for at, edit standing in standings {
+    invariant every i in 0..at { standings[i].has_latest_usage() }
+
+    standing.recheck(session)
+  }
+}
+
 // A sweep can be long. Curators go on using a term that was kept early in it, and the children that
 // it was kept for may have been moved or retired since.
 fn Standing.recheck(edit self, session: Session) {
-  claim @term == old @term and identical(@choices, old @choices)
-  claim @state == old @state or @state is :unsettled(_)
+  claim @is_same_or_unsettled(old self)
   claim if succeeds { @has_latest_usage() }
   claim every other: Text { other == @term or Catalog.usage(_, other) never called }
 
