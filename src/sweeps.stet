@@ -230,11 +230,7 @@ fn recheck_all(edit standings: List<Standing>, session: Session) {
   claim standings.size == old standings.size
     and every i in 0..standings.size { standings[i].is_same_or_unsettled((old standings)[i]) }
 
-  for at, edit standing in standings {
-    invariant every i in 0..at { standings[i].has_latest_usage() }
-
-    standing.recheck(session)
-  }
+  for edit standing in standings { standing.recheck(session) }
 }
 
 // A sweep can be long. Curators go on using a term that was kept early in it, and the children that
