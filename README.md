@@ -19,6 +19,8 @@ For a real catalog, set `CATALOG_URL` and `CATALOG_TOKEN`, and run the program b
 | 2 | A setting or the revision is invalid, or the revision doesn't fit the catalog as it now is |
 | 3 | Unfinished: the catalog failed, the sweeps ran out, or the list couldn't be written. Any list may be incomplete |
 
+A `plan` whose output can't be written ends with 101, or 141 for a closed pipe. Running out of memory gives 102.
+
 ## A revision
 It's a JSON object with up to four lists, as in [demo/revision.json](demo/revision.json).
 
@@ -48,7 +50,7 @@ The program checks each write against its own copy of the vocabulary, and sends 
 
 **Reporting**
 - `apply` exits with 0 only if the catalog has accepted each old term's retirement, or has listed it as retired.
-- If it exits with 0 or 1, the list was written. For each old term that's kept, the list has as many choices as the catalog's latest count. They're for different objects, which search gave with that term and which the revision can't decide, and the count's version was the same before that search. A retired term has no choices.
+- If it exits with 0 or 1, the list was written. For each old term that's kept, the list has as many choices as the catalog's latest count. They're for different objects, which search gave with that term and which the revision can't decide, and the count's version was the same before that search. A retired term has no choices, and a kept one has at least one choice or child to show for it.
 - The CSV has as many rows as there are choices, besides its heading.
 
 The proofs start at the revision as it was parsed and the replies as src/catalogs.stet returns them, and stop before it encodes a request. Those about writing say what's never sent, and not that anything is.
@@ -58,10 +60,11 @@ The proofs start at the revision as it was parsed and the replies as src/catalog
 - That the creations and moves are the revision's, and that a safe order for them is found.
 - The HTTP requests and replies, paging through search, and recovering from conflicts. So it's only tested that the copy matches the catalog in every respect.
 - What's in the list's cells, the messages, `plan`'s forecast, and the choice between exit codes 2 and 3.
+- That the children named for a kept term are its own.
 - That each sweep ends by reading the vocabulary again, and counts the kept terms after its last write.
 - That a run does all that it can, and that a second one finishes what the first left.
 
-The tests use a fake catalog with lagging search, lost and late replies, and two runs at once. One compares drawn revisions with a plain model, while curators tag, untag, redate and delete objects, change their materials, and add, move and retire terms. A script runs the built program over real HTTP, on up to 50,000 terms and 100,000 objects.
+The tests use a fake catalog with lagging search, lost and late replies, and two runs at once. One compares drawn revisions with a plain model, while curators tag, untag, redate and delete objects, change their materials, and add, move and retire terms. It also compares `plan` with what `apply` then does. A script runs the built program over real HTTP, on up to 50,000 terms and 100,000 objects.
 
 ## What's checked as it runs
 A revision whose periods overlap is refused as it's read, and so is a vocabulary that has a cycle. Each step is tried in the copy first, and the run stops if it would make a cycle or use a retired term.
