@@ -12,6 +12,10 @@ For a real catalog, set `CATALOG_URL` and `CATALOG_TOKEN`, and run the program b
 
 `plan` shows what would happen. `apply` does it, with progress on standard error and the curators' list, as CSV, on standard output. `apply --help` has its options. A curator chooses by replacing the old tag in the catalog. After that, or after any failure, run the same command again.
 
+**Curators should import the list** into a spreadsheet as UTF-8 with commas, and with the ids (the columns `object` and `term`) as text. It has no byte-order mark, so a spreadsheet that just opens it may garble "faïence", and take an id such as MAR-12 for a date.
+
+**The revision has the last word** over a curator's later change to a new or moved term. If a curator moves one, the next run puts it back. If a curator retires one, or relabels a new one, runs stop with 2. To let such a change stand, amend the revision first.
+
 | Exit code | Meaning |
 |-|-|
 | 0 | The plan was shown, or the revision is complete |
