@@ -1,5 +1,6 @@
 // These tests run the real main against a fake catalog, on a simulated network and clock.
 import csv
+import json
 import tasks
 import server/scenarios {
   CommandResult, Peers, checkpoint, peer_address, run_command, set_peer, write_file,
@@ -90,6 +91,29 @@ test "a revision that can't be used is refused" {
     cycle = "putting ships under harbours would make it its own ancestor"
     expect run_command("plan bad.json")
       == failed(2, "the revision doesn't fit the catalog: {cycle}")
+  })
+}
+
+// Returns a revision that creates the outline's terms, in its order.
+fn creating(outline: Str) -> Text {
+  json.object().put("create", terms_of(outline)).finish().replace(`,"retired":false`, "")
+}
+
+test "a cycle of new terms is named as a cycle, and a missing parent as missing" {
+  with_catalog(() => {
+    (outline, message) = each(
+      ("sail<sail", "putting sail under sail would make it its own ancestor"),
+      (
+        "yachts<sail sail<steam steam<sail",
+        "putting steam under sail would make it its own ancestor",
+      ),
+      ("yachts<sail sail<shps", "the catalog has no term shps"),
+    )
+    write_file("revision.json", creating(outline))
+    since = checkpoint()
+    expect run_command("{each("plan", "apply")} revision.json")
+      == failed(2, "the revision doesn't fit the catalog: {message}")
+    expect since.outgoing_calls("POST").is_empty()
   })
 }
 
