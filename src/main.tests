@@ -1,13 +1,12 @@
 // These tests run the real main against a fake catalog, on a simulated network and clock.
 import csv
-import json
 import tasks
 import server/scenarios {
   CommandResult, Peers, checkpoint, peer_address, run_command, set_peer, write_file,
 }
 import ./fake_catalog { FakeCatalog }
 import ./model { Action, Draft, Material, Museum, Year }
-import ./samples { object_of, term_of, terms_of }
+import ./samples { creating, object_of, term_of, terms_of }
 import ./tree { Term }
 import ./fates { Object }
 
@@ -94,11 +93,6 @@ test "a revision that can't be used is refused" {
   })
 }
 
-// Returns a revision that creates the outline's terms, in its order.
-fn creating(outline: Str) -> Text {
-  json.object().put("create", terms_of(outline)).finish().replace(`,"retired":false`, "")
-}
-
 test "a cycle of new terms is named as a cycle, and a missing parent as missing" {
   with_catalog(() => {
     (outline, message) = each(
@@ -109,7 +103,7 @@ test "a cycle of new terms is named as a cycle, and a missing parent as missing"
       ),
       ("yachts<sail sail<shps", "the catalog has no term shps"),
     )
-    write_file("revision.json", creating(outline))
+    write_file("revision.json", creating(terms_of(outline)))
     since = checkpoint()
     expect run_command("{each("plan", "apply")} revision.json")
       == failed(2, "the revision doesn't fit the catalog: {message}")

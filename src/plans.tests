@@ -1,6 +1,6 @@
 import json
 import ./revisions
-import ./samples { term_of, terms_of }
+import ./samples { creating, term_of, terms_of }
 import ./tree { Term }
 
 fn steps_for(outline: Str, revision: Str) -> List<Step> {
@@ -81,4 +81,41 @@ test "any tree can be rearranged into any other" (before: [Index; 6], after: [In
   var replayed = copy current
   for step in Plan(current, revision).steps { replayed.apply(step) }
   expect replayed.terms.values() == wanted
+}
+
+// Terms 0 to 3 are new, though an earlier run may have created some. The catalog has 4, and nobody
+// has 5.
+test "new terms are placed as the revision says, or refused for what's really wrong" (
+  parents: [Index?; 4],
+  are_created: [Bool; 4],
+) {
+  new_terms = [0, 1, 2, 3]
+  wanted = new_terms.map(i => term_at(i, parents[i]))
+  revision = revisions.parse(creating(wanted))
+  existing = new_terms.filter(i => are_created[i]) + [4]
+  current = Tree(existing.map(i => term_at(i, none)))
+
+  plan = Plan(current, revision) catch refusal {
+    if parents.has(5) {
+      expect refusal == :unknown("5")
+    } else {
+      cycle = new_terms.filter(i => is_on_cycle(i, parents)).map(i => wanted[i])
+      expect refusal is :own_ancestor(id, parent) and cycle.has(term_of("{id}<{parent}"))
+    }
+
+    return
+  }
+
+  expect wanted.all(term => plan.outcome.terms[term.id] == term)
+}
+
+fn is_on_cycle(start: Int, parents: [Index?]) -> Bool {
+  var ancestor = start
+  for _ in parents {
+    some(some(parent)) = parents.get(ancestor) else return false
+    if parent == start { return true }
+    ancestor = parent
+  }
+
+  false
 }

@@ -1,4 +1,5 @@
 // Short ways to write test data.
+import json
 import ./fates { Object }
 import ./tree { Term, TermId }
 
@@ -8,6 +9,11 @@ pub fn terms_of(outline: Str) -> List<Term> { outline.words().map(word => term_o
 pub fn term_of(word: Str) -> Term {
   (id, parent) = word.cut('<')
   Term { id, parent: parent.map(text => TermId(text)), nl: "{id} (nl)", en: "{id} (en)" }
+}
+
+// Returns a revision that creates these terms.
+pub fn creating(terms: List<Term>) -> Text {
+  json.object().put("create", terms).finish().replace(`,"retired":false`, "")
 }
 
 pub fn object_of(
