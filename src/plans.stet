@@ -1,7 +1,7 @@
 // Finds the steps that give the tree its revised shape. They come from comparing the revision with
 // the tree as it is now, so a run keeps no record of what it has done.
 import ./revisions { Move, Revision, is_target }
-import ./tree { Refusal, Step, TermId, Tree }
+import ./tree { Refusal, Step, Term, TermId, Tree }
 
 // `outcome` is the tree after the steps. They create and move terms, and retire none.
 pub data Plan { steps: List<Step>, outcome: Tree }
@@ -18,9 +18,11 @@ pub fn Plan.new(current: Tree, revision: Revision) -> Plan {
   }
 
   check_named_terms(current, revision)
+  creations = missing_terms(current, revision)
+  check_no_cycle(revision.new_terms)
 
   var plan = Plan { steps: [], outcome: current }
-  plan.add_in_safe_order(missing_terms(current, revision))
+  plan.add_in_safe_order(creations)
   plan.add_in_safe_order(needed_moves(plan.outcome, revision))
   plan
 }
@@ -71,6 +73,19 @@ fn check_named_terms(current: Tree, revision: Revision) {
   for id in revision.destinations() {
     if current.terms.has(id) or not new_ids.has(id) { _ = current.live_term(id) }
   }
+}
+
+// A term is created after its parent, so step by step a cycle would look like a missing parent.
+// Here the new terms have to form a tree by themselves, with any other parent left out.
+fn check_no_cycle(new_terms: [Term]) {
+  ids = Set.of(new_terms.map(term => term.id))
+  _ = Tree(new_terms.map(term => {
+    if term.parent is some(parent) and ids.has(parent) {
+      term
+    } else {
+      Term { ..term, parent: none }
+    }
+  }))
 }
 
 fn missing_terms(current: Tree, revision: Revision) -> List<Step> {
