@@ -13,6 +13,6 @@
     {"term": "plates", "by_material": [
       {"into": "metalware", "materials": ["tin", "zilver"]},
       {"into": "ceramics", "materials": ["faience", "porselein"]}
-    ]}
+    ], "ignore": ["verf"]}
   ]
 }

@@ -28,8 +28,11 @@ pub Period is Json {
 
 pub type Periods = List<Period> where are_apart(it), "has periods that overlap"
 
-// What becomes of an old term. Materials are looked up by `material_key`.
-pub type Fate = merge(TermId) | split_by_date(Periods) | split_by_material(Map<Text, TermId>)
+// Where each listed material leads, and those that play no part. Both go by `material_key`.
+pub data Materials { targets: Map<Text, TermId>, ignored: Set<Text> }
+
+// What becomes of an old term.
+pub type Fate = merge(TermId) | split_by_date(Periods) | split_by_material(Materials)
 
 pub table Doubt      | reason: Str {
   undated            | "it has no date"
@@ -48,7 +51,7 @@ pub spec fn Fate.has_target(self, id: TermId) -> Bool {
   match self {
     :merge(target) => target == id
     :split_by_date(periods) => any period in periods { period.into == id }
-    :split_by_material(targets) => any _, target in targets { target == id }
+    :split_by_material(materials) => any _, target in materials.targets { target == id }
   }
 }
 
@@ -59,7 +62,7 @@ pub fn Fate.targets(self) -> List<TermId> {
   match self {
     :merge(target) => [target]
     :split_by_date(periods) => Set.of(periods.map(period => period.into)).keys()
-    :split_by_material(targets) => Set.of(targets.values()).keys()
+    :split_by_material(materials) => Set.of(materials.targets.values()).keys()
   }
 }
 
@@ -92,17 +95,20 @@ pub fn Fate.decide(self, object: Object) -> Decision {
 
   // **No guesswork,** and no needless question. An object gets a term exactly when one of its
   // materials leads there, and none leads elsewhere.
-  claim if self is :split_by_material(targets) {
+  claim if self is :split_by_material(materials) {
     every target: TermId {
-      (result == :assign(target)) == leads_only_to(object, targets, target)
+      (result == :assign(target)) == leads_only_to(object, materials.targets, target)
     }
   }
 
   match self {
     :merge(target) => :assign(target)
     :split_by_date(periods) => decide_by_date(periods, object.earliest, object.latest)
-    :split_by_material(targets) => {
-      decide_by_material(targets, object.materials.map(material => material_key(material)))
+    :split_by_material(materials) => {
+      decide_by_material(
+        materials.targets,
+        object.materials.map(material => material_key(material)),
+      )
     }
   }
 }

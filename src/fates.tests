@@ -27,7 +27,8 @@ test ship_made {
 
 fn cup_of(materials: List<Text>) -> Decision {
   targets: List<(Text, TermId)> = [("zilver", "metal"), ("tin", "metal"), ("faïence", "ceramic")]
-  fate = Fate.split_by_material(Map.of_pairs(targets))
+  fate =
+    Fate.split_by_material(Materials { targets: Map.of_pairs(targets), ignored: Set.of(["verf"]) })
   fate.decide(Object { id: "1", version: 1, terms: [], earliest: none, latest: none, materials })
 }
 

@@ -93,6 +93,20 @@ test "a revision that can't be used is refused" {
   })
 }
 
+test "a faulty ignore is refused, even with no catalog" {
+  with_catalog(() => {
+    (from, to, reason) = each(
+      (`["verf"]`, `["verf", " Zilver"]`, "twice"),
+      (`["verf"]`, `["verf", "glazuur", "VERF "]`, "twice"),
+      (`["verf"]`, `["verf", " "]`, "blank"),
+      (`"by_date"`, `"ignore": ["verf"], "by_date"`, "ignore"),
+    )
+    write_file("revision.json", demo_revision.replace(from, to))
+    run = run_command("CATALOG_URL= {each("plan", "apply")} revision.json")
+    expect run.exit_code == 2 and run.stdout == "" and run.stderr.contains(reason)
+  })
+}
+
 test "a cycle of new terms is named as a cycle, and a missing parent as missing" {
   with_catalog(() => {
     (outline, message) = each(

@@ -1,7 +1,7 @@
 // Reads the editors' revision, and checks all that can be checked without the catalog.
 import json { Json }
 import unicode
-import ./fates { Fate, Periods }
+import ./fates { Fate, Materials, Periods }
 import ./tree { Term, TermId }
 
 pub type Revision {
@@ -33,7 +33,13 @@ data RevisionFile is Json {
 type Name = Text where not unicode.trim(it).is_empty(), "can't be blank"
 data NewTerm { id: TermId, parent: TermId?, nl: Name, en: Name }
 data Merge { term: TermId, into: TermId }
-data Split { term: TermId, by_date: Periods?, by_material: List<MaterialGroup>? }
+
+data Split {
+  term: TermId,
+  by_date: Periods?,
+  by_material: List<MaterialGroup>?,
+  ignore: List<Name>?,
+}
 
 data MaterialGroup { into: TermId, materials: List<Name> }
   where not materials.is_empty(), "lists no materials"
@@ -83,8 +89,11 @@ fn check_one_change_per_term(file: RevisionFile) {
 
 fn Split.fate(self) -> Fate {
   fate: Fate = match (@by_date, @by_material) {
+    (some(_), none) if @ignore is not none => {
+      fail Invalid { message: "the split of {@term} is by date, so it can't ignore materials" }
+    }
     (some(periods), none) => :split_by_date(periods)
-    (none, some(groups)) => :split_by_material(targets_by_material(@term, groups))
+    (none, some(groups)) => :split_by_material(materials_of(@term, groups, @ignore else []))
     else => fail Invalid { message: "the split of {@term} needs either by_date or by_material" }
   }
 
@@ -95,18 +104,18 @@ fn Split.fate(self) -> Fate {
   fate
 }
 
-fn targets_by_material(term: Str, groups: [MaterialGroup]) -> Map<Text, TermId> {
-  var targets = Map<Text, TermId>()
-  for group in groups {
-    for material in group.materials {
-      key = fates.material_key(material)
-      if targets.has(key) {
-        fail Invalid { message: "the split of {term} lists {material} twice" }
-      }
-
-      targets[key] = group.into
+fn materials_of(term: Str, groups: [MaterialGroup], ignore: [Name]) -> Materials {
+  var seen = Set<Text>()
+  for material in groups.flat_map(group => group.materials) + ignore {
+    if not seen.add(fates.material_key(material)) {
+      fail Invalid { message: "the split of {term} lists {material} twice" }
     }
   }
 
-  targets
+  var targets = Map<Text, TermId>()
+  for group in groups {
+    for material in group.materials { targets[fates.material_key(material)] = group.into }
+  }
+
+  Materials { targets, ignored: Set.of(ignore.map(material => fates.material_key(material))) }
 }

@@ -8,7 +8,7 @@ test "a revision with every kind of change" {
         {"term": "ships", "by_date": [{"into": "sail", "through": 9}, {"into": "steam", "from": 10}]},
         {"term": "plates", "by_material": [
           {"into": "metal", "materials": ["Tin", "zilver"]}, {"into": "wood", "materials": ["eik"]}
-        ]}
+        ], "ignore": [" Verf"]}
       ]
     }
     `)
@@ -17,7 +17,9 @@ test "a revision with every kind of change" {
   expect revision.moves
     == [Move { term: "sail", parent: "transport" }, Move { term: "ports", parent: none }]
   expect revision.old_terms.keys() == ["mugs", "ships", "plates"]
-  expect revision.old_terms["plates"] is :split_by_material(targets) and targets["tin"] == "metal"
+  expect revision.old_terms["plates"] is :split_by_material(materials)
+    and materials.targets["tin"] == "metal"
+    and materials.ignored.keys() == ["verf"]
   expect revision.destinations() == ["transport", "cups", "sail", "steam", "metal", "wood"]
 }
 
@@ -59,4 +61,25 @@ test "a split can't be ambiguous" {
 
   groups = `[{"into": "b", "materials": ["tin"]}, {"into": "c", "materials": ["Tin"]}]`
   expect split_problem(`"by_material": ` + groups) == "the split of a lists Tin twice"
+}
+
+fn ignore_problem(ignore: Str) -> Text? {
+  metal = `{"into": "b", "materials": ["tin", "zilver"]}`
+  ceramic = `{"into": "c", "materials": ["faïence", "porselein"]}`
+  split_problem("\"by_material\": [{metal}, {ceramic}], \"ignore\": {ignore}")
+}
+
+test ignore_problem {
+  `["verf", "glazuur"]`          => none
+  `[]`                           => none
+  `null`                         => none
+  `["verf", " Zilver"]`          => "the split of a lists  Zilver twice"
+  `["verf", "glazuur", "VERF "]` => "the split of a lists VERF  twice"
+  `["verf", " "]`                => `"split[0].ignore[1]": can't be blank`
+}
+
+test "a split by date can't ignore materials" {
+  periods = `[{"into": "sail", "through": 1849}, {"into": "steam", "from": 1850}]`
+  expect split_problem("\"by_date\": {periods}, \"ignore\": {each(`["verf"]`, `[]`)}")
+    == "the split of a is by date, so it can't ignore materials"
 }
