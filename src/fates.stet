@@ -41,11 +41,17 @@ pub table Doubt      | reason: Str {
   outside_periods    | "its date is in none of the periods"
   no_listed_material | "it has none of the listed materials"
   mixed_materials    | "its materials lead to different terms"
+  unlisted_material  | "it has a material that the split doesn't list"
 }
 
 pub type Decision = assign(TermId) | ask_curator(Doubt)
 
 pub fn material_key(material: Str) -> Text { unicode.name_key(material) }
+
+// Whether the editors have left out the material with this key. A blank is no material.
+fn Materials.leaves_out(self, key: Str) -> Bool {
+  not key.is_empty() and not @targets.has(key) and not @ignored.has(key)
+}
 
 pub spec fn Fate.has_target(self, id: TermId) -> Bool {
   match self {
@@ -94,10 +100,18 @@ pub fn Fate.decide(self, object: Object) -> Decision {
   }
 
   // **No guesswork,** and no needless question. An object gets a term exactly when one of its
-  // materials leads there, and none leads elsewhere.
+  // materials leads there, and each of the others does too, or plays no part.
   claim if self is :split_by_material(materials) {
     every target: TermId {
-      (result == :assign(target)) == leads_only_to(object, materials.targets, target)
+      (result == :assign(target)) == leads_only_to(object, materials, target)
+    }
+  }
+
+  // No object is assigned while it has a material that the editors never thought of.
+  claim if self is :split_by_material(materials) and result is :assign(_) {
+    every material in object.materials {
+      key = material_key(material)
+      key == "" or materials.targets.has(key) or materials.ignored.has(key)
     }
   }
 
@@ -105,10 +119,7 @@ pub fn Fate.decide(self, object: Object) -> Decision {
     :merge(target) => :assign(target)
     :split_by_date(periods) => decide_by_date(periods, object.earliest, object.latest)
     :split_by_material(materials) => {
-      decide_by_material(
-        materials.targets,
-        object.materials.map(material => material_key(material)),
-      )
+      decide_by_material(materials, object.materials.map(material => material_key(material)))
     }
   }
 }
@@ -124,15 +135,15 @@ fn decide_by_date(periods: Periods, earliest: Int?, latest: Int?) -> Decision {
   :ask_curator(if is_partly_covered { :straddles } else { :outside_periods })
 }
 
-// Materials that the split doesn't list play no part.
-fn decide_by_material(targets: Map<Text, TermId>, materials: [Text]) -> Decision {
-  listed = materials.first_where(material => targets.has(material))
+fn decide_by_material(materials: Materials, keys: [Text]) -> Decision {
+  listed = keys.first_where(key => materials.targets.has(key))
     else return :ask_curator(:no_listed_material)
-  chosen = targets[listed]
-  if materials.any(material => targets.get(material) is some(other) and other != chosen) {
+  chosen = materials.targets[listed]
+  if keys.any(key => materials.targets.get(key) is some(other) and other != chosen) {
     return :ask_curator(:mixed_materials)
   }
 
+  if keys.any(key => materials.leaves_out(key)) { return :ask_curator(:unlisted_material) }
   :assign(chosen)
 }
 
@@ -153,10 +164,14 @@ spec fn lies_within(object: Object, period: Period) -> Bool {
     and (period.last is none or (object.latest is some(high) and spans(none, period.last, high)))
 }
 
-spec fn leads_only_to(object: Object, targets: Map<Text, TermId>, target: TermId) -> Bool {
-  (any material in object.materials { targets.has(material_key(material)) })
+spec fn leads_only_to(object: Object, materials: Materials, target: TermId) -> Bool {
+  (any material in object.materials { materials.targets.has(material_key(material)) })
     and every material in object.materials {
-      if targets.get(material_key(material)) is some(listed) { listed == target }
+      key = material_key(material)
+      match materials.targets.get(key) {
+        some(listed) => listed == target
+        none => key == "" or materials.ignored.has(key)
+      }
     }
 }
 

@@ -33,10 +33,15 @@ fn cup_of(materials: List<Text>) -> Decision {
 }
 
 test cup_of {
-  ["zilver", "tin"]   => :assign("metal")
-  ["verf", "tin"]     => :assign("metal")
-  [" FAI\u{308}ENCE"] => :assign("ceramic")
-  ["Tin", "faïence"]  => :ask_curator(:mixed_materials)
-  ["hout"]            => :ask_curator(:no_listed_material)
-  []                  => :ask_curator(:no_listed_material)
+  ["zilver", "tin"]          => :assign("metal")
+  ["verf", "tin"]            => :assign("metal")
+  [" FAI\u{308}ENCE"]        => :assign("ceramic")
+  ["Tin", "faïence"]         => :ask_curator(:mixed_materials)
+  ["tin", "", "\u{a0}\t"]    => :assign("metal")
+  ["aardewerk", "zilver"]    => :ask_curator(:unlisted_material)
+  ["tin", "faience"]         => :ask_curator(:unlisted_material)
+  ["hout", "tin", "faïence"] => :ask_curator(:mixed_materials)
+  ["verf", " "]              => :ask_curator(:no_listed_material)
+  ["hout"]                   => :ask_curator(:no_listed_material)
+  []                         => :ask_curator(:no_listed_material)
 }

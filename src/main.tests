@@ -545,6 +545,64 @@ test "an object that has lost the term can't stand in for one that search misses
   })
 }
 
+// ## Materials that the editors didn't foresee
+
+const plates_revision = `
+  {"split": [{"term": "plates", "ignore": ["verf"], "by_material": [
+    {"into": "metalware", "materials": ["tin", "zilver"]},
+    {"into": "ceramics", "materials": ["faïence", "porselein"]}
+  ]}]}
+  `
+
+fn add_plate(id: Str, materials: List<Text>) {
+  Peers.put_object(Object { ..object_of(id, "plates"), materials })
+}
+
+fn reasons_of(run: CommandResult) -> List<Text> {
+  rows = rows_of(run)[1..].map(row => row.split('|').map(cell => Text(cell)))
+  rows.map(cells => "{cells[0]}: {cells[6]}")
+}
+
+test "a curator is asked about an unlisted material, until editors list or ignore it" {
+  with_catalog(() => {
+    add_plate("a", ["aardewerk", "zilver"])
+    add_plate("b", ["faience", "tin"])
+    add_plate("c", ["tin", " VERF "])
+    add_plate("d", ["verf"])
+    add_plate("e", ["porselein", "zilver", "aardewerk", "Aardewerk"])
+    add_plate("f", ["porselein", " "])
+    add_plate("g", ["hout"])
+    add_plate("h", ["Aardewerk", "faïence"])
+
+    write_file("revision.json", plates_revision)
+    first = run_command("apply revision.json")
+    expect first.exit_code == 1 and Peers.is_live("plates")
+    expect tags_of("c") == "metalware" and tags_of("f") == "ceramics"
+    expect reasons_of(first) == [
+      "a: it has a material that the split doesn't list",
+      "b: it has a material that the split doesn't list",
+      "d: it has none of the listed materials",
+      "e: its materials lead to different terms",
+      "g: it has none of the listed materials",
+      "h: it has a material that the split doesn't list",
+    ]
+
+    amended = plates_revision
+      .replace(`"porselein"`, `"porselein", "aardewerk", "faience"`)
+      .replace(`"verf"`, `"verf", "hout"`)
+    write_file("revision.json", amended)
+    second = run_command("apply revision.json")
+    expect second.exit_code == 1 and tags_of("h") == "ceramics"
+    expect reasons_of(second) == [
+      "a: its materials lead to different terms",
+      "b: its materials lead to different terms",
+      "d: it has none of the listed materials",
+      "e: its materials lead to different terms",
+      "g: it has none of the listed materials",
+    ]
+  })
+}
+
 // ## Failures, and several at work at once
 
 fn add_collection() {
@@ -609,6 +667,7 @@ fn expected_tag(piece: Piece, tag: Str) -> Text {
   is_metal = piece.materials.has(:tin) or piece.materials.has(:zilver)
   is_ceramic = piece.materials.has(:faience)
   match tag {
+    "plates" if piece.materials.has(:hout) => tag
     "mugs" => "cups"
     "ships" if low <= high <= 1849 => "sail"
     "ships" if 1850 <= low <= high => "steam"
@@ -623,8 +682,8 @@ test "matches a plain model, while curators add tags" (pieces: [Piece; 4]) {
   with_catalog(() => {
     for i, piece in pieces {
       tags = piece.tags.map(tag => tag.name).join(" ")
-      materials = piece.materials.map(material => material.name).join(" ")
-      Peers.put_object(object_of("{i}", tags, piece.earliest, piece.latest, materials))
+      materials = piece.materials.map(material => material.spelling())
+      Peers.put_object(Object { ..object_of("{i}", tags, piece.earliest, piece.latest), materials })
       for (route, tag) in piece.late_tags.filter_map(late => late) {
         Peers.edits.push((route.name, :tag("{i}", tag.name)))
       }

@@ -19,10 +19,15 @@ type AnyTerm = Int where 0 <= it <= 8
 type ObjectId = Int where 0 <= it <= 3
 
 pub type Year = Int where 1848 <= it <= 1851
-pub type Material = tin | zilver | faience | hout
+pub type Material = tin | zilver | faience | hout | verf | blank
 
 data Targets { first: Target, second: Target } where first != second
-type Change = merge(Target) | by_date(Targets, has_gap: Bool) | by_material(Targets) | keep
+
+type Change =
+  | merge(Target)
+  | by_date(Targets, has_gap: Bool)
+  | by_material(Targets, ignores_paint: Bool)
+  | keep
 
 pub data Draft { changes: [Change; 3], moves: [(Stable, Target?)?; 2], new_parents: [Stable?; 2] }
 
@@ -37,6 +42,10 @@ pub type Action =
   | delete(ObjectId)
   | put_term(AnyTerm, parent: AnyTerm?)
   | retire(AnyTerm)
+
+pub fn Material.spelling(self) -> Text {
+  if self is :blank { " " } else { @name }
+}
 
 fn id_of(index: Int) -> TermId { "t{index}" }
 
@@ -55,8 +64,8 @@ pub fn Museum.objects(self) -> List<Object> {
   List.filled_by(@pieces.size, index => {
     piece = @pieces[index]
     tags = Set.of([id_of(piece.tags.0), id_of(piece.tags.1)]).keys().join(" ")
-    materials = piece.materials.map(material => material.name).join(" ")
-    object_of("{index}", tags, piece.earliest, piece.latest, materials)
+    materials = piece.materials.map(material => material.spelling())
+    Object { ..object_of("{index}", tags, piece.earliest, piece.latest), materials }
   })
 }
 
@@ -65,7 +74,7 @@ pub fn Action.as_edit(self) -> Edit {
     :tag(object, term) => :tag("{object}", id_of(term))
     :untag(object, term) => :untag("{object}", id_of(term))
     :redate(object, earliest, latest) => :redate("{object}", earliest, latest)
-    :set_material(object, material) => :set_material("{object}", material.name)
+    :set_material(object, material) => :set_material("{object}", material.spelling())
     :delete(object) => :delete("{object}")
     :put_term(term, parent) => :put_term(term_at(term, parent))
     :retire(term) => :retire(id_of(term))
@@ -99,7 +108,8 @@ pub fn Draft.file(self) -> Text {
     match change {
       :merge(target) => merges.push(start + into(target) + "}")
       :by_date(targets, has_gap) => splits.push(start + periods(targets, has_gap) + "}")
-      :by_material(targets) => splits.push(start + material_groups(targets) + "}")
+      :by_material(targets, ignores_paint) =>
+        splits.push(start + material_groups(targets, ignores_paint) + "}")
       :keep => {}
     }
   }
@@ -121,15 +131,15 @@ fn periods(targets: Targets, has_gap: Bool) -> Text {
   "\"by_date\": [{early}, {late}]"
 }
 
-fn material_groups(targets: Targets) -> Text {
+fn material_groups(targets: Targets, ignores_paint: Bool) -> Text {
   metal = `{"materials": ["tin", "zilver"], ` + into(targets.first) + "}"
   ceramic = `{"materials": ["faience"], ` + into(targets.second) + "}"
-  "\"by_material\": [{metal}, {ceramic}]"
+  "\"by_material\": [{metal}, {ceramic}]" + if ignores_paint { `, "ignore": ["verf"]` } else { "" }
 }
 
 // ## What should come of it
 
-// Returns where each year or listed material that the object may have would send it.
+// Returns where each year or material that the object may have would send it, if anywhere.
 fn Change.outcomes(self, object: Object) -> List<Target?> {
   var outcomes = List<Target?>()
   match self {
@@ -139,9 +149,14 @@ fn Change.outcomes(self, object: Object) -> List<Target?> {
       target: Target = if year <= 1849 { targets.first } else { targets.second }
       outcomes.push(if has_gap and year == 1850 { none } else { target })
     }
-    :by_material(targets) => for material in object.materials {
-      if material is "tin" | "zilver" { outcomes.push(targets.first) }
-      if material is "faience" { outcomes.push(targets.second) }
+    :by_material(targets, ignores_paint) => for material in object.materials {
+      match material {
+        "tin" | "zilver" => outcomes.push(targets.first)
+        "faience" => outcomes.push(targets.second)
+        "verf" if ignores_paint => {}
+        " " => {}
+        else => outcomes.push(none)
+      }
     }
     :keep => {}
   }
@@ -197,7 +212,7 @@ fn Draft.terms_that_must_be_live(self) -> List<TermId> {
   for change in @changes {
     match change {
       :merge(target) => ids.push(id_of(target))
-      :by_date(targets, _) | :by_material(targets) => {
+      :by_date(targets, _) | :by_material(targets, _) => {
         ids.append([id_of(targets.first), id_of(targets.second)])
       }
       :keep => {}
