@@ -124,6 +124,13 @@ pub fn Fate.decide(self, object: Object) -> Decision {
   }
 }
 
+// Returns the keys of the object's materials that a split by material leaves out.
+pub fn Fate.unlisted_materials(self, object: Object) -> Set<Text> {
+  :split_by_material(materials) = self else return Set()
+  keys = object.materials.map(material => material_key(material))
+  Set.of(keys.filter(key => materials.leaves_out(key)))
+}
+
 fn decide_by_date(periods: Periods, earliest: Int?, latest: Int?) -> Decision {
   if earliest is none and latest is none { return :ask_curator(:undated) }
   if is_before(latest, earliest) { return :ask_curator(:reversed_dates) }

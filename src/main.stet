@@ -79,6 +79,7 @@ fn show_plan(revision: Revision, catalog: Catalog) -> Exit {
   for term, fate in revision.old_terms {
     found = catalog.search(term, sweeps.default_batch_size)
     reports.print(reports.forecast_line(term, fate, catalog.usage(term).count, found))
+    if reports.unlisted_line(term, fate, found) is some(line) { reports.print(line) }
     if found.any(object => fate.decide(object) is :ask_curator(_)) { in_use.add(term) }
   }
 

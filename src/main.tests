@@ -575,6 +575,14 @@ test "a curator is asked about an unlisted material, until editors list or ignor
     add_plate("h", ["Aardewerk", "faïence"])
 
     write_file("revision.json", plates_revision)
+    expect run_command("plan revision.json") == CommandResult {
+      stdout: """
+        retag plates: 1 to metalware, 1 to ceramics, 6 for a curator
+        unlisted in plates: aardewerk (3); faience (1); hout (1)
+
+        """,
+    }
+
     first = run_command("apply revision.json")
     expect first.exit_code == 1 and Peers.is_live("plates")
     expect tags_of("c") == "metalware" and tags_of("f") == "ceramics"
@@ -591,6 +599,9 @@ test "a curator is asked about an unlisted material, until editors list or ignor
       .replace(`"porselein"`, `"porselein", "aardewerk", "faience"`)
       .replace(`"verf"`, `"verf", "hout"`)
     write_file("revision.json", amended)
+    expect run_command("plan revision.json")
+      == CommandResult { stdout: "retag plates: 0 to metalware, 1 to ceramics, 5 for a curator\n" }
+
     second = run_command("apply revision.json")
     expect second.exit_code == 1 and tags_of("h") == "ceramics"
     expect reasons_of(second) == [
@@ -599,6 +610,17 @@ test "a curator is asked about an unlisted material, until editors list or ignor
       "d: it has none of the listed materials",
       "e: its materials lead to different terms",
       "g: it has none of the listed materials",
+    ]
+  })
+}
+
+test "plan gives unlisted materials as they're matched, by count and then by code point" {
+  with_catalog(() => {
+    add_plate("a", ["Émail", "\u{1f332}", "\u{fffc}", "zink", " ZINK"])
+    add_plate("b", ["E\u{301}MAIL", "zink", "been\nivoor", "", "Verf"])
+    write_file("revision.json", plates_revision)
+    expect run_command("plan revision.json").stdout.lines()[1..] == [
+      "unlisted in plates: zink (2); émail (2); been\u{fffd}ivoor (1); \u{fffc} (1); \u{1f332} (1)",
     ]
   })
 }
@@ -775,6 +797,7 @@ fn expect_exact_result_of_quiet_run(draft: Draft) {
   tags = Peers.objects.map((_, object) => draft.tags_for(object))
   since = checkpoint()
   forecast = run_command("plan revision.json")
+  if forecast.exit_code == 0 { expect_unlisted_lines(draft, forecast) }
   run = run_command("apply revision.json")
   expect_true_report(draft, run)
   expect_true_forecast(draft, forecast, run)
@@ -787,6 +810,19 @@ fn expect_exact_result_of_quiet_run(draft: Draft) {
   expect run.exit_code != 2
   expect terms.all((id, term) => Peers.terms[id].parent == term.parent)
   expect Peers.objects.map((_, object) => Set.of(object.terms)) == tags
+}
+
+// Each comes right after its term's retag line, and there are no others.
+fn expect_unlisted_lines(draft: Draft, forecast: CommandResult) {
+  lines = forecast.stdout.lines()
+  var expected = List<Text>()
+  for id, _ in draft.old_terms() {
+    line = draft.unlisted_line(id, Peers.users_of(id)) else continue
+    expect lines.find(line) is some(at) and lines[at - 1].starts_with("retag {id}:")
+    expected.push(line)
+  }
+
+  expect lines_starting("unlisted", forecast.stdout) == expected
 }
 
 // With nobody editing, `apply` does what `plan` said it would.

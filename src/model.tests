@@ -175,6 +175,22 @@ pub fn Draft.tags_for(self, object: Object) -> Set<TermId> {
   }))
 }
 
+// Returns the line in which `plan` names the materials that the term's split leaves out.
+pub fn Draft.unlisted_line(self, id: Str, users: [Object]) -> Text? {
+  :by_material(_, ignores_paint) = @old_terms()[id] else return none
+  unlisted: List<Text> = if ignores_paint { ["hout"] } else { ["hout", "verf"] }
+  var parts = List<Text>()
+  for count in reverse 1..=users.size {
+    for material in unlisted {
+      if users.count(user => user.materials.has(material)) == count {
+        parts.push("{material} ({count})")
+      }
+    }
+  }
+
+  if parts.is_empty() { none } else { "unlisted in {id}: {parts.join("; ")}" }
+}
+
 pub fn Draft.parent_for(self, term: Term) -> TermId? {
   if @placed_terms().first_where(each => each.id == term.id) is some(placed) {
     return placed.parent

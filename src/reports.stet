@@ -48,6 +48,19 @@ pub fn forecast_line(term: Str, fate: Fate, count: Size, found: [Object]) -> Tex
   "retag {term}: {parts.join(", ")}"
 }
 
+// Says which materials a split leaves out, and how many of the objects have each.
+pub fn unlisted_line(term: Str, fate: Fate, found: [Object]) -> Text? {
+  var counts = Map<Text, Int>()
+  for object in found {
+    for material in fate.unlisted_materials(object) { counts.increment(material) }
+  }
+
+  if counts.is_empty() { return none }
+  materials = counts.keys().sorted_by(material => (-counts[material], material))
+  parts = materials.map(material => "{material} ({counts[material]})")
+  "unlisted in {term}: {parts.join("; ")}"
+}
+
 fn objects(count: Int) -> Text { count.with_noun("object", "objects") }
 
 // Returns a spreadsheet with a row for each choice that a curator has to make.
