@@ -86,8 +86,30 @@ def test_large_museum(term_count=50_000, merge_count=500, object_count=100_000):
     assert retired_terms(catalog) == {"mugs", *merged}
 
 
+def test_many_unlisted_materials(object_count=100_000):
+    catalog = small_museum()
+    for i in range(object_count):
+        others = ["Aardewerk", f"hout {i}"] if i % 2 else ["verf", " "]
+        catalog.add_object(f"N{i}", "Bord", ["plates"], materials=["tin", *others])
+    doubtful = range(1, object_count, 2)
+
+    command = [os.environ["PROGRAM"], "plan", DEMO / "revision.json"]
+    run = run_against(catalog, command, capture_output=True, encoding="utf-8", timeout=300)
+    assert run.returncode == 0, (run.returncode, run.stderr[-2000:])
+    half, woods = len(doubtful), sorted(f"hout {i}" for i in doubtful)
+    assert run.stdout.splitlines()[-2:] == [
+        f"retag plates: {half} to metalware, 1 to ceramics, {half + 1} for a curator",
+        f"unlisted in plates: aardewerk ({half}); " + "; ".join(f"{wood} (1)" for wood in woods),
+    ]
+
+    listed = apply(catalog, DEMO / "revision.json", 1)
+    assert listed == ["NG-3", "BK-3", *(f"N{i}" for i in doubtful)]
+    assert list(catalog.users["metalware"]) == [f"N{i}" for i in range(0, object_count, 2)]
+
+
 if __name__ == "__main__":
     test_demo()
     test_lagging_search()
     test_deletion_before_a_batch()
     test_large_museum()
+    test_many_unlisted_materials()
