@@ -1,7 +1,7 @@
 # Notes
 
 ## Open questions
-None.
+- **Should a refused move always name a term on the cycle?** Moves have to do just what they did, so the message names the first move that can't be made, which may only be waiting for another. With harbours under ships under transport, moving transport under ships and ships under harbours is refused for transport, though the cycle is ships and harbours. Naming the cycle would change only the message.
 
 ## Rules that must always hold
 1. A term is retired only when exactly zero objects use it.
@@ -29,6 +29,7 @@ Rules 1, 3 and 4 rest on the catalog's exact counts and its refusal of out-of-da
 - A merged term's children follow it, unless the revision moves them. To merge a term into one below it, the revision has to move that one out.
 - A split term's children stay unless the revision moves them, and keep it from being retired.
 - A new term whose id exists counts as created if both labels match. Otherwise the revision is refused.
+- A cycle of new terms is refused with a move's message, which names a term on the cycle and its parent in the revision. A parent that neither the catalog nor the revision has is reported first, as missing.
 - The revision has the last word over a curator's later change to a new or moved term, since a run keeps no record of earlier ones.
 - The whole plan is checked before the first write, and again after each conflict and each sweep. If a curator's edit has made it impossible, the run stops with 2 and no list, and what's done stays done.
 - A call gets four tries of 30 seconds each, and a run gives up after 20 conflicts in a row. It also stops, with 3, if the reply to an accepted write is cut off.

@@ -33,16 +33,23 @@ It's a JSON object with up to four lists, as in [demo/revision.json](demo/revisi
 | `create` | `id`, the labels `nl` and `en`, and a `parent` unless it's at the top |
 | `move` | `term`, and its new `parent` unless it goes to the top |
 | `merge` | `term`, and the term that it goes `into` |
-| `split` | `term`, and either `by_date`, a list of `{into, from, through}`, or `by_material`, a list of `{into, materials}` |
+| `split` | `term`, and either `by_date`, a list of `{into, from, through}`, or `by_material`, a list of `{into, materials}`. Beside `by_material`, `ignore` may list materials that play no part |
 
-A period includes both of its years, and either may be left out. An object is assigned only if its whole date range is within one period, or if all its listed materials lead to one term. [NOTES.md](NOTES.md) has the finer rules.
+A period includes both of its years, and either may be left out. A split by date assigns an object only if its whole date range is within one period.
+
+A split by material assigns an object if it has a listed material, all its listed materials lead to one term, and each of its others is ignored or blank. Any other object goes to a curator. `plan` shows editors what they've left out, with the number of objects that have each material, so that they can list or ignore it:
+
+    retag plates: 1 to metalware, 1 to ceramics, 6 for a curator
+    unlisted in plates: aardewerk (3); faience (1); hout (1)
+
+[NOTES.md](NOTES.md) has the finer rules.
 
 ## What's proved
 The program checks each write against its own copy of the vocabulary, and sends that copy's version with it. So "in the copy" below means in the catalog too, as long as the catalog counts exactly and refuses out-of-date writes.
 
 **Deciding**
 - When a split by date assigns a term, every year in the object's range belongs to that term and to no other. An undated object or a reversed range is never assigned, and a range within one period always gets that period's term.
-- A split by material assigns a term exactly when one of the object's materials leads to it, and none leads elsewhere. A merge always assigns its term.
+- A split by material assigns a term exactly when one of the object's materials leads to it, none leads elsewhere, and each that isn't listed is ignored or blank. So it never assigns an object with a material that the editors left out. A merge always assigns its term.
 
 **Writing**
 - Each object in a batch is a record from the latest search, and carries that record's version. Its new tags are exactly its old ones, with each term that the revision decides replaced.
@@ -60,10 +67,10 @@ The program checks each write against its own copy of the vocabulary, and sends 
 The proofs start at the revision as it was parsed and the replies as src/catalogs.stet returns them, and stop before it encodes a request. Those about writing say what's never sent, and not that anything is.
 
 ## What's only tested
-- Reading the revision, and matching how materials are spelled.
+- Reading the revision, matching how materials are spelled, and telling which are blank.
 - That the creations and moves are the revision's, and that a safe order for them is found.
 - The HTTP requests and replies, paging through search, and recovering from conflicts. So it's only tested that the copy matches the catalog in every respect.
-- What's in the list's cells, the messages, `plan`'s forecast, and the choice between exit codes 2 and 3.
+- What's in the list's cells, including which reason is given, the messages, `plan`'s forecast and its unlisted materials, and the choice between exit codes 2 and 3.
 - That the children named for a kept term are its own.
 - That each sweep ends by reading the vocabulary again, and counts the kept terms after its last write.
 - That a run does all that it can, and that a second one finishes what the first left.
@@ -71,4 +78,4 @@ The proofs start at the revision as it was parsed and the replies as src/catalog
 The tests use a fake catalog with lagging search, lost and late replies, and two runs at once. One compares drawn revisions with a plain model, while curators tag, untag, redate and delete objects, change their materials, and add, move and retire terms. It also compares `plan` with what `apply` then does. A script runs the built program over real HTTP, on up to 50,000 terms and 100,000 objects.
 
 ## What's checked as it runs
-A revision whose periods overlap is refused as it's read, and so is a vocabulary that has a cycle. Each step is tried in the copy first, and the run stops if it would make a cycle or use a retired term.
+A revision whose periods overlap is refused as it's read, and so is a vocabulary that has a cycle. New terms that form a cycle are refused before the first write. Each step is tried in the copy first, and the run stops if it would make a cycle or use a retired term.
