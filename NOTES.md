@@ -1,19 +1,22 @@
 # Notes
 
 ## Open questions
-- **Should a refused move always name a term on the cycle?** Moves have to do just what they did, so the message names the first move that can't be made, which may only be waiting for another. With harbours under ships under transport, moving transport under ships and ships under harbours is refused for transport, though the cycle is ships and harbours. Naming the cycle would change only the message.
+- **Should the list be able to choose a term whose id has a semicolon, or a space at either end?** The ticket splits a choice at semicolons and trims each id, so such a term can't be written there, and has to be given in the catalog. Refusing such a split would change what runs without `--choices` do.
 
 ## Rules that must always hold
 1. A term is retired only when exactly zero objects use it.
 2. An object whose date range straddles a split is never assigned by guesswork. Nor is one that's undated, or whose materials point two ways.
 3. No step makes a term its own ancestor.
-4. No curator's edit of an object is overwritten, and no object loses a subject: each tag stays, or becomes the term that replaces it.
+4. No curator's edit of an object is overwritten, and no object loses a subject: each tag stays, or becomes the terms that replace it.
 5. No live term is left under a retired one, and no object is given a retired term.
 6. A run that's stopped at any point can be run again, and it never reports unfinished work as finished.
 7. A split by material never assigns an object that has a material, other than a blank, which the editors neither listed nor ignored.
 8. No curator is asked about an object that its split decides, and `plan` forecasts what `apply` then does.
+9. A choice is never applied to an object that has changed since it was listed, nor to any other object or term than its row's.
+10. An object gets only terms that the revision decides or a curator chose.
+11. After exit 0 or 1, the list's versions count the run's own retags. So if nobody else has edited, every choice made on a fresh list can be used.
 
-Rules 1, 3 and 4 rest on the catalog's exact counts and its refusal of out-of-date writes. CATALOG.md is its API, and only src/catalogs.stet calls it.
+Rules 1, 3, 4 and 9 rest on the catalog's exact counts and its refusal of out-of-date writes. CATALOG.md is its API, and only src/catalogs.stet calls it.
 
 ## Other rules
 - A revision changes each term once, and nothing can go into or under a term that it retires. So merges can't be chained.
@@ -23,20 +26,28 @@ Rules 1, 3 and 4 rest on the catalog's exact counts and its refusal of out-of-da
 - A split by material assigns an object exactly when it has a listed material, all its listed materials lead to one term, and each of its others is ignored or blank.
 - Otherwise the reason is the first that fits: it has none of the listed materials, they lead to different terms, or it has a material that the split doesn't list.
 - A revision is invalid if `ignore` has a blank name, or is on a split by date, even as an empty list. A null counts as left out. A split can name a material only once, whether to list or to ignore it.
-- `plan`'s `unlisted in` line counts each found object once for each such material, whatever its reason for going to a curator. Materials are in the form by which they're matched, with the most frequent first and ties by code point.
-- A split ignores an object's other tags, so a curator has to remove the old tag as well as add the new one.
+- `plan`'s `unlisted in` line counts each found object once for each such material, whatever its reason for going to a curator, and even if it has a current choice. Materials are in the form by which they're matched, with the most frequent first and ties by code point.
+- A split ignores an object's other tags, so a curator who chooses in the catalog has to remove the old tag as well as add the new one.
 - An object's decidable tags are replaced even if another waits for a curator.
 - A merged term's children follow it, unless the revision moves them. To merge a term into one below it, the revision has to move that one out.
 - A split term's children stay unless the revision moves them, and keep it from being retired.
 - A new term whose id exists counts as created if both labels match. Otherwise the revision is refused.
 - A cycle of new terms is refused with a move's message, which names a term on the cycle and its parent in the revision. A parent that neither the catalog nor the revision has is reported first, as missing.
+- A refused move's message names the first move that can't be made, which may only be waiting on a cycle that others make.
 - The revision has the last word over a curator's later change to a new or moved term, since a run keeps no record of earlier ones.
 - The whole plan is checked before the first write, and again after each conflict and each sweep. If a curator's edit has made it impossible, the run stops with 2 and no list, and what's done stays done.
 - A call gets four tries of 30 seconds each, and a run gives up after 20 conflicts in a row. It also stops, with 3, if the reply to an accepted write is cut off.
 - Replies have no size limit. A false, huge length can end the run for lack of memory, and it's safe to run again.
 - Which objects are listed is as of each term's last count, and every kept term is counted again at the end of a sweep. An object that's edited after its search may be listed with its old details until the next run.
 - A term's choices are final only after a sweep in which no object gained or lost it. So a split with both retags and choices needs at least two sweeps.
+- If a run retags an object that it also has to list, it reads that term again in the same sweep, for the new version. If its own retag outdates a row after that, the term takes another sweep.
 - The vocabulary is read again at the end of each sweep, just before the closing counts. What a run says of the tree is as of then.
 - An object that's deleted before its batch is skipped. "Confirmed" leaves those out, and writes whose reply was lost.
 - The list is UTF-8 with commas and no byte-order mark.
 - In the list, a cell that a spreadsheet would run, or change as it would 1923-4 or 007, starts with `'`. Control characters, including line breaks, become U+FFFD.
+- So that an id reads back exactly, one that starts with `'` gets a second, and a U+FFFD in it is followed by six hex digits for the character that it stands for. Reading an id also drops a `'` that the list put inside it, as in `a;'=b`.
+- A choices file's separator is the one that finds the four headings. They have to be spelled exactly, and each may come only once.
+- A cell that a short row leaves off is blank. A filled-in row is invalid if it has text beyond the last heading, which may be the rest of an unquoted `sail;steam`.
+- Spaces count in `object` and `term`, but not around a version, which is digits alone. An empty id in a choice, as in `sail;`, isn't a candidate.
+- When rows disagree, each of them is reported.
+- A choice is current if its object has the row's term and exactly the row's version. It then wins over the revision, and takes effect in one write with the object's other current choices and decidable tags.
