@@ -23,6 +23,8 @@ pub shared type FakeCatalog {
   version: Int = 1,
   lists_backward: Bool = false,
   pub objects: Map<Text, Object> = Map(),
+  // How much an object's version rises with each edit.
+  pub version_step: Int = 1,
   usage_versions: Map<Text, Int> = Map(),
   // Search doesn't find these objects.
   pub unindexed: List<Text> = [],
@@ -191,7 +193,7 @@ pub fn FakeCatalog.put_object(edit self, object: Object) {
     if had.has(term) != object.terms.has(term) { @usage_versions.increment(term) }
   }
 
-  @objects[object.id] = Object { ..object, version: object.version + 1 }
+  @objects[object.id] = Object { ..object, version: object.version + @version_step }
 }
 
 pub fn FakeCatalog.users_of(self, term: Str) -> List<Object> {

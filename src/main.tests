@@ -446,9 +446,9 @@ test "the objects that need a choice are listed, and each old term's state is gi
     run = run_command("apply revision.json")
     expect run.exit_code == 1
     expect rows_of(run) == [
-      "object|title|earliest|latest|materials|term|reason|candidates",
-      "{dish}|ships|its date range straddles the split|{ship_terms}",
-      "{dish}|plates|its materials lead to different terms|{plate_terms}",
+      "object|title|earliest|latest|materials|term|reason|candidates|version|choice",
+      "{dish}|ships|its date range straddles the split|{ship_terms}|1|",
+      "{dish}|plates|its materials lead to different terms|{plate_terms}|1|",
     ]
     expect run.stderr == """
       create sail (zeilschepen / sailing ships), under transport
@@ -471,7 +471,7 @@ test "a title can't run in a spreadsheet or a terminal" {
   with_catalog(() => {
     Peers.put_object(Object { ..object_of("x", "ships"), title: "=A1\u{1b}c" })
     expect rows_of(run_command("apply revision.json"))[1]
-      == "x|'=A1\u{fffd}c||||ships|it has no date|{ship_terms}"
+      == "x|'=A1\u{fffd}c||||ships|it has no date|{ship_terms}|1|"
   })
 }
 
@@ -482,7 +482,7 @@ test "ids that a spreadsheet would read as numbers or dates are marked as text" 
     Peers.terms[id] = term_of(id)
     Peers.put_object(object_of(id, id, -50, 1900))
     expect rows_of(run_command("apply revision.json"))[1]
-      == "'{id}||-50|1900||'{id}|its date range straddles the split|{ship_terms}"
+      == "'{id}||-50|1900||'{id}|its date range straddles the split|{ship_terms}|1|"
   })
 }
 
@@ -625,6 +625,49 @@ test "plan gives unlisted materials as they're matched, by count and then by cod
   })
 }
 
+// ## The curators' round trip
+
+// Returns each row's object, term and version.
+fn versions_of(run: CommandResult) -> List<Text> {
+  rows = rows_of(run)[1..].map(row => row.split('|').map(cell => Text(cell)))
+  rows.map(cells => "{cells[0]} {cells[5]} {cells[8]}")
+}
+
+test "a listed version counts the run's own retag, with no need for another sweep" {
+  with_catalog(() => {
+    // Each of these is swept after ships.
+    Peers.put_object(object_of("a", "ships {each("mugs", "plates")}", 1840, 1860, "tin"))
+    Peers.version_step = 10
+    run = run_command("apply revision.json --sweeps 1")
+    expect run.exit_code == 1 and versions_of(run) == ["a ships 11"]
+  })
+}
+
+test "a listed version counts a retag that was made for a later term" {
+  with_catalog(() => {
+    add_mugs(1)
+    Peers.put_object(object_of("a", "ships"))
+    Peers.put_object(object_of("b", "plates", materials: "tin"))
+
+    // By then ships has been swept, and plates hasn't.
+    Peers.edits = [("retag", :tag("a", "plates")), ("retire", :set_material("a", "tin"))]
+    if each(false, true) {
+      expect run_command("apply revision.json --sweeps 1").exit_code == 3
+    }
+
+    run = run_command("apply revision.json")
+    expect tags_of("a") == "ships metalware"
+    expect run.exit_code == 1 and versions_of(run) == ["a ships 4"]
+  })
+}
+
+test "a version that a spreadsheet would round is marked as text" {
+  with_catalog(() => {
+    Peers.put_object(Object { ..object_of("a", "ships"), version: 1_799_000_000_000 })
+    expect versions_of(run_command("apply revision.json")) == ["a ships '1799000000001"]
+  })
+}
+
 // ## Failures, and several at work at once
 
 fn add_collection() {
@@ -634,7 +677,7 @@ fn add_collection() {
 }
 
 fn expect_finished(run: CommandResult) {
-  expect run.exit_code == 1 and listed_objects(run) == ["clipper"]
+  expect run.exit_code == 1 and versions_of(run) == ["clipper ships 2"]
   expect Peers.objects.keys().map(id => tags_of(id))
     == ["cups", "cups", "sail cups", "ships metalware"]
   expect ["mugs", "plates", "ships"].map(id => Peers.is_live(id)) == [false, false, true]

@@ -68,7 +68,8 @@ pub fn choices_csv(standings: [Standing], revision: Revision, revised: Tree) -> 
   claim csv.Writer.write_row.calls.size == 1 + standings.sum(standing => standing.choices.size)
   claim last csv.Writer.take_text(_) returned text and text == result
 
-  // Only the years are numbers. A spreadsheet would take an id such as 1923-4 for a date.
+  // Only the years are numbers. A spreadsheet would take an id such as 1923-4 for a date, and round
+  // a long version.
   formats: List<csv.ColumnFormat> = [
     :words,
     :words,
@@ -78,10 +79,13 @@ pub fn choices_csv(standings: [Standing], revision: Revision, revised: Tree) -> 
     :words,
     :words,
     :words,
+    :words,
+    :words,
   ]
   var sheet = csv.Writer.for_people(',', formats, line_ending: :lf)
   sheet.write_row([
-    "object", "title", "earliest", "latest", "materials", "term", "reason", "candidates",
+    "object", "title", "earliest", "latest", "materials", "term", "reason", "candidates", "version",
+    "choice",
   ])
   for at, standing in standings {
     // The heading, and the rows of the earlier terms.
@@ -94,7 +98,8 @@ pub fn choices_csv(standings: [Standing], revision: Revision, revised: Tree) -> 
     for done, choice in standing.choices {
       invariant csv.Writer.write_row.calls.size == rows + done
 
-      cells = object_cells(choice.object) + [standing.term, Text(choice.doubt.reason), candidates]
+      cells = object_cells(choice.object)
+        + [standing.term, Text(choice.doubt.reason), candidates, "{choice.object.version}", ""]
       sheet.write_row(cells.map(cell => printf.replace_control_chars(cell)))
     }
   }

@@ -2,6 +2,7 @@
 // with that copy's version, so the catalog accepts it only while the check still holds.
 import error
 import ./catalogs { Catalog, Conflict, Usage, Vocabulary }
+import ./fates { Object }
 import ./plans { Plan }
 import ./reports
 import ./retags { Retag }
@@ -15,6 +16,8 @@ pub type Session {
   pub readonly revision: Revision,
   pub readonly vocabulary: Vocabulary,
   conflicts_in_a_row: Int = 0,
+  // For each object that has been in a batch, the latest version that a retag was based on.
+  retagged: Map<Text, Int> = Map(),
 }
   claim every method { identical(@revision, old @revision) }
 
@@ -95,6 +98,9 @@ pub fn Session.retag(edit self, batch: [Retag]) -> Size {
   claim if succeeds { @carries_on_from(old self) }
   claim before Catalog.retag(_, _, sent) { identical(sent, batch) }
 
+  // The catalog doesn't say which it accepted, and a reply may be lost, so they all count.
+  for retag in batch { @retagged[retag.id] = retag.version }
+
   loop {
     confirmed = @send_batch(batch) catch Conflict(_) {
       @reread_after_conflict()
@@ -105,6 +111,11 @@ pub fn Session.retag(edit self, batch: [Retag]) -> Size {
     @conflicts_in_a_row = 0
     return confirmed
   }
+}
+
+// Whether this record is from before one of the run's own retags of its object.
+pub fn Session.has_outdated(self, object: Object) -> Bool {
+  @retagged.get(object.id) is some(version) and object.version <= version
 }
 
 fn Session.send_batch(self, batch: [Retag]) -> Size {

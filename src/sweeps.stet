@@ -80,6 +80,11 @@ spec fn Standing.is_same_or_unsettled(self, earlier: Standing) -> Bool {
     and (@state == earlier.state or @state is :unsettled(_))
 }
 
+// Whether a list that's otherwise final has a version that the run itself has since replaced.
+fn Standing.lists_outdated_records(self, session: Session) -> Bool {
+  @state is :needs_choices(_) and @choices.any(choice => session.has_outdated(choice.object))
+}
+
 pub fn sweep_until_settled(edit session: Session, options: Options) -> List<Standing> {
   proved require session.has_live_targets()
   claim if succeeds { result.size == old session.revision.old_terms.size }
@@ -139,7 +144,14 @@ fn sweep_terms(edit session: Session, batch_size: BatchSize) -> List<Standing> {
     invariant every standing in standings { standing.is_retired_only_if_confirmed(old session) }
     invariant every standing in standings { standing.comes_from_a_sweep() }
 
-    standings.push(sweep_term(edit session, term, batch_size))
+    // An object that waits for a curator may have had another tag replaced. Only search can say
+    // what its version then became.
+    var standing = sweep_term(edit session, term, batch_size)
+    if standing.lists_outdated_records(session) {
+      standing = sweep_term(edit session, term, batch_size)
+    }
+
+    standings.push(standing)
   }
 
   standings
@@ -234,7 +246,8 @@ fn recheck_all(edit standings: List<Standing>, session: Session) {
 }
 
 // A sweep can be long. Curators go on using a term that was kept early in it, and the children that
-// it was kept for may have been moved or retired since.
+// it was kept for may have been moved or retired since. A later term's batch may also have had one
+// of its objects.
 fn Standing.recheck(edit self, session: Session) {
   claim @is_same_or_unsettled(old self)
   claim if succeeds { @has_latest_usage() }
@@ -248,7 +261,9 @@ fn Standing.recheck(edit self, session: Session) {
   }
 
   usage = session.catalog.usage(@term)
-  if usage != counted or not has_same_children { @state = :unsettled(usage.count) }
+  if usage != counted or not has_same_children or @lists_outdated_records(session) {
+    @state = :unsettled(usage.count)
+  }
 }
 
 spec fn are_doubtful(choices: [Choice], fate: Fate) -> Bool {
