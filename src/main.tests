@@ -486,6 +486,15 @@ test "ids that a spreadsheet would read as numbers or dates are marked as text" 
   })
 }
 
+test "an id that starts with an apostrophe gets a second one" {
+  with_catalog(() => {
+    write_file("revision.json", demo_revision.replace(`"ships"`, `"'t-schip"`))
+    Peers.terms["'t-schip"] = term_of("'t-schip")
+    Peers.put_object(object_of("'s-1", "'t-schip"))
+    expect versions_of(run_command("apply revision.json")) == ["''s-1 ''t-schip 1"]
+  })
+}
+
 test "the list is right even if one object takes another's place during a sweep" {
   with_catalog(() => {
     for id in ["a", "b"] { Peers.put_object(object_of(id, "ships")) }

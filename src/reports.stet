@@ -2,6 +2,7 @@
 import csv
 import io
 import printf
+import ./cells
 import ./fates { Fate, Object }
 import ./revisions { Revision }
 import ./sweeps { Standing }
@@ -98,9 +99,14 @@ pub fn choices_csv(standings: [Standing], revision: Revision, revised: Tree) -> 
     for done, choice in standing.choices {
       invariant csv.Writer.write_row.calls.size == rows + done
 
-      cells = object_cells(choice.object)
-        + [standing.term, Text(choice.doubt.reason), candidates, "{choice.object.version}", ""]
-      sheet.write_row(cells.map(cell => printf.replace_control_chars(cell)))
+      row = object_cells(choice.object) + [
+        cells.of_id(standing.term),
+        Text(choice.doubt.reason),
+        candidates,
+        "{choice.object.version}",
+        "",
+      ]
+      sheet.write_row(row.map(cell => printf.replace_control_chars(cell)))
     }
   }
 
@@ -109,7 +115,7 @@ pub fn choices_csv(standings: [Standing], revision: Revision, revised: Tree) -> 
 
 fn object_cells(object: Object) -> List<Text> {
   [
-    object.id,
+    cells.of_id(object.id),
     object.title else "",
     year_cell(object.earliest),
     year_cell(object.latest),

@@ -1,0 +1,49 @@
+// Puts ids in the list's cells so that they can be read back exactly. Otherwise a curator's choice
+// could be lost, or go to another object.
+import csv
+
+// Stands for a character that's unsafe to print. In an id, that character's code comes next.
+const stand_in = '\u{fffd}'
+const code_digits = 6
+
+// Returns the cell to give a `csv.Writer.for_people`, which may add marks of its own.
+pub fn of_id(id: Str) -> Text {
+  var cell = ""
+  for char in id.chars {
+    if char.is_unsafe_to_print() or char == stand_in {
+      cell.add("{stand_in}{Int(char).hex(code_digits)}")
+    } else {
+      cell.push_char(char)
+    }
+  }
+
+  if has_other_apostrophe(cell) { "'{cell}" } else { cell }
+}
+
+// Drops one leading ', and undoes whatever else the list did to the id.
+pub fn id_in(cell: Str) -> Text {
+  unmarked = csv.unescape_formula(cell)
+  text = if has_other_apostrophe(cell) { unmarked.trim_prefix("'") } else { unmarked[..] }
+  parts = text.split_text("{stand_in}")
+  var id = Text(parts[0])
+  for part in parts[1..] {
+    if coded_char(part) is some(char) {
+      id.add("{char}{part[code_digits..]}")
+    } else {
+      id.add("{stand_in}{part}")
+    }
+  }
+
+  id
+}
+
+// Whether the text starts with a ' that the CSV library doesn't take for its mark. It doubles and
+// drops the one in '007, but leaves the one in 's-Gravenhage alone.
+fn has_other_apostrophe(text: Str) -> Bool {
+  text.starts_with("'") and csv.unescape_formula(text).skip(0, "'") == text.skip(0, "'")
+}
+
+fn coded_char(text: Str) -> Char? {
+  digits = try text.slice(0, code_digits)
+  Char.of(try u32.of(try digits.parse_digits(16)))
+}
