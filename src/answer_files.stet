@@ -1,0 +1,161 @@
+// Reads the lists that curators have filled in, and checks them against the revision.
+import csv
+import unicode
+import ./answers { Answer, Answers, Chosen }
+import ./cells
+import ./fates { Fate }
+
+pub data Invalid { problems: List<Text> }
+
+const headings: List<Text> = ["object", "term", "version", "choice"]
+
+// A row whose choice isn't blank. `surplus` is its first text beyond the last heading.
+data Row { place: Text, object: Text, term: Text, version: Text, choice: Text, surplus: Text? }
+
+// Collects the files' rows, so that all that's wrong can be reported at once.
+pub type Reader { rows: List<Row> = [], problems: List<Text> = [] }
+
+pub fn Reader.new() -> Reader { Reader {} }
+
+pub fn Reader.add_problem(edit self, problem: Str) { @problems.push(problem) }
+
+pub fn Reader.add_file(edit self, name: Str, contents: [u8]) {
+  text = contents.utf8() else return @add_problem("{name}: it isn't UTF-8")
+  @add_rows(name, text) catch e { @add_problem("{name}: it isn't valid CSV: {e}") }
+}
+
+fn Reader.add_rows(edit self, name: Str, text: Str) {
+  var sheet = csv.reader(text, separator_of(text))
+  names = read_names(edit sheet)
+  columns = @find_columns(name, names) else return
+  while sheet.next() {
+    // A spreadsheet may leave off a row's last cells if they're empty.
+    [object, term, version, choice] = columns.map(at => Text(sheet.row.get(at) else ""))
+      else panic("there's a column for each heading")
+    if is_blank(unmarked(choice)) { continue }
+
+    @rows.push(Row {
+      place: "{name}, row {sheet.row_number}",
+      object: cells.id_in(object),
+      term: cells.id_in(term),
+      version: unmarked(version),
+      choice: unmarked(choice),
+      surplus: sheet.row[min(names.size, sheet.row.size)..].first_where(cell => not is_blank(cell)),
+    })
+  }
+}
+
+fn Reader.find_columns(edit self, name: Str, names: [Text]) -> List<Int>? {
+  var columns = List<Int>()
+  for heading in headings {
+    match names.find(heading) {
+      none => @add_problem("{name}: it has no column {quoted(heading)}")
+      some(at) if names[at + 1..].has(heading) => {
+        @add_problem("{name}: it has more than one column {quoted(heading)}")
+      }
+      some(at) => columns.push(at)
+    }
+  }
+
+  if columns.size == headings.size { columns } else { none }
+}
+
+// Both separators are common within cells, so only the headings can tell.
+fn separator_of(text: Str) -> csv.Separator {
+  if count_headings(text, ';') > count_headings(text, ',') { ';' } else { ',' }
+}
+
+fn count_headings(text: Str, separator: csv.Separator) -> Int {
+  var sheet = csv.reader(text, separator)
+  names = read_names(edit sheet) catch csv.ParseError(_) { return 0 }
+  headings.count(heading => names.has(heading))
+}
+
+fn read_names(edit sheet: csv.Reader) -> List<Text> {
+  if sheet.next() { sheet.row.map(cell => Text(unmarked(cell))) } else { [] }
+}
+
+fn unmarked(cell: Str) -> Str { cell.trim_prefix("'") }
+
+fn is_blank(text: Str) -> Bool { unicode.trim(text).is_empty() }
+
+fn quoted(value: Str) -> Text { "\"{value}\"" }
+
+// ## Checking the rows
+
+// Fails with a line for each problem with a file, and then one for each bad row.
+pub fn Reader.finish(self, old_terms: Map<Text, Fate>) -> Answers {
+  var problems = copy @problems, valid = List<Answer>()
+  samples = differing_samples(@rows)
+  for row in @rows {
+    var faults = row.faults(old_terms)
+    if row.rival_among(samples) is some(rival) {
+      faults.push(
+        "its choice {quoted(row.choice)} differs from {quoted(rival.choice)} in {rival.place}"
+      )
+    }
+
+    if faults.is_empty() {
+      valid.push(row.answer(old_terms[row.term]))
+    } else {
+      problems.push("{row.place}, object {quoted(row.object)}: {faults.join("; ")}")
+    }
+  }
+
+  if not problems.is_empty() { fail Invalid { problems } }
+  Answers(valid)
+}
+
+fn Row.faults(self, old_terms: Map<Text, Fate>) -> List<Text> {
+  var faults = List<Text>()
+  if is_blank(@object) { faults.push("its object is blank") }
+  if @version_number() is none {
+    faults.push("its version {quoted(@version)} can't be read as a whole number")
+  }
+
+  if old_terms.get(@term) is some(fate) and fate is not :merge(_) {
+    candidates = fate.targets()
+    for id in @ids() {
+      if not candidates.any(candidate => candidate == id) {
+        faults.push("{quoted(id)} isn't a candidate for {@term}")
+      }
+    }
+  } else {
+    faults.push("the revision doesn't split {quoted(@term)}")
+  }
+
+  if @surplus is some(text) { faults.push("{quoted(text)} is beyond the last heading") }
+  faults
+}
+
+fn Row.answer(self, fate: Fate) -> Answer {
+  ids = @ids()
+  chosen = Chosen.of(fate.targets().filter(candidate => ids.has(candidate)))
+    else panic("a row with no faults names a candidate")
+  version = @version_number() else panic("a row with no faults has a version")
+  Answer { object: @object, term: @term, version, chosen }
+}
+
+fn Row.version_number(self) -> Int? { unicode.trim(@version).parse_digits(10) }
+
+fn Row.ids(self) -> Set<Text> { Set.of(@choice.split(';').map(id => Text(unicode.trim(id)))) }
+
+// Rows that have the same object, term and version have to agree.
+type Subject = (Text, Text, Int)
+
+fn Row.subject(self) -> Subject? { (@object, @term, try @version_number()) }
+
+// Keeps two different rows for each subject, since any row then differs from one of them.
+fn differing_samples(rows: [Row]) -> Map<Subject, List<Row>> {
+  var samples = Map<Subject, List<Row>>()
+  for row in rows {
+    edit kept = samples.get_or_insert(row.subject() else continue, [])
+    if kept.size < 2 and kept.all(other => other.ids() != row.ids()) { kept.push(row) }
+  }
+
+  samples
+}
+
+fn Row.rival_among(self, samples: Map<Subject, List<Row>>) -> Row? {
+  samples[try @subject()].first_where(other => other.ids() != @ids())
+}

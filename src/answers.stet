@@ -1,0 +1,28 @@
+// The choices that curators have made in the list.
+import ./tree { TermId }
+
+// The terms that are to replace an old one, in the candidates' order.
+pub type Chosen = List<TermId> where not it.is_empty()
+
+// A filled-in row. `version` is the one that the object had when it was listed.
+pub data Answer { object: Text, term: Text, version: Int, chosen: Chosen }
+
+// They're kept by term, then by object, and then by version.
+pub type Answers { by_term: Map<Text, Map<Text, Map<Int, Chosen>>> }
+
+pub fn Answers.new(rows: [Answer]) -> Answers {
+  var by_term = Map<Text, Map<Text, Map<Int, Chosen>>>()
+  for row in rows {
+    edit by_version = by_term.get_or_insert(row.term, Map()).get_or_insert(row.object, Map())
+    by_version[row.version] = row.chosen
+  }
+
+  Answers { by_term }
+}
+
+// Returns what was chosen for exactly this object, term and version.
+pub fn Answers.get(self, object: Str, term: Str, version: Int) -> Chosen? {
+  by_object = try @by_term.get(term)
+  by_version = try by_object.get(object)
+  by_version.get(version)
+}
