@@ -1,4 +1,5 @@
-// The choices that curators have made in the list.
+// The choices that curators have made in the list, and what they do.
+import ./fates { Doubt, Fate, Object }
 import ./tree { TermId }
 
 // The terms that are to replace an old one, in the candidates' order.
@@ -25,4 +26,27 @@ pub fn Answers.get(self, object: Str, term: Str, version: Int) -> Chosen? {
   by_object = try @by_term.get(term)
   by_version = try by_object.get(object)
   by_version.get(version)
+}
+
+// Returns the choice that was made for the object as it is now.
+pub fn Answers.current(self, object: Object, term: Str) -> Chosen? {
+  @get(object.id, term, object.version)
+}
+
+// Returns the choice that was made for the highest version of the object.
+pub fn Answers.latest(self, object: Str, term: Str) -> Chosen? {
+  by_object = try @by_term.get(term)
+  by_version = try by_object.get(object)
+  by_version[try by_version.keys().max()]
+}
+
+// What becomes of an old term on one object.
+pub type Outcome = replace(Chosen) | ask_curator(Doubt)
+
+pub fn Answers.outcome(self, object: Object, term: Str, fate: Fate) -> Outcome {
+  if @current(object, term) is some(chosen) { return :replace(chosen) }
+  match fate.decide(object) {
+    :assign(target) => :replace([target])
+    :ask_curator(doubt) => :ask_curator(doubt)
+  }
 }

@@ -11,6 +11,7 @@ pub type Edit =
   | retire(Text)
   | tag(Text, TermId)
   | untag(Text, TermId)
+  | retitle(Text, Text)
   | redate(Text, Int, Int)
   | set_material(Text, Text)
   | delete(Text)
@@ -108,6 +109,9 @@ pub fn FakeCatalog.curate(edit self, change: Edit) {
     }
     :untag(id, term) => if @objects.get(id) is some(object) {
       @put_object(Object { ..object, terms: object.terms.filter(tag => tag != term) })
+    }
+    :retitle(id, title) => if @objects.get(id) is some(object) {
+      @put_object(Object { ..object, title })
     }
     :redate(id, earliest, latest) => if @objects.get(id) is some(object) {
       @put_object(Object { ..object, earliest, latest })

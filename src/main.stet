@@ -1,11 +1,13 @@
 // revise plan REVISION
-// revise apply REVISION [--batch N] [--sweeps N] [--pause TIME]
+// revise apply REVISION [--choices FILE]... [--batch N] [--sweeps N] [--pause TIME]
 //
 // CATALOG_URL says where the catalog is, and CATALOG_TOKEN is its token.
 import cli
 import error
 import io
 import system
+import ./answer_files
+import ./answers { Answers }
 import ./catalogs { Catalog }
 import ./plans { Plan }
 import ./reports
@@ -27,11 +29,13 @@ claim before Catalog.retire(_, _, id, _) {
 }
 
 // **No curator's edit is overwritten, and no subject is lost.** Each object in a batch is one that
-// the latest search gave, with that record's version and the tags that the revision makes of it.
+// the latest search gave, with that record's version and the tags that the revision and the
+// curators' choices make of it.
 claim before Catalog.retag(_, _, batch) {
   last revisions.parse(_) returned revision
+    and last read_answers(_, _) returned answers
     and last Catalog.search(_, _, _) returned found
-    and retags.are_retags_of(batch, found, revision.old_terms)
+    and retags.are_retags_of(batch, found, revision.old_terms, answers)
 }
 
 claim never uses network except [Catalog.fetch, Catalog.write]
@@ -44,10 +48,16 @@ claim never uses Catalog.vocabulary except [show_plan, Session.new, Session.rere
 
 // Carries a revision of the subject vocabulary through the catalog at CATALOG_URL.
 type Command =
-  | plan(revision: cli.File)                   // show what would be done, and change nothing
-  | apply(revision: cli.File, sweeps.Options)  // carry the revision out
+  | plan(revision: cli.File)                          // show what would be done, and change nothing
+  | apply(revision: cli.File, Lists, sweeps.Options)  // carry the revision out
 
 Command is cli.Cli
+
+data Lists {
+  choices: List<cli.File>,  // a list that curators have filled in
+}
+
+Lists is cli.Cli { choices as "--choices FILE" }
 
 table Exit     | code: u8 {
   done         | 0
@@ -62,6 +72,23 @@ fn read_revision(file: cli.File) -> Revision {
   source = io.read(file.path()) catch e { fail Failure { exit: :refused, message: "{e}" } }
   revisions.parse(source) catch e {
     fail Failure { exit: :refused, message: "the revision is invalid: {e.message}" }
+  }
+}
+
+fn read_answers(lists: Lists, revision: Revision) -> Answers {
+  var reader = answer_files.Reader()
+  for file in lists.choices {
+    contents = io.read(file.path()) catch e {
+      reader.add_problem("{e}")
+      continue
+    }
+
+    reader.add_file(file.text(), contents)
+  }
+
+  reader.finish(revision.old_terms) catch e {
+    for problem in e.problems { reports.tell(problem) }
+    fail Failure { exit: :refused, message: "the choices are invalid" }
   }
 }
 
@@ -94,14 +121,14 @@ spec fn are_all_retired(revision: Revision) -> Bool {
   every id, _ in revision.old_terms { catalogs.said_retired(id) }
 }
 
-fn apply(revision: Revision, catalog: Catalog, options: sweeps.Options) -> Exit {
+fn apply(revision: Revision, answers: Answers, catalog: Catalog, options: sweeps.Options) -> Exit {
   claim if succeeds and result == :done { are_all_retired(revision) }
 
   // The exit code and the list come from the last sweep, and the whole list has been written.
   claim if succeeds {
-    last sweeps.sweep_until_settled(_, _) returned standings
+    last sweeps.sweep_until_settled(_, _, _) returned standings
       and result == exit_for(standings)
-      and last reports.choices_csv(listed, _, _) returned sheet
+      and last reports.choices_csv(listed, _, _, _) returned sheet
       and listed == standings
       and last io.write_stdout(written) returned _
       and written == sheet.bytes
@@ -109,19 +136,24 @@ fn apply(revision: Revision, catalog: Catalog, options: sweeps.Options) -> Exit 
 
   // With 0 or 1, every old term is retired, or has a choice for each object in its latest count.
   claim if succeeds and result != :interrupted {
-    last sweeps.sweep_until_settled(_, _) returned standings and every id, _ in revision.old_terms {
-      any standing in standings {
-        standing.term == id and standing.state is not :unsettled(_) and standing.has_latest_usage()
+    last sweeps.sweep_until_settled(_, _, _) returned standings
+      and every id, _ in revision.old_terms {
+        any standing in standings {
+          standing.term == id
+            and standing.state is not :unsettled(_)
+            and standing.has_latest_usage()
+        }
       }
-    }
   }
 
   var session = Session(catalog, revision)
   session.reshape()
-  standings = sweeps.sweep_until_settled(edit session, options)
+  standings = sweeps.sweep_until_settled(edit session, answers, options)
   for standing in standings { reports.tell(reports.standing_line(standing)) }
 
-  io.write_stdout(reports.choices_csv(standings, revision, session.vocabulary.tree)) catch e {
+  io.write_stdout(
+    reports.choices_csv(standings, revision, answers, session.vocabulary.tree)
+  ) catch e {
     fail Failure { exit: :interrupted, message: "the list was lost, so run this again: {e}" }
   }
 
@@ -140,22 +172,25 @@ fn exit_for(standings: [sweeps.Standing]) -> Exit {
 fn run(command: Command) -> Exit {
   claim if fails Failure(failure) { failure.exit is :refused | :interrupted }
 
-  claim if command is :apply(_, _) and succeeds {
+  claim if command is :apply(_, _, _) and succeeds {
     last revisions.parse(_) returned revision
-      and last apply(applied, _, _) returned exit
+      and last apply(applied, _, _, _) returned exit
       and identical(applied, revision)
       and exit == result
   }
 
   // **Unfinished work is never reported as finished.** `apply` is done only if the catalog has said
   // that each of the revision's old terms is retired.
-  claim if command is :apply(_, _) and succeeds and result == :done {
+  claim if command is :apply(_, _, _) and succeeds and result == :done {
     last revisions.parse(_) returned revision and are_all_retired(revision)
   }
 
   match command {
     :plan(file) => show_plan(read_revision(file), connect())
-    :apply(file, options) => apply(read_revision(file), connect(), options)
+    :apply(file, lists, options) => {
+      revision = read_revision(file)
+      apply(revision, read_answers(lists, revision), connect(), options)
+    }
   } catch e {
     fail match e {
       Failure(failure) => failure

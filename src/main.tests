@@ -677,6 +677,137 @@ test "a version that a spreadsheet would round is marked as text" {
   })
 }
 
+const round_trip_revision = `
+  {"merge": [{"term": "mugs", "into": "cups"}], "split": [
+    {"term": "ships", "by_date": [{"into": "sail", "through": 1849}, {"into": "steam", "from": 1850}]},
+    {"term": "plates", "by_material": [
+      {"into": "metalware", "materials": ["zilver"]},
+      {"into": "ceramics", "materials": ["porselein"]}
+    ]}
+  ]}
+  `
+
+const list_heading = "object,title,earliest,latest,materials,term,reason,candidates,version,choice"
+
+const first_choices = """
+  choice;object;version;term;note
+  sail;a;11;ships;
+  steam;'007;1;ships;
+  "ceramics; metalware";'007;1;plates;silver mount
+  sail;c;1;ships;
+  sail;d;1;ships;
+  ;e;1;ships;ask the library
+  sail;z;1;ships;
+
+  """
+
+// Returns the list with a choice in each row, in order.
+fn filled_in(run: CommandResult, choices: [Str]) -> Text {
+  expect rows_of(run).size == 1 + choices.size
+  changes = List.filled_by(choices.size, at => csv.Change.set(at + 2, 9, choices[at]))
+  csv.with_changes(run.stdout, csv.Writer.for_programs(','), changes) catch e { panic("{e}") }
+}
+
+test "curators' choices come back from the filled-in list" {
+  with_catalog(() => {
+    write_file("revision.json", round_trip_revision)
+    terms = terms_of("mugs cups ships sail steam plates metalware ceramics")
+    Peers.terms = Map.of(terms, term => (Text(term.id), term))
+    Peers.put_object(object_of("a", "ships mugs", 1840, 1860))
+    Peers.put_object(object_of("007", "ships plates", 1840, 1860, "porselein zilver"))
+    for id in ["c", "d"] { Peers.put_object(object_of(id, "ships", 1840, 1860)) }
+    Peers.put_object(object_of("e", "ships"))
+    Peers.version_step = 10
+
+    fresh = run_command("apply revision.json")
+    expect fresh.exit_code == 1 and not Peers.is_live("mugs")
+    expect fresh.stdout.lines()[0] == list_heading
+    expect rows_of(fresh)[1..].all(row => row.ends_with("|"))
+    expect versions_of(fresh)
+      == ["a ships 11", "'007 ships 1", "c ships 1", "d ships 1", "e ships 1", "'007 plates 1"]
+
+    Peers.curate(:retitle("c", "Rede van Texel"))
+    Peers.curate(:redate("d", 1855, 1860))
+    write_file("first.csv", "\u{feff}" + first_choices.replace("\n", "\r\n"))
+
+    first = run_command("apply revision.json --choices first.csv")
+    expect first.exit_code == 1 and not Peers.is_live("plates")
+    expect ["a", "007", "d"].map(id => tags_of(id))
+      == ["sail cups", "steam metalware ceramics", "steam"]
+    candidates = "sail (sail (nl) / sail (en)); steam (steam (nl) / steam (en))"
+    outdated = "its date range straddles the split; changed since this was chosen: sail"
+    expect rows_of(first)[1..] == [
+      "c|Rede van Texel|1840|1860||ships|{outdated}|{candidates}|11|",
+      "e|||||ships|it has no date|{candidates}|1|",
+    ]
+
+    since = checkpoint()
+    again = run_command("apply revision.json --choices first.csv")
+    expect again.exit_code == 1 and again.stdout == first.stdout
+    expect since.outgoing_calls("POST").is_empty()
+
+    write_file("revision.json", round_trip_revision.replace("1849", "1860").replace("1850", "1861"))
+    write_file("second.csv", filled_in(again, ["steam", "sail"]))
+    last = run_command("apply revision.json --choices first.csv --choices second.csv")
+    expect last.exit_code == 0 and last.stdout == "{list_heading}\n"
+    expect tags_of("c") == "steam" and tags_of("e") == "sail" and not Peers.is_live("ships")
+  })
+}
+
+test "faulty choices are refused, before the catalog's settings are looked at" {
+  with_catalog(() => {
+    write_file("first.csv", "object,term,version,choice\n'1923-4,ships,3,sail\n")
+    (list, problems) = each(
+      (
+        "\u{feff}choice;object;version;term\r\nsail;NG-1;3;ships\r\ncups;BK-2;1;mugs\r\n"
+          + "\"sail; stoom\";NG-3;4;ships\r\n",
+        """
+          list.csv, row 3, object "BK-2": the revision doesn't split "mugs"
+          list.csv, row 4, object "NG-3": "stoom" isn't a candidate for ships
+          """,
+      ),
+      (
+        "object,title,term,choice\nNG-1,Fluitschip,ships,sail\n",
+        `list.csv: it has no column "version"`,
+      ),
+      (
+        "object,term,version,choice\nNG-1,ships,,\nNG-2,ships,drie,steam\n",
+        `list.csv, row 3, object "NG-2": its version "drie" can't be read as a whole number`,
+      ),
+      (
+        "object;term;version;choice\n1923-4;ships;3;steam\n",
+        """
+          first.csv, row 2, object "1923-4": its choice "sail" differs from "steam" in list.csv, row 2
+          list.csv, row 2, object "1923-4": its choice "steam" differs from "sail" in first.csv, row 2
+          """,
+      ),
+    )
+    write_file("list.csv", list)
+    expect run_command("CATALOG_URL= apply revision.json --choices first.csv --choices list.csv")
+      == CommandResult { exit_code: 2, stderr: "{problems}\nrevise: the choices are invalid\n" }
+  })
+}
+
+test "a file that can't be read doesn't hide what's wrong with the others" {
+  with_catalog(() => {
+    write_file("latin.csv", concat(["object,term,version,choice\nfa", [0xef], "ence,ships,1,sail"]))
+    write_file("list.csv", "object,term,version,choice\na\u{1b},ships,1,zeil")
+    expect run_command(
+      "apply revision.json --choices gone.csv --choices latin.csv --choices list.csv"
+    )
+      == CommandResult {
+        exit_code: 2,
+        stderr: """
+          "gone.csv": no such file or folder
+          latin.csv: it isn't UTF-8
+          list.csv, row 2, object "a\u{fffd}": "zeil" isn't a candidate for ships
+          revise: the choices are invalid
+
+          """,
+      }
+  })
+}
+
 // ## Failures, and several at work at once
 
 fn add_collection() {

@@ -2,10 +2,11 @@
 import csv
 import io
 import printf
+import ./answers { Answers }
 import ./cells
 import ./fates { Fate, Object }
 import ./revisions { Revision }
-import ./sweeps { Standing }
+import ./sweeps { Choice, Standing }
 import ./tree { Step, Term, TermId, Tree }
 
 // Progress goes to standard error. It may hold other people's text, such as labels.
@@ -65,7 +66,12 @@ pub fn unlisted_line(term: Str, fate: Fate, found: [Object]) -> Text? {
 fn objects(count: Int) -> Text { count.with_noun("object", "objects") }
 
 // Returns a spreadsheet with a row for each choice that a curator has to make.
-pub fn choices_csv(standings: [Standing], revision: Revision, revised: Tree) -> Text {
+pub fn choices_csv(
+  standings: [Standing],
+  revision: Revision,
+  answers: Answers,
+  revised: Tree,
+) -> Text {
   claim csv.Writer.write_row.calls.size == 1 + standings.sum(standing => standing.choices.size)
   claim last csv.Writer.take_text(_) returned text and text == result
 
@@ -101,7 +107,7 @@ pub fn choices_csv(standings: [Standing], revision: Revision, revised: Tree) -> 
 
       row = object_cells(choice.object) + [
         cells.of_id(standing.term),
-        Text(choice.doubt.reason),
+        reason(choice, standing.term, answers),
         candidates,
         "{choice.object.version}",
         "",
@@ -111,6 +117,12 @@ pub fn choices_csv(standings: [Standing], revision: Revision, revised: Tree) -> 
   }
 
   sheet.take_text()
+}
+
+// An object with a current choice isn't listed, so any that it has is out of date.
+fn reason(choice: Choice, term: Str, answers: Answers) -> Text {
+  chosen = answers.latest(choice.object.id, term) else return choice.doubt.reason
+  "{choice.doubt.reason}; changed since this was chosen: {chosen.join("; ")}"
 }
 
 fn object_cells(object: Object) -> List<Text> {

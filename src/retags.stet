@@ -1,5 +1,6 @@
 // Works out an object's new tags.
 import json { Json }
+import ./answers { Answers }
 import ./fates { Fate, Object }
 import ./revisions { is_target }
 import ./tree { TermId }
@@ -13,20 +14,23 @@ pub type Retag {
 
 pub Retag is Json
 
-// Replaces every old term that can be decided. Returns none if that changes nothing.
-pub fn retag_for(object: Object, old_terms: Map<Text, Fate>) -> Retag? {
+// Replaces every old term that has a current choice or can be decided. They're all in one retag,
+// since it outdates the object's version. Returns none if that changes nothing.
+pub fn retag_for(object: Object, old_terms: Map<Text, Fate>, answers: Answers) -> Retag? {
   claim (result is none)
-    == every term in object.terms { successor(term, object, old_terms) == term }
+    == every term in object.terms { successors(term, object, old_terms, answers) == [term] }
   claim if result is some(retag) { retag.id == object.id and retag.version == object.version }
 
   // **No subject is lost,** and none is made up.
   claim if result is some(retag) {
-    every term in object.terms { retag.terms.has(successor(term, object, old_terms)) }
+    every term in object.terms {
+      every tag in successors(term, object, old_terms, answers) { retag.terms.has(tag) }
+    }
   }
 
   claim if result is some(retag) {
     every tag in retag.terms {
-      any term in object.terms { successor(term, object, old_terms) == tag }
+      any term in object.terms { successors(term, object, old_terms, answers).has(tag) }
     }
   }
 
@@ -35,36 +39,62 @@ pub fn retag_for(object: Object, old_terms: Map<Text, Fate>) -> Retag? {
     every tag in retag.terms { object.terms.has(tag) or is_target(tag, old_terms) }
   }
 
-  if object.terms.all(term => successor(term, object, old_terms) == term) { return none }
+  if object.terms.all(term => successors(term, object, old_terms, answers) == [term]) {
+    return none
+  }
 
   var terms = List<TermId>()
-  for term in object.terms { _ = terms.push_unique(successor(term, object, old_terms)) }
+  for term in object.terms {
+    for tag in successors(term, object, old_terms, answers) { _ = terms.push_unique(tag) }
+  }
 
   Retag { id: object.id, version: object.version, terms }
 }
 
-// Whether each entry of the batch is what the revision makes of one of these objects.
-pub spec fn are_retags_of(batch: [Retag], objects: [Object], old_terms: Map<Text, Fate>) -> Bool {
+// Whether each entry of the batch is what the revision and the curators' choices make of one of
+// these objects.
+pub spec fn are_retags_of(
+  batch: [Retag],
+  objects: [Object],
+  old_terms: Map<Text, Fate>,
+  answers: Answers,
+) -> Bool {
   every retag in batch {
     any object in objects {
-      retag_for(object, old_terms) is some(made) and identical(made, retag)
+      retag_for(object, old_terms, answers) is some(made) and identical(made, retag)
     }
   }
 }
 
-fn successor(term: TermId, object: Object, old_terms: Map<Text, Fate>) -> TermId {
-  // A tag stays if the revision doesn't mention it, or if a curator has to choose.
-  claim if not old_terms.has(term) or old_terms[term].decide(object) is :ask_curator(_) {
-    result == term
+fn successors(
+  term: TermId,
+  object: Object,
+  old_terms: Map<Text, Fate>,
+  answers: Answers,
+) -> List<TermId> {
+  spec choice = answers.get(object.id, term, object.version)
+
+  // Every tag has a successor, so **no subject is lost.**
+  claim not result.is_empty()
+
+  // A tag stays if the revision doesn't mention it, or if a curator has yet to choose.
+  claim if not old_terms.has(term)
+      or (choice is none and old_terms[term].decide(object) is :ask_curator(_)) {
+    result == [term]
   }
 
-  claim if old_terms.has(term) and old_terms[term].decide(object) is :assign(target) {
-    result == target
+  claim if old_terms.has(term)
+      and choice is none
+      and old_terms[term].decide(object) is :assign(target) {
+    result == [target]
   }
 
-  if old_terms.get(term) is some(fate) and fate.decide(object) is :assign(target) {
-    target
+  // A choice counts only for its own object, term and version, and then wins over the revision.
+  claim if old_terms.has(term) and choice is some(chosen) { result == chosen }
+
+  if old_terms.get(term) is some(fate) and answers.outcome(object, term, fate) is :replace(terms) {
+    terms
   } else {
-    term
+    [term]
   }
 }

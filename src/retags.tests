@@ -1,6 +1,7 @@
+import ./answers { Answer }
 import ./fates { Period }
 
-fn new_tags(terms: List<TermId>, year: Int?) -> Text? {
+fn new_tags(terms: List<TermId>, year: Int?, rows: [Answer] = []) -> Text? {
   var old_terms = Map<Text, Fate>()
   old_terms["mug"] = :merge("cup")
   old_terms["beaker"] = :merge("cup")
@@ -10,7 +11,7 @@ fn new_tags(terms: List<TermId>, year: Int?) -> Text? {
   ])
 
   object = Object { id: "1", version: 1, terms, earliest: year, latest: year }
-  retag_for(object, old_terms).map(retag => retag.terms.join(" "))
+  retag_for(object, old_terms, Answers(rows)).map(retag => retag.terms.join(" "))
 }
 
 test new_tags {
@@ -20,4 +21,18 @@ test new_tags {
   ["ship", "steam"], none        => none
   ["sea"], 1850                  => none
   [], 1850                       => none
+}
+
+// The object is "1", at version 1.
+fn tags_with_choice(terms: List<TermId>, year: Int?, object: Text, version: Int) -> Text? {
+  new_tags(terms, year, [Answer { object, term: "ship", version, chosen: ["sail", "steam"] }])
+}
+
+test tags_with_choice {
+  ["ship", "mug"], none, "1", 1   => "sail steam cup"
+  ["steam", "ship"], 1700, "1", 1 => "steam sail"
+  ["ship"], 1700, "1", 0          => "sail"
+  ["ship"], none, "1", 2          => none
+  ["ship"], none, "2", 1          => none
+  ["mug"], none, "1", 1           => "cup"
 }

@@ -3,6 +3,7 @@
 import cli
 import error
 import tasks
+import ./answers { Answers }
 import ./catalogs { BatchSize, Catalog, Usage }
 import ./fates { Doubt, Fate, Object }
 import ./reports
@@ -71,7 +72,7 @@ pub spec fn Standing.has_latest_usage(self) -> Bool {
 }
 
 spec fn Standing.comes_from_a_sweep(self) -> Bool {
-  any sweep_term(_, _, _) returned swept { @is_same_or_unsettled(swept) }
+  any sweep_term(_, _, _, _) returned swept { @is_same_or_unsettled(swept) }
 }
 
 spec fn Standing.is_same_or_unsettled(self, earlier: Standing) -> Bool {
@@ -85,7 +86,11 @@ fn Standing.lists_outdated_records(self, session: Session) -> Bool {
   @state is :needs_choices(_) and @choices.any(choice => session.has_outdated(choice.object))
 }
 
-pub fn sweep_until_settled(edit session: Session, options: Options) -> List<Standing> {
+pub fn sweep_until_settled(
+  edit session: Session,
+  answers: Answers,
+  options: Options,
+) -> List<Standing> {
   proved require session.has_live_targets()
   claim if succeeds { result.size == old session.revision.old_terms.size }
   claim if succeeds {
@@ -112,7 +117,7 @@ pub fn sweep_until_settled(edit session: Session, options: Options) -> List<Stan
     invariant session.carries_on_from(old session)
 
     reports.tell("sweep {sweep}")
-    var standings = sweep_terms(edit session, options.batch)
+    var standings = sweep_terms(edit session, answers, options.batch)
     session.catch_up()
     recheck_all(edit standings, session)
 
@@ -125,7 +130,7 @@ pub fn sweep_until_settled(edit session: Session, options: Options) -> List<Stan
   }
 }
 
-fn sweep_terms(edit session: Session, batch_size: BatchSize) -> List<Standing> {
+fn sweep_terms(edit session: Session, answers: Answers, batch_size: BatchSize) -> List<Standing> {
   proved require session.has_live_targets()
   claim if succeeds { session.carries_on_from(old session) }
   claim if succeeds { are_one_for_each(result, old session.revision.old_terms) }
@@ -146,9 +151,9 @@ fn sweep_terms(edit session: Session, batch_size: BatchSize) -> List<Standing> {
 
     // An object that waits for a curator may have had another tag replaced. Only search can say
     // what its version then became.
-    var standing = sweep_term(edit session, term, batch_size)
+    var standing = sweep_term(edit session, answers, term, batch_size)
     if standing.lists_outdated_records(session) {
-      standing = sweep_term(edit session, term, batch_size)
+      standing = sweep_term(edit session, answers, term, batch_size)
     }
 
     standings.push(standing)
@@ -165,7 +170,12 @@ spec fn are_one_for_each(standings: [Standing], old_terms: Map<Text, Fate>) -> B
     }
 }
 
-fn sweep_term(edit session: Session, term: Str, batch_size: BatchSize) -> Standing {
+fn sweep_term(
+  edit session: Session,
+  answers: Answers,
+  term: Str,
+  batch_size: BatchSize,
+) -> Standing {
   proved require session.has_live_targets() and session.revision.old_terms.has(term)
   claim if succeeds { session.carries_on_from(old session) }
 
@@ -173,9 +183,10 @@ fn sweep_term(edit session: Session, term: Str, batch_size: BatchSize) -> Standi
     result.term == term and result.is_retired_only_if_confirmed(old session)
   }
 
-  // A curator is asked only about records that search gave, and that the revision can't decide.
+  // A curator is asked only about records that search gave, that have no current choice, and that
+  // the revision can't decide.
   claim if succeeds {
-    are_doubtful(result.choices, (old session).revision.old_terms[term])
+    are_doubtful(result.choices, term, (old session).revision.old_terms[term], answers)
       and every choice in result.choices {
         last Catalog.search(_, term, _) returned found and found.has(choice.object)
       }
@@ -194,9 +205,9 @@ fn sweep_term(edit session: Session, term: Str, batch_size: BatchSize) -> Standi
 
   // Every page is read before anything is retagged, so that our own writes don't shift them.
   found = if before.count == 0 { List<Object>() } else { session.catalog.search(term, batch_size) }
-  retag_in_batches(edit session, term, found, batch_size)
+  retag_in_batches(edit session, answers, term, found, batch_size)
 
-  choices = choices_among(found, session.revision.old_terms[term])
+  choices = choices_among(found, term, session.revision.old_terms[term], answers)
   state: State = match session.retire_if_unused(term) {
     // No object has the term, so curators have already chosen for any that were found.
     :retired => return Standing { term, state: :retired }
@@ -210,16 +221,24 @@ fn sweep_term(edit session: Session, term: Str, batch_size: BatchSize) -> Standi
   Standing { term, state, choices }
 }
 
-fn retag_in_batches(edit session: Session, term: Str, found: [Object], batch_size: BatchSize) {
+fn retag_in_batches(
+  edit session: Session,
+  answers: Answers,
+  term: Str,
+  found: [Object],
+  batch_size: BatchSize,
+) {
   proved require session.has_live_targets()
   claim if succeeds { session.carries_on_from(old session) }
 
   claim before Catalog.retag(_, _, batch) {
-    not found.is_empty() and retags.are_retags_of(batch, found, old session.revision.old_terms)
+    not found.is_empty()
+      and retags.are_retags_of(batch, found, old session.revision.old_terms, answers)
   }
 
-  changes = found.filter_map(object => retags.retag_for(object, session.revision.old_terms))
-  prove retags.are_retags_of(changes, found, session.revision.old_terms)
+  changes =
+    found.filter_map(object => retags.retag_for(object, session.revision.old_terms, answers))
+  prove retags.are_retags_of(changes, found, session.revision.old_terms, answers)
   for batch in changes.chunks(batch_size) {
     invariant session.carries_on_from(old session)
 
@@ -266,12 +285,15 @@ fn Standing.recheck(edit self, session: Session) {
   }
 }
 
-spec fn are_doubtful(choices: [Choice], fate: Fate) -> Bool {
-  every choice in choices { fate.decide(choice.object) == :ask_curator(choice.doubt) }
+spec fn are_doubtful(choices: [Choice], term: Str, fate: Fate, answers: Answers) -> Bool {
+  every choice in choices {
+    fate.decide(choice.object) == :ask_curator(choice.doubt)
+      and answers.current(choice.object, term) is none
+  }
 }
 
-fn choices_among(objects: [Object], fate: Fate) -> List<Choice> {
-  claim are_doubtful(result, fate)
+fn choices_among(objects: [Object], term: Str, fate: Fate, answers: Answers) -> List<Choice> {
+  claim are_doubtful(result, term, fate, answers)
   claim every choice in result {
     any object in objects { object == choice.object }
   }
@@ -286,7 +308,9 @@ fn choices_among(objects: [Object], fate: Fate) -> List<Choice> {
       any i in 0..at { objects[i] == choice.object }
     }
 
-    if fate.decide(object) is :ask_curator(doubt) { choices.push(Choice { object, doubt }) }
+    if answers.outcome(object, term, fate) is :ask_curator(doubt) {
+      choices.push(Choice { object, doubt })
+    }
   }
 
   choices
