@@ -40,6 +40,12 @@ pub fn Answers.latest(self, object: Str, term: Str) -> Chosen? {
   by_version[try by_version.keys().max()]
 }
 
+// Returns the ids of the objects that have a choice for the term, at any version.
+pub fn Answers.objects_for(self, term: Str) -> Set<Text> {
+  by_object = @by_term.get(term) else return Set()
+  Set.of(by_object.keys())
+}
+
 // What becomes of an old term on one object.
 pub type Outcome = replace(Chosen) | ask_curator(Doubt)
 

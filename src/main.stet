@@ -1,4 +1,4 @@
-// revise plan REVISION
+// revise plan REVISION [--choices FILE]...
 // revise apply REVISION [--choices FILE]... [--batch N] [--sweeps N] [--pause TIME]
 //
 // CATALOG_URL says where the catalog is, and CATALOG_TOKEN is its token.
@@ -48,7 +48,7 @@ claim never uses Catalog.vocabulary except [show_plan, Session.new, Session.rere
 
 // Carries a revision of the subject vocabulary through the catalog at CATALOG_URL.
 type Command =
-  | plan(revision: cli.File)                          // show what would be done, and change nothing
+  | plan(revision: cli.File, Lists)                   // show what would be done, and change nothing
   | apply(revision: cli.File, Lists, sweeps.Options)  // carry the revision out
 
 Command is cli.Cli
@@ -96,7 +96,7 @@ fn connect() -> Catalog {
   Catalog.from_env() catch e { fail Failure { exit: :refused, message: "{e}" } }
 }
 
-fn show_plan(revision: Revision, catalog: Catalog) -> Exit {
+fn show_plan(revision: Revision, answers: Answers, catalog: Catalog) -> Exit {
   claim Catalog.write never called
 
   plan = Plan(catalog.vocabulary().tree, revision)
@@ -105,9 +105,12 @@ fn show_plan(revision: Revision, catalog: Catalog) -> Exit {
   var in_use = Set<Text>()
   for term, fate in revision.old_terms {
     found = catalog.search(term, sweeps.default_batch_size)
-    reports.print(reports.forecast_line(term, fate, catalog.usage(term).count, found))
+    reports.print(reports.forecast_line(term, fate, answers, catalog.usage(term).count, found))
     if reports.unlisted_line(term, fate, found) is some(line) { reports.print(line) }
-    if found.any(object => fate.decide(object) is :ask_curator(_)) { in_use.add(term) }
+    if reports.choices_line(term, answers, found) is some(line) { reports.print(line) }
+    if found.any(object => answers.outcome(object, term, fate) is :ask_curator(_)) {
+      in_use.add(term)
+    }
   }
 
   for term, children in plan.staying_children(revision, in_use) {
@@ -186,7 +189,10 @@ fn run(command: Command) -> Exit {
   }
 
   match command {
-    :plan(file) => show_plan(read_revision(file), connect())
+    :plan(file, lists) => {
+      revision = read_revision(file)
+      show_plan(revision, read_answers(lists, revision), connect())
+    }
     :apply(file, lists, options) => {
       revision = read_revision(file)
       apply(revision, read_answers(lists, revision), connect(), options)

@@ -730,6 +730,20 @@ test "curators' choices come back from the filled-in list" {
     Peers.curate(:redate("d", 1855, 1860))
     write_file("first.csv", "\u{feff}" + first_choices.replace("\n", "\r\n"))
 
+    before_plan = checkpoint()
+    expect run_command("plan revision.json --choices first.csv") == CommandResult {
+      stdout: """
+        retag mugs: 0 to cups
+        retag ships: 1 to sail, 2 to steam, 2 for a curator
+        choices for ships: 2 current, 2 out of date, 1 not found
+        retag plates: 1 to metalware, 1 to ceramics
+        choices for plates: 1 current, 0 out of date, 0 not found
+
+        """,
+    }
+
+    expect before_plan.outgoing_calls("POST").is_empty()
+
     first = run_command("apply revision.json --choices first.csv")
     expect first.exit_code == 1 and not Peers.is_live("plates")
     expect ["a", "007", "d"].map(id => tags_of(id))
@@ -751,6 +765,25 @@ test "curators' choices come back from the filled-in list" {
     last = run_command("apply revision.json --choices first.csv --choices second.csv")
     expect last.exit_code == 0 and last.stdout == "{list_heading}\n"
     expect tags_of("c") == "steam" and tags_of("e") == "sail" and not Peers.is_live("ships")
+  })
+}
+
+test "plan counts an object once, and keeps no term for a child that choices will retire" {
+  with_catalog(() => {
+    Peers.terms["plates"] = term_of("plates<ships")
+    add_plate("a", ["hout"])
+    rows = [
+      "a,plates,0,metalware", "a,plates,1,ceramics", "z,plates,1,ceramics", "z,plates,2,ceramics",
+    ]
+    write_file("list.csv", "object,term,version,choice\n{rows.join("\n")}\na,ships,1,")
+    expect run_command("plan revision.json --choices list.csv --choices list.csv").stdout
+        .lines()[5..]
+      == [
+        "retag ships: 0 to sail, 0 to steam",
+        "retag plates: 0 to metalware, 1 to ceramics",
+        "unlisted in plates: hout (1)",
+        "choices for plates: 1 current, 0 out of date, 1 not found",
+      ]
   })
 }
 
@@ -783,8 +816,10 @@ test "faulty choices are refused, before the catalog's settings are looked at" {
       ),
     )
     write_file("list.csv", list)
-    expect run_command("CATALOG_URL= apply revision.json --choices first.csv --choices list.csv")
-      == CommandResult { exit_code: 2, stderr: "{problems}\nrevise: the choices are invalid\n" }
+    command = each("plan", "apply")
+    expect run_command(
+      "CATALOG_URL= {command} revision.json --choices first.csv --choices list.csv"
+    ) == CommandResult { exit_code: 2, stderr: "{problems}\nrevise: the choices are invalid\n" }
   })
 }
 

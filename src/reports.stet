@@ -38,13 +38,19 @@ pub fn standing_line(standing: Standing) -> Text {
 }
 
 // Says where an old term's objects would go. `count` is how many it has, found or not.
-pub fn forecast_line(term: Str, fate: Fate, count: Size, found: [Object]) -> Text {
-  decisions = found.map(object => fate.decide(object))
+pub fn forecast_line(
+  term: Str,
+  fate: Fate,
+  answers: Answers,
+  count: Size,
+  found: [Object],
+) -> Text {
+  outcomes = found.map(object => answers.outcome(object, term, fate))
   var parts = fate.targets().map(target => {
-    "{decisions.count(decision => decision == :assign(target))} to {target}"
+    "{outcomes.count(outcome => outcome is :replace(terms) and terms.has(target))} to {target}"
   })
 
-  undecided = decisions.count(decision => decision is :ask_curator(_))
+  undecided = outcomes.count(outcome => outcome is :ask_curator(_))
   if undecided > 0 { parts.push("{undecided} for a curator") }
   if count > found.size { parts.push("{count - found.size} not found by search") }
   "retag {term}: {parts.join(", ")}"
@@ -61,6 +67,17 @@ pub fn unlisted_line(term: Str, fate: Fate, found: [Object]) -> Text? {
   materials = counts.keys().sorted_by(material => (-counts[material], material))
   parts = materials.map(material => "{material} ({counts[material]})")
   "unlisted in {term}: {parts.join("; ")}"
+}
+
+// Says how the objects that have a choice for the term stand, if there are any.
+pub fn choices_line(term: Str, answers: Answers, found: [Object]) -> Text? {
+  chosen_for = answers.objects_for(term)
+  if chosen_for.is_empty() { return none }
+
+  present = found.count(object => chosen_for.has(object.id))
+  current = found.count(object => answers.current(object, term) is not none)
+  missing = chosen_for.size - present
+  "choices for {term}: {current} current, {present - current} out of date, {missing} not found"
 }
 
 fn objects(count: Int) -> Text { count.with_noun("object", "objects") }
