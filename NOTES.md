@@ -50,4 +50,5 @@ Rules 1, 3, 4 and 9 rest on the catalog's exact counts and its refusal of out-of
 - A cell that a short row leaves off is blank. A filled-in row is invalid if it has text beyond the last heading, which may be the rest of an unquoted `sail;steam`.
 - Spaces count in `object` and `term`, but not around a version, which is digits alone. An empty id in a choice, as in `sail;`, isn't a candidate.
 - When rows disagree, each of them is reported.
+- A row for a version that its object hasn't reached is out of date. If the run's own retag then gives the object that version, the choice becomes current, which `plan` can't foresee.
 - A choice is current if its object has the row's term and exactly the row's version. It then wins over the revision, and takes effect in one write with the object's other current choices and decidable tags.

@@ -5,7 +5,7 @@ import server/scenarios {
   CommandResult, Peers, checkpoint, peer_address, run_command, set_peer, write_file,
 }
 import ./fake_catalog { FakeCatalog }
-import ./model { Action, Draft, Material, Museum, Year }
+import ./model { Action, Draft, Mark, Material, Museum, Pick, Row, Year }
 import ./samples { creating, object_of, term_of, terms_of }
 import ./tree { Term }
 import ./fates { Object }
@@ -426,6 +426,11 @@ fn rows_of(run: CommandResult) -> List<Text> {
   rows.map(cells => cells.join("|"))
 }
 
+// Returns the cells of each row after the heading.
+fn cells_of(run: CommandResult) -> List<List<Text>> {
+  rows_of(run)[1..].map(row => row.split('|').map(cell => Text(cell)))
+}
+
 fn listed_objects(run: CommandResult) -> List<Text> {
   rows_of(run)[1..].map(row => Text(row.cut('|').0))
 }
@@ -568,8 +573,7 @@ fn add_plate(id: Str, materials: List<Text>) {
 }
 
 fn reasons_of(run: CommandResult) -> List<Text> {
-  rows = rows_of(run)[1..].map(row => row.split('|').map(cell => Text(cell)))
-  rows.map(cells => "{cells[0]}: {cells[6]}")
+  cells_of(run).map(cells => "{cells[0]}: {cells[6]}")
 }
 
 test "a curator is asked about an unlisted material, until editors list or ignore it" {
@@ -638,8 +642,7 @@ test "plan gives unlisted materials as they're matched, by count and then by cod
 
 // Returns each row's object, term and version.
 fn versions_of(run: CommandResult) -> List<Text> {
-  rows = rows_of(run)[1..].map(row => row.split('|').map(cell => Text(cell)))
-  rows.map(cells => "{cells[0]} {cells[5]} {cells[8]}")
+  cells_of(run).map(cells => "{cells[0]} {cells[5]} {cells[8]}")
 }
 
 test "a listed version counts the run's own retag, with no need for another sweep" {
@@ -702,7 +705,7 @@ const first_choices = """
   """
 
 // Returns the list with a choice in each row, in order.
-fn filled_in(run: CommandResult, choices: [Str]) -> Text {
+fn filled_in(run: CommandResult, choices: [Text]) -> Text {
   expect rows_of(run).size == 1 + choices.size
   changes = List.filled_by(choices.size, at => csv.Change.set(at + 2, 9, choices[at]))
   csv.with_changes(run.stdout, csv.Writer.for_programs(','), changes) catch e { panic("{e}") }
@@ -964,21 +967,60 @@ test "a drawn revision keeps every rule, whatever curators do" (
   day: Workday,
 ) {
   set_time_limit(120s)
+  with_catalog(() => { _ = expect_every_rule_kept(draft, drawn, day, []) })
+}
+
+test "drawn choices keep every rule, and a fresh list can be filled in and used" (
+  draft: Draft,
+  drawn: Museum,
+  day: Workday,
+  marks: [Mark; 12],
+  picks: [Pick; 12],
+) {
+  set_time_limit(120s)
   with_catalog(() => {
-    write_file("revision.json", draft.file())
-    Peers.terms = drawn.terms()
-    for object in drawn.objects() { Peers.put_object(object) }
-    Peers.lag_for(day.lagging_pages)
-    Peers.timed_edits = day.actions.map(((gap, action)) => (Int(gap), action.as_edit()))
-
-    // Search catches up and the edits end, so there are enough sweeps.
-    expect_true_report(draft, run_command("apply revision.json --batch {day.batch} --sweeps 30"))
-
-    for (_, change) in replace(edit Peers.timed_edits, []) { Peers.curate(change) }
-    Peers.lag_for(0)
-    expect_exact_result_of_quiet_run(draft)
-    expect_only_the_revisions_writes(draft)
+    list = expect_every_rule_kept(draft, drawn, day, draft.rows(marks))
+    if list.exit_code == 1 { expect_every_choice_used(draft, list, picks) }
   })
+}
+
+// Returns the last run, which came after the edits had ended.
+fn expect_every_rule_kept(draft: Draft, drawn: Museum, day: Workday, rows: [Row]) -> CommandResult {
+  write_file("revision.json", draft.file())
+  write_file("list.csv", model.file_of(rows))
+  Peers.terms = drawn.terms()
+  for object in drawn.objects() { Peers.put_object(object) }
+  Peers.lag_for(day.lagging_pages)
+  Peers.timed_edits = day.actions.map(((gap, action)) => (Int(gap), action.as_edit()))
+
+  // Search catches up and the edits end, so there are enough sweeps.
+  expect_true_report(draft, run_command("apply {inputs(rows)} --batch {day.batch} --sweeps 30"))
+
+  for (_, change) in replace(edit Peers.timed_edits, []) { Peers.curate(change) }
+  Peers.lag_for(0)
+  run = expect_exact_result_of_quiet_run(draft, rows)
+  expect_only_the_revisions_writes(draft, rows)
+  run
+}
+
+fn inputs(rows: [Row]) -> Str {
+  if rows.is_empty() { "revision.json" } else { "revision.json --choices list.csv" }
+}
+
+// Rule 11. The model goes by the versions in the catalog, and the program by those in the list.
+fn expect_every_choice_used(draft: Draft, list: CommandResult, picks: [Pick]) {
+  var rows = List<Row>()
+  for at, row in cells_of(list) {
+    chosen = draft.chosen(row[5], picks[at]) else panic("only a split term is listed")
+    rows.push(Row { object: row[0], term: row[5], version: Peers.objects[row[0]].version, chosen })
+  }
+
+  tags = Peers.objects.map((_, object) => draft.tags_for(object, rows))
+  write_file("fresh.csv", filled_in(list, rows.map(row => row.chosen.join("; "))))
+  run = run_command("apply revision.json --choices list.csv --choices fresh.csv")
+  expect_true_report(draft, run)
+  expect listed_objects(run).is_empty()
+  expect Peers.objects.map((_, object) => Set.of(object.terms)) == tags
 }
 
 fn listed_under(term: Str, run: CommandResult) -> List<Text> {
@@ -1010,37 +1052,50 @@ fn expect_true_report(draft: Draft, run: CommandResult) {
   expect run.exit_code == if is_finished { 0 } else { 1 }
 }
 
-fn expect_exact_result_of_quiet_run(draft: Draft) {
+fn expect_exact_result_of_quiet_run(draft: Draft, rows: [Row]) -> CommandResult {
   reshaped = draft.reshaped(Peers.terms)
-  tags = Peers.objects.map((_, object) => draft.tags_for(object))
+  tags = Peers.objects.map((_, object) => draft.final_tags(object, rows))
+  foreseen = Peers.objects.map((_, object) => draft.tags_for(object, rows))
   since = checkpoint()
-  forecast = run_command("plan revision.json")
-  if forecast.exit_code == 0 { expect_unlisted_lines(draft, forecast) }
-  run = run_command("apply revision.json")
+  forecast = run_command("plan {inputs(rows)}")
+  if forecast.exit_code == 0 { expect_lines_about_objects(draft, rows, forecast) }
+  run = run_command("apply {inputs(rows)}")
   expect_true_report(draft, run)
-  expect_true_forecast(draft, forecast, run)
+
+  // `plan` can't know what version a retag will give, so it can't foresee a row for that version.
+  if foreseen == tags { expect_true_forecast(draft, forecast, run) }
 
   terms = reshaped else {
     expect run.exit_code == 2 and since.outgoing_calls("POST").is_empty()
-    return
+    return run
   }
 
   expect run.exit_code != 2
   expect terms.all((id, term) => Peers.terms[id].parent == term.parent)
   expect Peers.objects.map((_, object) => Set.of(object.terms)) == tags
-}
-
-// Each comes right after its term's retag line, and there are no others.
-fn expect_unlisted_lines(draft: Draft, forecast: CommandResult) {
-  lines = forecast.stdout.lines()
-  var expected = List<Text>()
-  for id, _ in draft.old_terms() {
-    line = draft.unlisted_line(id, Peers.users_of(id)) else continue
-    expect lines.find(line) is some(at) and lines[at - 1].starts_with("retag {id}:")
-    expected.push(line)
+  for row in cells_of(run) {
+    object = Peers.objects[row[0]]
+    expect row[6].cut(';').1 == model.reason_ending(object, row[5], rows)
+    expect row[8] == "{object.version}"
   }
 
-  expect lines_starting("unlisted", forecast.stdout) == expected
+  run
+}
+
+// Each term's lines come together and in order, and there are no others.
+fn expect_lines_about_objects(draft: Draft, rows: [Row], forecast: CommandResult) {
+  lines = forecast.stdout.lines()
+    .map(line => Text(line))
+    .filter(line => not ["create ", "put ", "keep "].any(verb => line.starts_with(verb)))
+  var count = 0
+  for id, _ in draft.old_terms() {
+    expected = draft.forecast(id, Peers.users_of(id), rows)
+    expect lines.find(expected[0]) is some(at)
+      and lines[at..].first_items(expected.size) == expected
+    count += expected.size
+  }
+
+  expect lines.size == count
 }
 
 // With nobody editing, `apply` does what `plan` said it would.
@@ -1069,13 +1124,14 @@ fn lines_starting(prefix: Str, output: Str) -> List<Text> {
   output.lines().filter(line => line.starts_with(prefix)).map(line => Text(line)).sorted()
 }
 
-// Rules 2 and 4. Each write is judged by the record that it replaced, with curators' edits so far.
-fn expect_only_the_revisions_writes(draft: Draft) {
+// Rules 2, 4, 9 and 10. Each write is judged by the record that it replaced, with curators' edits
+// so far.
+fn expect_only_the_revisions_writes(draft: Draft, rows: [Row]) {
   for write in Peers.writes {
     match write {
       :move(term, parent) => expect parent == draft.parent_for(term)
       :retire(id) => expect draft.old_terms().has(id)
-      :retag(object, tags) => expect Set.of(tags) == draft.tags_for(object)
+      :retag(object, tags) => expect Set.of(tags) == draft.tags_for(object, rows)
     }
   }
 }

@@ -17,6 +17,7 @@ type Existing = Int where 0 <= it <= 5
 type Target = Int where 3 <= it <= 7
 type AnyTerm = Int where 0 <= it <= 8
 type ObjectId = Int where 0 <= it <= 3
+type EarlyVersion = Int where 1 <= it <= 3
 
 pub type Year = Int where 1848 <= it <= 1851
 pub type Material = tin | zilver | faience | hout | verf | blank
@@ -33,6 +34,9 @@ pub data Draft { changes: [Change; 3], moves: [(Stable, Target?)?; 2], new_paren
 
 data Piece { tags: (Old, Existing), earliest: Year?, latest: Year?, materials: [Material; 2] }
 pub data Museum { parents: [Existing?; 6], pieces: [Piece; 4] }
+
+pub type Pick = first | second | both
+pub data Mark { object: ObjectId, term: Old, version: EarlyVersion, pick: Pick }
 
 pub type Action =
   | tag(ObjectId, Old)
@@ -137,6 +141,51 @@ fn material_groups(targets: Targets, ignores_paint: Bool) -> Text {
   "\"by_material\": [{metal}, {ceramic}]" + if ignores_paint { `, "ignore": ["verf"]` } else { "" }
 }
 
+// ## The curators' choices
+
+pub data Row { object: Text, term: Text, version: Int, chosen: List<TermId> }
+
+fn Draft.candidates(self, term: Str) -> List<TermId> {
+  match @old_terms().get(term) else :keep {
+    :merge(target) => [id_of(target)]
+    :by_date(targets, _) | :by_material(targets, _) => [id_of(targets.first), id_of(targets.second)]
+    :keep => []
+  }
+}
+
+// Returns none unless the term is split.
+pub fn Draft.chosen(self, term: Str, pick: Pick) -> List<TermId>? {
+  [first, second] = @candidates(term) else return none
+  match pick {
+    :first => [first]
+    :second => [second]
+    :both => [first, second]
+  }
+}
+
+// Leaves out the marks that would get the file refused.
+pub fn Draft.rows(self, marks: [Mark]) -> List<Row> {
+  rows = marks.filter_map(mark => {
+    chosen = try @chosen(id_of(mark.term), mark.pick)
+    Row { object: "{mark.object}", term: id_of(mark.term), version: mark.version, chosen }
+  })
+
+  Map.of(rows, row => ((row.object, row.term, row.version), row)).values()
+}
+
+pub fn file_of(rows: [Row]) -> Text {
+  lines = rows.map(row => "{row.object},{row.term},{row.version},{row.chosen.reversed().join(";")}")
+  "object,term,version,choice\n{lines.join("\n")}"
+}
+
+fn rows_for(object: Object, term: Str, rows: [Row]) -> List<Row> {
+  rows.filter(row => row.object == object.id and row.term == term)
+}
+
+fn current_row(object: Object, term: Str, rows: [Row]) -> Row? {
+  rows_for(object, term, rows).first_where(row => row.version == object.version)
+}
+
 // ## What should come of it
 
 // Returns where each year or material that the object may have would send it, if anywhere.
@@ -164,19 +213,66 @@ fn Change.outcomes(self, object: Object) -> List<Target?> {
   outcomes
 }
 
-pub fn Draft.tags_for(self, object: Object) -> Set<TermId> {
-  Set.of(object.terms.map(tag => {
-    outcomes = (@old_terms().get(tag) else :keep).outcomes(object)
-    if outcomes.first() is some(some(target)) and outcomes.all(other => other == target) {
-      id_of(target)
-    } else {
-      tag
+fn Draft.successors(self, object: Object, tag: TermId, rows: [Row]) -> List<TermId> {
+  if current_row(object, tag, rows) is some(row) { return row.chosen }
+
+  outcomes = (@old_terms().get(tag) else :keep).outcomes(object)
+  if outcomes.first() is some(some(target)) and outcomes.all(other => other == target) {
+    [id_of(target)]
+  } else {
+    [tag]
+  }
+}
+
+pub fn Draft.tags_for(self, object: Object, rows: [Row]) -> Set<TermId> {
+  Set.of(object.terms.flat_map(tag => @successors(object, tag, rows)))
+}
+
+// A row may name a version that its object reaches only by the run's own retag.
+pub fn Draft.final_tags(self, object: Object, rows: [Row]) -> Set<TermId> {
+  tags = @tags_for(object, rows)
+  if tags == Set.of(object.terms) { return tags }
+  @final_tags(Object { ..object, terms: tags.keys(), version: object.version + 1 }, rows)
+}
+
+// Returns what the list adds to the object's reason.
+pub fn reason_ending(object: Object, term: Str, rows: [Row]) -> Text? {
+  by_version = rows_for(object, term, rows).sorted_by(row => row.version)
+  " changed since this was chosen: {(try by_version.last()).chosen.join("; ")}"
+}
+
+// Returns all of `plan`'s lines about the term's objects.
+pub fn Draft.forecast(self, id: TermId, users: [Object], rows: [Row]) -> List<Text> {
+  gains = users.flat_map(user => @successors(user, id, rows))
+  var parts = @candidates(id).map(term => "{gains.count(gain => gain == term)} to {term}")
+  if gains.has(id) {
+    parts.push("{gains.count(gain => gain == id)} for a curator")
+  }
+
+  lines: List<Text?> = [
+    "retag {id}: {parts.join(", ")}",
+    @unlisted_line(id, users),
+    choices_line(id, users, rows),
+  ]
+  lines.filter_map(line => line)
+}
+
+fn choices_line(id: Str, users: [Object], rows: [Row]) -> Text? {
+  var current = 0, outdated = 0, missing = 0
+  for object in Set.of(rows.filter(row => row.term == id).map(row => row.object)) {
+    match users.first_where(user => user.id == object) {
+      some(user) if current_row(user, id, rows) is not none => current += 1
+      some(_) => outdated += 1
+      none => missing += 1
     }
-  }))
+  }
+
+  if current + outdated + missing == 0 { return none }
+  "choices for {id}: {current} current, {outdated} out of date, {missing} not found"
 }
 
 // Returns the line in which `plan` names the materials that the term's split leaves out.
-pub fn Draft.unlisted_line(self, id: Str, users: [Object]) -> Text? {
+fn Draft.unlisted_line(self, id: Str, users: [Object]) -> Text? {
   :by_material(_, ignores_paint) = @old_terms()[id] else return none
   unlisted: List<Text> = if ignores_paint { ["hout"] } else { ["hout", "verf"] }
   var parts = List<Text>()
