@@ -890,6 +890,56 @@ test "two people can apply a revision at once, on a flaky catalog" {
   })
 }
 
+// Two curators have each chosen for one of the dish's terms.
+fn add_chosen_dish() {
+  Peers.put_object(object_of("dish", "ships plates mugs", 1840, 1860, "hout"))
+  write_file("1.csv", "object,term,version,choice\ndish,ships,1,sail;steam")
+  write_file("2.csv", "object,term,version,choice\ndish,plates,1,ceramics")
+}
+
+const apply_both = "apply revision.json --choices 1.csv --choices 2.csv"
+
+test "an edit just before the batch outdates all of an object's choices" {
+  with_catalog(() => {
+    add_chosen_dish()
+    Peers.edits = [("retag", :retitle("dish", "Schotel"))]
+    run = run_command(apply_both)
+    expect run.exit_code == 1 and tags_of("dish") == "ships plates cups"
+    expect versions_of(run) == ["dish ships 3", "dish plates 3"]
+    expect reasons_of(run) == [
+      "dish: its date range straddles the split; changed since this was chosen: sail; steam",
+      "dish: it has none of the listed materials; changed since this was chosen: ceramics",
+    ]
+  })
+}
+
+test "whatever fails, an object's choices take effect together, by the next run at the latest" {
+  set_time_limit(120s)
+  with_catalog(() => {
+    add_chosen_dish()
+    run = simulate(() => run_command(apply_both))
+    expect tags_of("dish") == "sail steam ceramics cups"
+      or (run.exit_code > 1 and tags_of("dish") == "ships plates mugs")
+    expect run_command(apply_both).exit_code == 0 and tags_of("dish") == "sail steam ceramics cups"
+  })
+}
+
+test "if two curators apply their own lists at once, one choice is used and the other listed" {
+  set_time_limit(120s)
+  with_catalog(() => {
+    add_chosen_dish()
+    runs = simulate(only: [], () => {
+      tasks.map_index(2, at => run_command("apply revision.json --choices {at + 1}.csv"))
+    })
+
+    expect runs.all(run => run.exit_code == 1)
+    waiting = if Peers.is_live("ships") { "ships" } else { "plates" }
+    expect tags_of("dish")
+      == if waiting == "ships" { "ships ceramics cups" } else { "sail steam plates cups" }
+    expect versions_of(run_command(apply_both)) == ["dish {waiting} 2"]
+  })
+}
+
 // ## A plain model of the demo revision
 
 type Tag = ships | mugs | plates | cups | places
