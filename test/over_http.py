@@ -12,12 +12,28 @@ sys.path.insert(0, str(DEMO))
 from catalog import run_against, small_museum
 
 
-def apply(catalog, revision, expected_code):
-    """Returns the ids of the objects that are listed for a curator."""
-    command = [os.environ["PROGRAM"], "apply", revision, "--pause", "0s"]
+def revise(catalog, arguments, expected_code):
+    command = [os.environ["PROGRAM"], *arguments]
     run = run_against(catalog, command, capture_output=True, encoding="utf-8", timeout=300)
     assert run.returncode == expected_code, (run.returncode, run.stderr[-2000:])
-    return [row["object"] for row in csv.DictReader(run.stdout.splitlines())]
+    return run
+
+
+def listed_rows(catalog, revision, expected_code, *options):
+    run = revise(catalog, ["apply", revision, "--pause", "0s", *options], expected_code)
+    return list(csv.DictReader(run.stdout.splitlines()))
+
+
+def apply(catalog, revision, expected_code):
+    """Returns the ids of the objects that are listed for a curator."""
+    return [row["object"] for row in listed_rows(catalog, revision, expected_code)]
+
+
+def save_sheet(name, rows, delimiter):
+    with open(name, "w", encoding="utf-8-sig", newline="") as file:
+        sheet = csv.DictWriter(file, rows[0].keys(), delimiter=delimiter)
+        sheet.writeheader()
+        sheet.writerows(rows)
 
 
 def retired_terms(catalog):
@@ -93,9 +109,7 @@ def test_many_unlisted_materials(object_count=100_000):
         catalog.add_object(f"N{i}", "Bord", ["plates"], materials=["tin", *others])
     doubtful = range(1, object_count, 2)
 
-    command = [os.environ["PROGRAM"], "plan", DEMO / "revision.json"]
-    run = run_against(catalog, command, capture_output=True, encoding="utf-8", timeout=300)
-    assert run.returncode == 0, (run.returncode, run.stderr[-2000:])
+    run = revise(catalog, ["plan", DEMO / "revision.json"], 0)
     half, woods = len(doubtful), sorted(f"hout {i}" for i in doubtful)
     assert run.stdout.splitlines()[-2:] == [
         f"retag plates: {half} to metalware, 1 to ceramics, {half + 1} for a curator",
@@ -107,9 +121,50 @@ def test_many_unlisted_materials(object_count=100_000):
     assert list(catalog.users["metalware"]) == [f"N{i}" for i in range(0, object_count, 2)]
 
 
+def test_round_trip(object_count=200_000):
+    """Every fifth object needs a choice, and has a tag that the first run replaces."""
+    catalog, revision = small_museum(), DEMO / "revision.json"
+    for id in ["NG-3", "BK-3"]:
+        catalog.delete_object(id)
+    forms = ["{}-4", "'t {}", "00{}", "={}", "a;-b{}", "é\t{}", '"{}" ']
+    ids = [forms[i % len(forms)].format(i) for i in range(object_count)]
+    for i, id in enumerate(ids):
+        latest = 1849 if i % 5 else 1860
+        catalog.add_object(id, "Prent", ["ships", "mugs"], earliest=1840, latest=latest)
+    doubtful = ids[::5]
+
+    rows = listed_rows(catalog, revision, 1)
+    assert len(rows) == len(doubtful)
+    picks = [["sail"], ["steam"], ["sail", "steam"]]
+    for i, row in enumerate(rows):
+        row["choice"] = "; ".join(picks[i % 3])
+    save_sheet("even.csv", rows[::2], ";")
+    save_sheet("odd.csv", rows[::-2], ",")
+    choices = ["--choices", "even.csv", "--choices", "odd.csv"]
+
+    catalog.set_tags(doubtful[0], ["ships", "places"])
+    catalog.delete_object(doubtful[1])
+    lines = revise(catalog, ["plan", revision, *choices], 0).stdout.splitlines()
+    assert f"choices for ships: {len(rows) - 2} current, 1 out of date, 1 not found" in lines
+
+    [row] = listed_rows(catalog, revision, 1, *choices)
+    assert row["reason"].endswith("; changed since this was chosen: sail")
+    for i, id in enumerate(doubtful[2:], 2):
+        assert catalog.objects[id]["terms"] == [*picks[i % 3], "cups"], catalog.objects[id]
+
+    save_sheet("again.csv", [{**row, "choice": "steam"}], ",")
+    assert listed_rows(catalog, revision, 0, *choices, "--choices", "again.csv") == []
+    assert catalog.objects[doubtful[0]]["terms"] == ["steam", "places"]
+
+    save_sheet("wrong.csv", [{**rows[0], "choice": f"zeil {i}"} for i in range(len(rows))], ",")
+    refusal = revise(catalog, ["apply", revision, "--choices", "wrong.csv"], 2).stderr
+    assert refusal.count("isn't a candidate") == len(rows)
+
+
 if __name__ == "__main__":
     test_demo()
     test_lagging_search()
     test_deletion_before_a_batch()
     test_large_museum()
     test_many_unlisted_materials()
+    test_round_trip()
