@@ -85,9 +85,15 @@ fn quoted(value: Str) -> Text { "\"{value}\"" }
 
 // Fails with a line for each problem with a file, and then one for each bad row.
 pub fn Reader.finish(self, old_terms: Map<Text, Fate>) -> Answers {
+  claim if succeeds { result.fit(old_terms) }
+
   var problems = copy @problems, valid = List<Answer>()
   samples = differing_samples(@rows)
   for row in @rows {
+    invariant every answer in valid {
+      answers.are_candidates(answer.chosen, answer.term, old_terms)
+    }
+
     var faults = row.faults(old_terms)
     if row.rival_among(samples) is some(rival) {
       faults.push(
@@ -107,6 +113,8 @@ pub fn Reader.finish(self, old_terms: Map<Text, Fate>) -> Answers {
 }
 
 fn Row.faults(self, old_terms: Map<Text, Fate>) -> List<Text> {
+  claim if result.is_empty() { old_terms.has(@term) and old_terms[@term] is not :merge(_) }
+
   var faults = List<Text>()
   if is_blank(@object) { faults.push("its object is blank") }
   if @version_number() is none {
@@ -129,6 +137,8 @@ fn Row.faults(self, old_terms: Map<Text, Fate>) -> List<Text> {
 }
 
 fn Row.answer(self, fate: Fate) -> Answer {
+  claim result.term == @term and every id in result.chosen { fate.has_target(id) }
+
   ids = @ids()
   chosen = Chosen.of(fate.targets().filter(candidate => ids.has(candidate)))
     else panic("a row with no faults names a candidate")

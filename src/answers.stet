@@ -12,13 +12,61 @@ pub data Answer { object: Text, term: Text, version: Int, chosen: Chosen }
 pub type Answers { by_term: Map<Text, Map<Text, Map<Int, Chosen>>> }
 
 pub fn Answers.new(rows: [Answer]) -> Answers {
-  var by_term = Map<Text, Map<Text, Map<Int, Chosen>>>()
-  for row in rows {
-    edit by_version = by_term.get_or_insert(row.term, Map()).get_or_insert(row.object, Map())
-    by_version[row.version] = row.chosen
+  // **A choice belongs to its own row's object, term and version,** and to no other.
+  claim result.come_from(rows)
+  claim every row in rows { result.get(row.object, row.term, row.version) is not none }
+
+  var answers = Answers { by_term: Map() }
+  for at, row in rows {
+    invariant answers.come_from(rows)
+    invariant every done in rows[..at] {
+      answers.get(done.object, done.term, done.version) is not none
+    }
+
+    answers.add(row)
   }
 
-  Answers { by_term }
+  answers
+}
+
+fn Answers.add(edit self, row: Answer) {
+  claim every object: Text, term: Text, version: Int {
+    @get(object, term, version)
+      == if object == row.object and term == row.term and version == row.version {
+        some(row.chosen)
+      } else {
+        (old self).get(object, term, version)
+      }
+  }
+
+  edit by_version = @by_term.get_or_insert(row.term, Map()).get_or_insert(row.object, Map())
+  by_version[row.version] = row.chosen
+}
+
+pub spec fn Answers.come_from(self, rows: [Answer]) -> Bool {
+  every object: Text, term: Text, version: Int {
+    if @get(object, term, version) is some(chosen) {
+      any row in rows {
+        row.object == object
+          and row.term == term
+          and row.version == version
+          and row.chosen == chosen
+      }
+    }
+  }
+}
+
+// Whether the revision splits the term, and these are among its candidates.
+pub spec fn are_candidates(chosen: [TermId], term: Str, old_terms: Map<Text, Fate>) -> Bool {
+  old_terms.has(term)
+    and old_terms[term] is not :merge(_)
+    and every id in chosen { old_terms[term].has_target(id) }
+}
+
+pub spec fn Answers.fit(self, old_terms: Map<Text, Fate>) -> Bool {
+  every object: Text, term: Text, version: Int {
+    if @get(object, term, version) is some(chosen) { are_candidates(chosen, term, old_terms) }
+  }
 }
 
 // Returns what was chosen for exactly this object, term and version.

@@ -38,6 +38,13 @@ claim before Catalog.retag(_, _, batch) {
     and retags.are_retags_of(batch, found, revision.old_terms, answers)
 }
 
+// Curators can choose only for a term that the revision splits, and only among its candidates.
+claim before Catalog.retag(_, _, _) {
+  last revisions.parse(_) returned revision
+    and last read_answers(_, _) returned answers
+    and answers.fit(revision.old_terms)
+}
+
 claim never uses network except [Catalog.fetch, Catalog.write]
 claim never uses Catalog.write except [Catalog.create, Catalog.move, Catalog.retag, Catalog.retire]
 claim never uses Catalog.create except [Session.take_step]
@@ -76,6 +83,8 @@ fn read_revision(file: cli.File) -> Revision {
 }
 
 fn read_answers(lists: Lists, revision: Revision) -> Answers {
+  claim if succeeds { result.fit(revision.old_terms) }
+
   var reader = answer_files.Reader()
   for file in lists.choices {
     contents = io.read(file.path()) catch e {

@@ -35,7 +35,7 @@ pub fn retag_for(object: Object, old_terms: Map<Text, Fate>, answers: Answers) -
   }
 
   // Any tag that it gains is the target of a merge or a split.
-  claim if result is some(retag) {
+  claim if result is some(retag) and answers.fit(old_terms) {
     every tag in retag.terms { object.terms.has(tag) or is_target(tag, old_terms) }
   }
 
