@@ -83,6 +83,13 @@ pub fn Answers.current(self, object: Object, term: Str) -> Chosen? {
 
 // Returns the choice that was made for the highest version of the object.
 pub fn Answers.latest(self, object: Str, term: Str) -> Chosen? {
+  claim every version: Int {
+    if @get(object, term, version) is some(chosen)
+        and (every later: Int { later <= version or @get(object, term, later) is none }) {
+      result == chosen
+    }
+  }
+
   by_object = try @by_term.get(term)
   by_version = try by_object.get(object)
   by_version[try by_version.keys().max()]

@@ -99,6 +99,11 @@ pub fn Catalog.retire(self, based_on: Int, id: Str, usage_version: Int) -> Int {
   @write("/terms/retire?vocabulary={based_on}", body).parse_json<NewVersion>().version
 }
 
+// Whether the term's latest count was zero, and had this version.
+pub spec fn said_unused(id: Str, usage_version: Int) -> Bool {
+  last Catalog.usage(_, id) returned usage and usage.count == 0 and usage.version == usage_version
+}
+
 // Whether the catalog has accepted the term's retirement, or has listed it as retired.
 pub spec fn said_retired(id: Str) -> Bool {
   (any Catalog.retire(_, _, retired, _) returned _ { retired == id })

@@ -158,6 +158,12 @@ fn apply(revision: Revision, answers: Answers, catalog: Catalog, options: sweeps
       }
   }
 
+  // The listed versions count the run's own retags.
+  claim if succeeds {
+    last sweeps.sweep_until_settled(_, _, _) returned standings
+      and every standing in standings { standing.counts_own_retags() }
+  }
+
   var session = Session(catalog, revision)
   session.reshape()
   standings = sweeps.sweep_until_settled(edit session, answers, options)

@@ -56,11 +56,24 @@ spec fn Session.has_confirmed_retirements(self, earlier: Session) -> Bool {
   }
 }
 
+spec fn Session.remembers(self, id: Str, version: Int) -> Bool {
+  @retagged.get(id) is some(latest) and version <= latest
+}
+
+// Whether it knows of all that `earlier` did, and of each batch that the catalog has taken since.
+spec fn Session.remembers_retags(self, earlier: Session) -> Bool {
+  (every id, version in earlier.retagged { @remembers(id, version) })
+    and every Catalog.retag(_, _, batch) returned _ {
+      every retag in batch { @remembers(retag.id, retag.version) }
+    }
+}
+
 // What each part of a run leaves true for the next.
 pub spec fn Session.carries_on_from(self, earlier: Session) -> Bool {
   identical(@revision, earlier.revision)
     and @has_live_targets()
     and @has_confirmed_retirements(earlier)
+    and @remembers_retags(earlier)
 }
 
 spec fn is_latest_read(vocabulary: Vocabulary) -> Bool {
@@ -99,7 +112,10 @@ pub fn Session.retag(edit self, batch: [Retag]) -> Size {
   claim before Catalog.retag(_, _, sent) { identical(sent, batch) }
 
   // The catalog doesn't say which it accepted, and a reply may be lost, so they all count.
-  for retag in batch { @retagged[retag.id] = retag.version }
+  for retag in batch {
+    edit latest = @retagged.get_or_insert(retag.id, retag.version)
+    latest = max(latest, retag.version)
+  }
 
   loop {
     confirmed = @send_batch(batch) catch Conflict(_) {
@@ -136,6 +152,9 @@ pub fn Session.retire_if_unused(edit self, id: Str) -> Retirement {
   }
 
   claim if succeeds { result.has_its_reason() }
+  claim before Catalog.retire(_, _, retired, usage_version) {
+    retired == id and catalogs.said_unused(id, usage_version)
+  }
 
   loop {
     return @try_to_retire(id) catch Conflict(_) {

@@ -71,6 +71,18 @@ pub spec fn Standing.has_latest_usage(self) -> Bool {
   }
 }
 
+// Whether each record in a final list is newer than any that a batch was based on.
+pub spec fn Standing.counts_own_retags(self) -> Bool {
+  @state is not :needs_choices(_)
+    or every Catalog.retag(_, _, batch) returned _ {
+      every retag in batch {
+        every choice in @choices {
+          choice.object.id != retag.id or choice.object.version > retag.version
+        }
+      }
+    }
+}
+
 spec fn Standing.comes_from_a_sweep(self) -> Bool {
   any sweep_term(_, _, _, _) returned swept { @is_same_or_unsettled(swept) }
 }
@@ -107,6 +119,11 @@ pub fn sweep_until_settled(
     every standing in result { standing.has_latest_usage() }
   }
 
+  // **The run doesn't outdate its own list.**
+  claim if succeeds {
+    every standing in result { standing.counts_own_retags() }
+  }
+
   // So what `sweep_term` claims of a term's choices holds of those that are listed.
   claim if succeeds {
     every standing in result { standing.comes_from_a_sweep() }
@@ -140,6 +157,16 @@ fn sweep_terms(edit session: Session, answers: Answers, batch_size: BatchSize) -
 
   claim if succeeds {
     every standing in result { standing.comes_from_a_sweep() }
+  }
+
+  // These spare the rules in main.stet a long search through every sweep.
+  claim before Catalog.retire(_, _, id, usage_version) {
+    (old session).revision.old_terms.has(id) and catalogs.said_unused(id, usage_version)
+  }
+
+  claim before Catalog.retag(_, _, batch) {
+    last Catalog.search(_, _, _) returned found
+      and retags.are_retags_of(batch, found, old session.revision.old_terms, answers)
   }
 
   terms = session.old_terms_bottom_up()
@@ -181,6 +208,10 @@ fn sweep_term(
 
   claim if succeeds {
     result.term == term and result.is_retired_only_if_confirmed(old session)
+  }
+
+  claim before Catalog.retire(_, _, id, usage_version) {
+    id == term and catalogs.said_unused(id, usage_version)
   }
 
   // A curator is asked only about records that search gave, that have no current choice, and that
@@ -258,6 +289,10 @@ fn recheck_all(edit standings: List<Standing>, session: Session) {
     every standing in standings { standing.has_latest_usage() }
   }
 
+  claim if succeeds {
+    every standing in standings { not standing.lists_outdated_records(session) }
+  }
+
   claim standings.size == old standings.size
     and every i in 0..standings.size { standings[i].is_same_or_unsettled((old standings)[i]) }
 
@@ -269,7 +304,7 @@ fn recheck_all(edit standings: List<Standing>, session: Session) {
 // of its objects.
 fn Standing.recheck(edit self, session: Session) {
   claim @is_same_or_unsettled(old self)
-  claim if succeeds { @has_latest_usage() }
+  claim if succeeds { @has_latest_usage() and not @lists_outdated_records(session) }
   claim every other: Text { other == @term or Catalog.usage(_, other) never called }
 
   (counted, has_same_children) = match @state {
