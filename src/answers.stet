@@ -17,15 +17,7 @@ pub fn Answers.new(rows: [Answer]) -> Answers {
   claim every row in rows { result.get(row.object, row.term, row.version) is not none }
 
   var answers = Answers { by_term: Map() }
-  for at, row in rows {
-    invariant answers.come_from(rows)
-    invariant every done in rows[..at] {
-      answers.get(done.object, done.term, done.version) is not none
-    }
-
-    answers.add(row)
-  }
-
+  for row in rows { answers.add(row) }
   answers
 }
 

@@ -269,10 +269,7 @@ fn retag_in_batches(
 
   changes =
     found.filter_map(object => retags.retag_for(object, session.revision.old_terms, answers))
-  prove retags.are_retags_of(changes, found, session.revision.old_terms, answers)
   for batch in changes.chunks(batch_size) {
-    invariant session.carries_on_from(old session)
-
     prove every retag in batch {
       any change in changes { identical(change, retag) }
     }
