@@ -1,16 +1,16 @@
 # Museum vocabulary revision
-`revise` carries merges, splits and moves in a museum's subject vocabulary through its online catalog, while curators go on editing. It creates and moves terms, retags objects in batches, and sweeps again for those that search missed. Then it retires the old terms that are unused, and lists the objects that need a curator's choice.
+`revise` carries merges, splits and moves in a museum's subject vocabulary through its online catalog, while curators go on editing. It creates and moves terms, retags objects in batches, and sweeps again for those that search missed. Then it retires the old terms that are unused, and lists the objects that need a curator's choice. Curators fill in that list, and the next run carries their choices out.
 
 ## Running it
 Try it on a small catalog in memory, which starts afresh each time:
 
     stet build
     python3 demo/catalog.py tmp/main plan demo/revision.json
-    python3 demo/catalog.py tmp/main apply demo/revision.json > tmp/choices.csv
+    python3 demo/catalog.py tmp/main apply demo/revision.json > tmp/list.csv
 
 For a real catalog, set `CATALOG_URL` and `CATALOG_TOKEN`, and run the program by itself. [CATALOG.md](CATALOG.md) has the API that it expects.
 
-`plan` shows what would happen. `apply` does it, with progress on standard error and the curators' list, as CSV, on standard output. `apply --help` has its options. A curator chooses by replacing the old tag in the catalog. After that, or after any failure, run the same command again.
+`plan` shows what would happen. `apply` does it, with progress on standard error and the curators' list, as CSV, on standard output. `apply --help` has its options. After any failure, run the same command again.
 
 **Curators should import the list** into a spreadsheet as UTF-8 with commas, and with the ids (the columns `object` and `term`) as text. It has no byte-order mark, so a spreadsheet that just opens it may garble "faïence", and take an id such as MAR-12 for a date.
 
@@ -20,10 +20,34 @@ For a real catalog, set `CATALOG_URL` and `CATALOG_TOKEN`, and run the program b
 |-|-|
 | 0 | The plan was shown, or the revision is complete |
 | 1 | Some old terms are kept, for a curator's choice or because they have narrower terms |
-| 2 | A setting or the revision is invalid, or the revision doesn't fit the catalog as it now is |
+| 2 | A setting, the revision or a file of choices is invalid, or the revision doesn't fit the catalog as it now is |
 | 3 | Unfinished: the catalog failed, the sweeps ran out, or the list couldn't be written. Any list may be incomplete |
 
 A `plan` whose output can't be written ends with 101, or 141 for a closed pipe. Running out of memory gives 102.
+
+## The curators' round trip
+The list from a run that exits with 1 has a row for each choice to be made. In its last column, `choice`, a curator writes a candidate's id, or several with semicolons between them. With some columns left out:
+
+    object,title,term,version,choice
+    NG-3,Gezicht op het IJ,ships,1,sail; steam
+    BK-3,Bord met montuur,plates,1,ceramics
+
+Save that as tmp/filled.csv, and hand it back:
+
+    python3 demo/catalog.py tmp/main plan demo/revision.json --choices tmp/filled.csv
+    python3 demo/catalog.py tmp/main apply demo/revision.json --choices tmp/filled.csv > tmp/next.csv
+
+`apply` replaces each row's term with the chosen ones, even if the revision would now decide otherwise, and lists what's left. **Send that list to a new file,** since `>` empties a file before it's read. `plan` counts an object under each chosen term, and adds a line such as:
+
+    choices for ships: 1 current, 0 out of date, 0 not found
+
+- **A choice is used only while its object has the row's term and version.** After any edit it's out of date. The revision then decides, or the object is listed again, with a reason that ends in `; changed since this was chosen: sail`.
+- **Repeat `--choices` to give all the curators' files in one run.** A retag is an edit too, so one choice for an object outdates another that comes in a later run.
+- The same files can be given again. A row whose object isn't found with its term does nothing.
+- Save as UTF-8 CSV, with commas or semicolons. Rows may be sorted, removed or left without a choice. Only `object`, `term`, `version` and `choice` are read, by their headings, and one leading `'` is dropped from each cell.
+- If a file or a row is invalid, or two rows disagree, nothing is done. Every bad row is reported with its file and number, and the exit code is 2.
+
+A curator can also choose by replacing the old tag in the catalog.
 
 ## A revision
 It's a JSON object with up to four lists, as in [demo/revision.json](demo/revision.json).
@@ -52,7 +76,8 @@ The program checks each write against its own copy of the vocabulary, and sends 
 - A split by material assigns a term exactly when one of the object's materials leads to it, none leads elsewhere, and each that isn't listed is ignored or blank. So it never assigns an object with a material that the editors left out. A merge always assigns its term.
 
 **Writing**
-- Each object in a batch is a record from the latest search, and carries that record's version. Its new tags are exactly its old ones, with each term that the revision decides replaced.
+- Each object in a batch is a record from the latest search, and carries that record's version. Its new tags are exactly its old ones, with each old term replaced by its current choice if it has one, or else by the term that the revision decides, if any. No tag is replaced by nothing.
+- A choice is used only for exactly the object, term and version that it was read with. Its term is one that the revision splits, and the chosen terms are among that term's candidates.
 - A batch is sent only when every term that it can give out is live in the copy.
 - It asks to retire a term only if the revision merges or splits it, it has no live child in the copy, and the catalog's latest count of it was zero. It passes on that count's version.
 - No term is ever its own ancestor in the copy. Every creation and move is made in the copy before it's sent, and puts nothing under a term that's retired there.
@@ -61,21 +86,23 @@ The program checks each write against its own copy of the vocabulary, and sends 
 
 **Reporting**
 - `apply` exits with 0 only if the catalog has accepted each old term's retirement, or has listed it as retired.
-- If it exits with 0 or 1, the list was written. For each old term that's kept, the list has as many choices as the catalog's latest count. They're for different objects, which search gave with that term and which the revision can't decide, and the count's version was the same before that search. A retired term has no choices, and a kept one has at least one choice or child to show for it.
-- The CSV has as many rows as there are choices, besides its heading.
+- If it exits with 0 or 1, the list was written. For each old term that's kept, the list has as many rows as the catalog's latest count. They're for different objects, which search gave with that term, which have no current choice for it and which the revision can't decide, and the count's version was the same before that search. A retired term has no rows, and a kept one has at least one row or child to show for it.
+- The CSV has just that many rows, besides its heading.
+- If it exits with 0 or 1, no listed record is from before one of the run's own retags of that object, in a batch that the catalog answered.
 
-The proofs start at the revision as it was parsed and the replies as src/catalogs.stet returns them, and stop before it encodes a request. Those about writing say what's never sent, and not that anything is.
+The proofs start at the revision and the rows of choices as they were parsed, and the replies as src/catalogs.stet returns them, and stop before it encodes a request. Those about writing say what's never sent, and not that anything is.
 
 ## What's only tested
 - Reading the revision, matching how materials are spelled, and telling which are blank.
+- Reading the files of choices, which rows are refused, and that an id reads back from the list as it was.
 - That the creations and moves are the revision's, and that a safe order for them is found.
 - The HTTP requests and replies, paging through search, and recovering from conflicts. So it's only tested that the copy matches the catalog in every respect.
-- What's in the list's cells, including which reason is given, the messages, `plan`'s forecast and its unlisted materials, and the choice between exit codes 2 and 3.
+- What's in the list's cells, including the version and the reason, the messages, `plan`'s forecast and its lines on unlisted materials and choices, and the choice between exit codes 2 and 3.
 - That the children named for a kept term are its own.
 - That each sweep ends by reading the vocabulary again, and counts the kept terms after its last write.
 - That a run does all that it can, and that a second one finishes what the first left.
 
-The tests use a fake catalog with lagging search, lost and late replies, and two runs at once. One compares drawn revisions with a plain model, while curators tag, untag, redate and delete objects, change their materials, and add, move and retire terms. It also compares `plan` with what `apply` then does. A script runs the built program over real HTTP, on up to 50,000 terms and 100,000 objects.
+The tests use a fake catalog with lagging search, lost and late replies, and two runs at once. One compares drawn revisions with a plain model, while curators tag, untag, redate and delete objects, change their materials, and add, move and retire terms. It also compares `plan` with what `apply` then does. Another does the same with drawn choices, and then fills in the last list and hands it back. A script runs the built program over real HTTP, on up to 50,000 terms and 200,000 objects, with 40,000 choices.
 
 ## What's checked as it runs
-A revision whose periods overlap is refused as it's read, and so is a vocabulary that has a cycle. New terms that form a cycle are refused before the first write. Each step is tried in the copy first, and the run stops if it would make a cycle or use a retired term.
+Each filled-in row is checked against the revision before the catalog is called. A revision whose periods overlap is refused as it's read, and so is a vocabulary that has a cycle. New terms that form a cycle are refused before the first write. Each step is tried in the copy first, and the run stops if it would make a cycle or use a retired term.
