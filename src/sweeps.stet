@@ -269,7 +269,13 @@ fn retag_in_batches(
 
   changes =
     found.filter_map(object => retags.retag_for(object, session.revision.old_terms, answers))
+
+  // Each batch is a part of these, and so keeps the rule too.
+  prove retags.are_retags_of(changes, found, session.revision.old_terms, answers)
   for batch in changes.chunks(batch_size) {
+    // The revision stays the same from one batch to the next.
+    invariant session.carries_on_from(old session)
+
     prove every retag in batch {
       any change in changes { identical(change, retag) }
     }
