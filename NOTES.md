@@ -1,7 +1,7 @@
 # Notes
 
 ## Open questions
-- **Should the list be able to choose a term whose id has a semicolon, or a space at either end?** The ticket splits a choice at semicolons and trims each id, so such a term can't be written there, and has to be given in the catalog. Refusing such a split would change what runs without `--choices` do.
+- **Is it right to refuse a current choice of a term that's retired, or that the revision merges or splits?** The ticket lets `other:` name any term in the vocabulary, but rule 5 forbids giving a retired one. A merged or split one may be retired before the choice's turn comes, and otherwise the run would replace it again or list it, which `plan` doesn't forecast (rule 8). So `other:mugs` is refused, and isn't taken to mean `cups`.
 
 ## Rules that must always hold
 1. A term is retired only when exactly zero objects use it.
@@ -13,7 +13,7 @@
 7. A split by material never assigns an object that has a material, other than a blank, which the editors neither listed nor ignored.
 8. No curator is asked about an object that its split decides, and `plan` forecasts what `apply` then does.
 9. A choice is never applied to an object that has changed since it was listed, nor to any other object or term than its row's.
-10. An object gets only terms that the revision decides or a curator chose.
+10. An object gets only terms that the revision decides or a curator chose. It gets one outside a split's candidates only if the revision decides it for another of its tags, or a current choice names it with `other:`.
 11. After exit 0 or 1, the list's versions count the run's own retags. So if nobody else has edited, every choice made on a fresh list can be used.
 
 Rules 1, 3, 4 and 9 rest on the catalog's exact counts and its refusal of out-of-date writes. CATALOG.md is its API, and only src/catalogs.stet calls it.
@@ -49,6 +49,11 @@ Rules 1, 3, 4 and 9 rest on the catalog's exact counts and its refusal of out-of
 - A choices file's separator is the one that finds the four headings. They have to be spelled exactly, and each may come only once.
 - A cell that a short row leaves off is blank. A filled-in row is invalid if it has text beyond the last heading, which may be the rest of an unquoted `sail;steam`.
 - Spaces count in `object` and `term`, but not around a version, which is digits alone. An empty id in a choice, as in `sail;`, isn't a candidate.
-- When rows disagree, each of them is reported.
+- When rows disagree, each of them is reported. They're compared by the terms that they mean, so `other:sail` agrees with `sail`.
+- `other:` has to be spelled exactly, and is dropped only once, so `other:other:x` names the term `other:x`.
+- Ids after `other:` are looked up only if the files have no other fault. An unknown one makes its row invalid whether or not the choice is current.
+- A term that's retired, or that the revision merges or splits, makes a row invalid only while its choice is current, so used files can still be given again. Such rows are reported with the unknown ids, before any write.
+- If such a choice only comes to light during a run, because search lagged or a curator has just retired the term, the run stops with 2 and no list before it uses the choice. It names the term, and the next run names the rows.
+- In `changed since this was chosen:`, a term gets a space after its `other:` if it would otherwise read back as a candidate whose id begins with `other:`.
 - A row for a version that its object hasn't reached is out of date. If the run's own retag then gives the object that version, the choice becomes current, which `plan` can't foresee.
 - A choice is current if its object has the row's term and exactly the row's version. It then wins over the revision, and takes effect in one write with the object's other current choices and decidable tags.
