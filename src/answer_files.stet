@@ -4,6 +4,7 @@ import unicode
 import ./answers { Answer, Answers, Chosen }
 import ./cells
 import ./fates { Fate }
+import ./tree { TermId }
 
 pub data Invalid { problems: List<Text> }
 
@@ -79,7 +80,7 @@ fn unmarked(cell: Str) -> Str { cell.trim_prefix("'") }
 
 fn is_blank(text: Str) -> Bool { unicode.trim(text).is_empty() }
 
-fn quoted(value: Str) -> Text { "\"{value}\"" }
+pub fn quoted(value: Str) -> Text { "\"{value}\"" }
 
 // ## Checking the rows
 
@@ -88,14 +89,14 @@ pub fn Reader.finish(self, old_terms: Map<Text, Fate>) -> Answers {
   claim if succeeds { result.fit(old_terms) }
 
   var problems = copy @problems, valid = List<Answer>()
-  samples = differing_samples(@rows)
+  samples = differing_samples(@rows, old_terms)
   for row in @rows {
     invariant every answer in valid {
       answers.are_candidates(answer.chosen, answer.term, old_terms)
     }
 
     var faults = row.faults(old_terms)
-    if row.rival_among(samples) is some(rival) {
+    if row.rival_among(samples, old_terms) is some(rival) {
       faults.push(
         "its choice {quoted(row.choice)} differs from {quoted(rival.choice)} in {rival.place}"
       )
@@ -104,7 +105,7 @@ pub fn Reader.finish(self, old_terms: Map<Text, Fate>) -> Answers {
     if faults.is_empty() {
       valid.push(row.answer(old_terms[row.term]))
     } else {
-      problems.push("{row.place}, object {quoted(row.object)}: {faults.join("; ")}")
+      problems.push("{row.origin()}: {faults.join("; ")}")
     }
   }
 
@@ -123,9 +124,12 @@ fn Row.faults(self, old_terms: Map<Text, Fate>) -> List<Text> {
 
   if old_terms.get(@term) is some(fate) and fate is not :merge(_) {
     candidates = fate.targets()
-    for id in @ids() {
-      if not candidates.any(candidate => candidate == id) {
-        faults.push("{quoted(id)} isn't a candidate for {@term}")
+    for part in @parts() {
+      if candidates.any(candidate => candidate == part) { continue }
+      if not part.starts_with(cells.other_mark) {
+        faults.push("{quoted(part)} isn't a candidate for {@term}")
+      } else if part == cells.other_mark {
+        faults.push("{quoted(part)} has no id after it")
       }
     }
   } else {
@@ -139,33 +143,49 @@ fn Row.faults(self, old_terms: Map<Text, Fate>) -> List<Text> {
 fn Row.answer(self, fate: Fate) -> Answer {
   claim result.term == @term and every id in result.chosen { fate.has_target(id) }
 
-  ids = @ids()
-  chosen = Chosen.of(fate.targets().filter(candidate => ids.has(candidate)))
-    else panic("a row with no faults names a candidate")
+  candidates = fate.targets()
+  ids = @ids(candidates).map(id => TermId.of(id) else panic("a row with no faults has no empty id"))
+  others = ids.filter(id => not candidates.has(id)).sorted()
+  chosen = Chosen.of(candidates.filter(candidate => ids.has(candidate)) + others)
+    else panic("a row with no faults names a term")
   version = @version_number() else panic("a row with no faults has a version")
-  Answer { object: @object, term: @term, version, chosen }
+  Answer { origin: @origin(), object: @object, term: @term, version, chosen, others }
 }
+
+fn Row.origin(self) -> Text { "{@place}, object {quoted(@object)}" }
 
 fn Row.version_number(self) -> Int? { unicode.trim(@version).parse_digits(10) }
 
-fn Row.ids(self) -> Set<Text> { Set.of(@choice.split(';').map(id => Text(unicode.trim(id)))) }
+fn Row.parts(self) -> Set<Text> {
+  Set.of(@choice.split(';').map(part => Text(unicode.trim(part))))
+}
+
+fn Row.ids(self, candidates: [TermId]) -> Set<Text> {
+  Set.of(@parts().map(part => cells.chosen_id(part, candidates)))
+}
 
 // Rows that have the same object, term and version have to agree.
 type Subject = (Text, Text, Int)
 
 fn Row.subject(self) -> Subject? { (@object, @term, try @version_number()) }
 
+fn Row.differs_from(self, other: Row, old_terms: Map<Text, Fate>) -> Bool {
+  if @choice == other.choice { return false }
+  candidates = old_terms.get(@term)?.targets() else []
+  @ids(candidates) != other.ids(candidates)
+}
+
 // Keeps two different rows for each subject, since any row then differs from one of them.
-fn differing_samples(rows: [Row]) -> Map<Subject, List<Row>> {
+fn differing_samples(rows: [Row], old_terms: Map<Text, Fate>) -> Map<Subject, List<Row>> {
   var samples = Map<Subject, List<Row>>()
   for row in rows {
     edit kept = samples.get_or_insert(row.subject() else continue, [])
-    if kept.size < 2 and kept.all(other => other.ids() != row.ids()) { kept.push(row) }
+    if kept.size < 2 and kept.all(other => row.differs_from(other, old_terms)) { kept.push(row) }
   }
 
   samples
 }
 
-fn Row.rival_among(self, samples: Map<Subject, List<Row>>) -> Row? {
-  samples[try @subject()].first_where(other => other.ids() != @ids())
+fn Row.rival_among(self, samples: Map<Subject, List<Row>>, old_terms: Map<Text, Fate>) -> Row? {
+  samples[try @subject()].first_where(other => @differs_from(other, old_terms))
 }

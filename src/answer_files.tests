@@ -75,6 +75,37 @@ test outcome_of_row {
   "007;ships;3;sail;steam"                     => `"007": "steam" is beyond the last heading`
 }
 
+fn outcome_of_choice(choice: Str) -> Text { outcome_of_row("007;ships;3;{quoted(choice)}") }
+
+test outcome_of_choice {
+  "other:yards"                           => "yards"
+  "other: \u{a0}yards ;steam;other:yards" => "steam yards"
+  "other:steam; other:sail; sail"         => "sail steam"
+  "other:é; other:z; other:Z; other:a b"  => "Z a b z é"
+  "other:other:x"                         => "other:x"
+  "sail; other: "                         => `"007": "other:" has no id after it`
+  "other:yards; yards"                    => `"007": "yards" isn't a candidate for ships`
+  "Other:yards"                           => `"007": "Other:yards" isn't a candidate for ships`
+  "other :yards"                          => `"007": "other :yards" isn't a candidate for ships`
+}
+
+test "text that's exactly a candidate's id means that candidate" {
+  revision =
+    revisions.parse(demo_revision.replace(`"sail"`, `"other:x"`).replace(`"steam"`, `"other:"`))
+  (choice, ids) = each(
+    ("other:x", "other:x"),
+    ("other:other:x", "other:x"),
+    ("other:", "other:"),
+    ("other: x; other:x", "other:x x"),
+  )
+  var reader = Reader()
+  reader.add_file("1.csv", "{heading}a,ships,1,{choice}")
+  expect reader.finish(revision.old_terms).get("a", "ships", 1)?.join(" ") == ids
+
+  reader.add_file("2.csv", "{heading}a,ships,1,other: x")
+  expect reader.finish(revision.old_terms) fails Invalid { .. }
+}
+
 const heading = "object,term,version,choice\n"
 
 test "rows may repeat a choice, or differ in their object, term or version" {
@@ -100,4 +131,5 @@ test "every bad row is reported, with the number that a spreadsheet shows" {
 
 test "no file makes the reader panic" (start: Text, rest: Text) {
   _ = problems_in([start, heading + rest, "{heading}{start},ships,1,{rest}"])
+  _ = problems_in(["{heading}a,ships,1,other:{rest}"])
 }

@@ -2,21 +2,40 @@
 import ./fates { Doubt, Fate, Object }
 import ./tree { TermId }
 
-// The terms that are to replace an old one, in the candidates' order.
+// The terms that are to replace an old one: candidates in their order, and then others by code
+// point.
 pub type Chosen = List<TermId> where not it.is_empty()
 
-// A filled-in row. `version` is the one that the object had when it was listed.
-pub data Answer { object: Text, term: Text, version: Int, chosen: Chosen }
+// A filled-in row.
+pub data Answer {
+  // Its file, row number and object, as a message gives them.
+  origin: Text,
+  object: Text,
+  term: Text,
+  // The one that the object had when it was listed.
+  version: Int,
+  chosen: Chosen,
+  // The chosen terms that aren't candidates, and so were named with `other:`.
+  others: List<TermId>,
+}
 
-// They're kept by term, then by object, and then by version.
-pub type Answers { by_term: Map<Text, Map<Text, Map<Int, Chosen>>> }
+pub type Answers {
+  // They're kept by term, then by object, and then by version.
+  by_term: Map<Text, Map<Text, Map<Int, Chosen>>>,
+  // Only the catalog can tell whether these rows are valid.
+  pub readonly with_others: List<Answer>,
+}
 
 pub fn Answers.new(rows: [Answer]) -> Answers {
   // **A choice belongs to its own row's object, term and version,** and to no other.
   claim result.come_from(rows)
   claim every row in rows { result.get(row.object, row.term, row.version) is not none }
 
-  var answers = Answers { by_term: Map() }
+  var answers = Answers {
+    by_term: Map(),
+    with_others: rows.filter(row => not row.others.is_empty()),
+  }
+
   for row in rows { answers.add(row) }
   answers
 }

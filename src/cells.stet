@@ -1,6 +1,8 @@
 // Puts ids in the list's cells so that they can be read back exactly. Otherwise a curator's choice
 // could be lost, or go to another object.
 import csv
+import unicode
+import ./tree { TermId }
 
 // Stands for a character that's unsafe to print. In an id, that character's code comes next.
 const stand_in = '\u{fffd}'
@@ -46,4 +48,15 @@ fn has_other_apostrophe(text: Str) -> Bool {
 fn coded_char(text: Str) -> Char? {
   digits = try text.slice(0, code_digits)
   Char.of(try u32.of(try digits.parse_digits(16)))
+}
+
+// ## The parts of a choice
+
+// Comes before a term that needn't be a candidate.
+pub const other_mark = "other:"
+
+// Returns the id that one trimmed part of a choice stands for.
+pub fn chosen_id(part: Str, candidates: [TermId]) -> Text {
+  if candidates.any(candidate => candidate == part) { return part }
+  unicode.trim(part.strip_prefix(other_mark) else return part)
 }

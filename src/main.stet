@@ -9,6 +9,7 @@ import system
 import ./answer_files
 import ./answers { Answers }
 import ./catalogs { Catalog }
+import ./other_terms
 import ./plans { Plan }
 import ./reports
 import ./retags
@@ -95,10 +96,7 @@ fn read_answers(lists: Lists, revision: Revision) -> Answers {
     reader.add_file(file.text(), contents)
   }
 
-  reader.finish(revision.old_terms) catch e {
-    for problem in e.problems { reports.tell(problem) }
-    fail Failure { exit: :refused, message: "the choices are invalid" }
-  }
+  reader.finish(revision.old_terms)
 }
 
 fn connect() -> Catalog {
@@ -108,7 +106,9 @@ fn connect() -> Catalog {
 fn show_plan(revision: Revision, answers: Answers, catalog: Catalog) -> Exit {
   claim Catalog.write never called
 
-  plan = Plan(catalog.vocabulary().tree, revision)
+  current = catalog.vocabulary().tree
+  other_terms.check_rows(answers, revision, current)
+  plan = Plan(current, revision)
   for step in plan.steps { reports.print(reports.step_line(step)) }
 
   var in_use = Set<Text>()
@@ -165,6 +165,7 @@ fn apply(revision: Revision, answers: Answers, catalog: Catalog, options: sweeps
   }
 
   var session = Session(catalog, revision)
+  other_terms.check_rows(answers, revision, session.vocabulary.tree)
   session.reshape()
   standings = sweeps.sweep_until_settled(edit session, answers, options)
   for standing in standings { reports.tell(reports.standing_line(standing)) }
@@ -215,6 +216,10 @@ fn run(command: Command) -> Exit {
   } catch e {
     fail match e {
       Failure(failure) => failure
+      answer_files.Invalid(invalid) => {
+        for problem in invalid.problems { reports.tell(problem) }
+        Failure { exit: :refused, message: "the choices are invalid" }
+      }
       Refusal(refusal) => Failure {
         exit: :refused,
         message: "the revision doesn't fit the catalog: {refusal.message()}",

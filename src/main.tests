@@ -846,6 +846,113 @@ test "a file that can't be read doesn't hide what's wrong with the others" {
   })
 }
 
+// ## Terms outside the candidates
+
+fn write_choices(name: Str, rows: [Text]) {
+  write_file(name, "object,term,version,choice\n{rows.join("\n")}\n")
+}
+
+test "how other: is written is checked before the catalog's settings are looked at" {
+  with_catalog(() => {
+    (rows, complaint) = each(
+      ("NG-1,ships,3,other:shipyards\nNG-2,ships,1,steam; other: shipyards", "CATALOG_URL"),
+      (
+        "NG-1,ships,3,other:shipyards\nNG-7,ships,2,sail; other: ",
+        `list.csv, row 3, object "NG-7": "other:" has no id after it`,
+      ),
+      ("NG-1,ships,3,other:shipyards; dredgers", `"dredgers" isn't a candidate for ships`),
+    )
+    write_choices("list.csv", [rows])
+    run = run_command("CATALOG_URL= {each("plan", "apply")} revision.json --choices list.csv")
+    expect run.exit_code == 2 and run.stdout == "" and run.stderr.contains(complaint)
+  })
+}
+
+test "two rows agree if they mean the same terms" {
+  with_catalog(() => {
+    (second, complaint) = each(
+      ("object,term,version,choice\nNG-1,ships,3,sail; other:dredgers\n", "differs"),
+      (
+        "object;term;version;choice\r\n"
+          + "NG-1;ships;3;\"other: shipyards;other:sail;other:shipyards\"\r\n",
+        "CATALOG_URL",
+      ),
+    )
+    write_choices("1.csv", ["NG-1,ships,3,sail; other:shipyards"])
+    write_file("2.csv", second)
+    command = each("plan", "apply")
+    run = run_command("CATALOG_URL= {command} revision.json --choices 1.csv --choices 2.csv")
+    expect run.exit_code == 2 and run.stdout == "" and run.stderr.contains(complaint)
+  })
+}
+
+const dredgers_revision = `
+  {"create": [{"id": "dredgers", "nl": "baggerschepen", "en": "dredgers"}], "split": [
+    {"term": "ships", "by_date": [{"into": "sail", "through": 1849}, {"into": "steam", "from": 1850}]}
+  ]}
+  `
+
+fn set_up_shipyards() {
+  write_file("revision.json", dredgers_revision)
+  Peers.terms = Map.of(terms_of("ships sail steam shipyards"), term => (Text(term.id), term))
+  for id in ["a", "b", "c"] { Peers.put_object(object_of(id, "ships", 1840, 1860)) }
+}
+
+const choices_with_slips: List<Text> = [
+  "a,ships,1,other:shipyards; steam; other: dredgers",
+  "b,ships,1,other:shipyrds",
+  "c,ships,1,other:werven; other:sail",
+]
+
+fn expect_refusal_of_filled(problems: [Text]) {
+  since = checkpoint()
+  stderr = "{problems.join("\n")}\nrevise: the choices are invalid\n"
+  for command in ["plan", "apply"] {
+    expect run_command("{command} revision.json --choices filled.csv")
+      == CommandResult { exit_code: 2, stderr }
+  }
+
+  expect since.outgoing_calls("POST").is_empty()
+}
+
+const is_unknown = "isn't in the vocabulary, and the revision doesn't create it"
+
+test "every row with an unknown id is reported, current or not, before any write" {
+  with_catalog(() => {
+    set_up_shipyards()
+    if each(false, true) {
+      Peers.curate(:retitle("b", "Werf"))
+      Peers.curate(:delete("c"))
+    }
+
+    write_choices("filled.csv", choices_with_slips)
+    expect_refusal_of_filled([
+      `filled.csv, row 3, object "b": "shipyrds" ` + is_unknown,
+      `filled.csv, row 4, object "c": "werven" ` + is_unknown,
+    ])
+  })
+}
+
+test "a curator can choose a term in the vocabulary, or one that the revision creates" {
+  with_catalog(() => {
+    set_up_shipyards()
+    corrected = choices_with_slips.map(
+      row => row.replace("shipyrds", "shipyards").replace("werven", "shipyards")
+    )
+    write_choices("filled.csv", corrected)
+    Peers.curate(:retitle("c", "Werf"))
+
+    first = run_command("apply revision.json --choices filled.csv")
+    expect first.exit_code == 1 and versions_of(first) == ["c ships 2"]
+    expect tags_of("a") == "steam dredgers shipyards" and tags_of("b") == "shipyards"
+
+    write_file("second.csv", filled_in(first, ["sail; other:shipyards"]))
+    last = run_command("apply revision.json --choices filled.csv --choices second.csv")
+    expect last.exit_code == 0 and last.stdout == "{list_heading}\n"
+    expect tags_of("c") == "sail shipyards" and not Peers.is_live("ships")
+  })
+}
+
 // ## Failures, and several at work at once
 
 fn add_collection() {

@@ -25,7 +25,8 @@ test new_tags {
 
 // The object is "1", at version 1.
 fn tags_with_choice(terms: List<TermId>, year: Int?, object: Text, version: Int) -> Text? {
-  new_tags(terms, year, [Answer { object, term: "ship", version, chosen: ["sail", "steam"] }])
+  row = Answer { origin: "", object, term: "ship", version, chosen: ["sail", "steam"], others: [] }
+  new_tags(terms, year, [row])
 }
 
 test tags_with_choice {
