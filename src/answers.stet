@@ -92,6 +92,18 @@ pub fn Answers.current(self, object: Object, term: Str) -> Chosen? {
   @get(object.id, term, object.version)
 }
 
+// Returns the terms in all of these objects' current choices.
+pub fn Answers.chosen_for(self, objects: [Object]) -> Set<TermId> {
+  var ids = Set<TermId>()
+  for object in objects {
+    for term in object.terms {
+      if @current(object, term) is some(chosen) { ids.extend(chosen) }
+    }
+  }
+
+  ids
+}
+
 // Returns the choice that was made for the highest version of the object.
 pub fn Answers.latest(self, object: Str, term: Str) -> Chosen? {
   claim every version: Int {

@@ -107,7 +107,7 @@ fn show_plan(revision: Revision, answers: Answers, catalog: Catalog) -> Exit {
   claim Catalog.write never called
 
   current = catalog.vocabulary().tree
-  other_terms.check_rows(answers, revision, current)
+  other_terms.check_rows(answers, revision, current, catalog, sweeps.default_batch_size)
   plan = Plan(current, revision)
   for step in plan.steps { reports.print(reports.step_line(step)) }
 
@@ -165,7 +165,7 @@ fn apply(revision: Revision, answers: Answers, catalog: Catalog, options: sweeps
   }
 
   var session = Session(catalog, revision)
-  other_terms.check_rows(answers, revision, session.vocabulary.tree)
+  other_terms.check_rows(answers, revision, session.vocabulary.tree, catalog, options.batch)
   session.reshape()
   standings = sweeps.sweep_until_settled(edit session, answers, options)
   for standing in standings { reports.tell(reports.standing_line(standing)) }
@@ -219,6 +219,10 @@ fn run(command: Command) -> Exit {
       answer_files.Invalid(invalid) => {
         for problem in invalid.problems { reports.tell(problem) }
         Failure { exit: :refused, message: "the choices are invalid" }
+      }
+      other_terms.Unusable(term) => Failure {
+        exit: :refused,
+        message: "a choice can't be used, so run this again to see its row: {term.message()}",
       }
       Refusal(refusal) => Failure {
         exit: :refused,

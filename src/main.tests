@@ -953,6 +953,70 @@ test "a curator can choose a term in the vocabulary, or one that the revision cr
   })
 }
 
+test "a current choice of a term that's retired, or is to be, is refused before any write" {
+  with_catalog(() => {
+    Peers.curate(:retire("tankards"))
+    for id in ["a", "b", "c", "d"] { Peers.put_object(object_of(id, "ships")) }
+    write_choices("filled.csv", [
+      "a,ships,1,other:werven; other:tankards",
+      "b,ships,1,sail; other:mugs",
+      "c,ships,1,other:ships",
+      "d,ships,1,other:plates",
+    ])
+    expect_refusal_of_filled([
+      `filled.csv, row 2, object "a": "tankards" is retired; "werven" ` + is_unknown,
+      `filled.csv, row 3, object "b": "mugs" is to be retired by the revision`,
+      `filled.csv, row 4, object "c": "ships" is to be retired by the revision`,
+      `filled.csv, row 5, object "d": "plates" is to be retired by the revision`,
+    ])
+  })
+}
+
+test "a row may name a term that's retired, or is to be, while it isn't current" {
+  with_catalog(() => {
+    Peers.curate(:retire("tankards"))
+    Peers.put_object(object_of("a", "ships"))
+    Peers.put_object(object_of("b", "places"))
+    id = each("tankards", "mugs", "ships")
+    write_choices("filled.csv", ["a,ships,0,other:{id}", "b,ships,1,other:{id}"])
+    expect run_command("plan revision.json --choices filled.csv").exit_code == 0
+    run = run_command("apply revision.json --choices filled.csv")
+    expect run.exit_code == 1 and versions_of(run) == ["a ships 1"]
+    expect tags_of("a") == "ships" and tags_of("b") == "places"
+  })
+}
+
+fn stopped_by_choice(problem: Str) -> Text {
+  "revise: a choice can't be used, so run this again to see its row: {problem}\n"
+}
+
+test "no object is given a chosen term that a curator has just retired" {
+  with_catalog(() => {
+    set_up_shipyards()
+    write_choices("filled.csv", ["a,ships,1,sail; other:shipyards"])
+    Peers.edits = [(each("create", "objects", "retag"), :retire("shipyards"))]
+    run = run_command("apply revision.json --choices filled.csv")
+    expect run.exit_code == 2 and run.stdout == "" and tags_of("a") == "ships"
+    expect run.stderr.ends_with(stopped_by_choice(`"shipyards" is retired`))
+    expect_refusal_of_filled([`filled.csv, row 2, object "a": "shipyards" is retired`])
+  })
+}
+
+test "no object is given a chosen old term because search missed it at first" {
+  with_catalog(() => {
+    Peers.lag_for(1)
+    Peers.put_object(object_of("a", "plates"))
+
+    // By the time that plates is swept, the run itself has retired mugs.
+    (id, problem) =
+      each(("mugs", `"mugs" is retired`), ("plates", `"plates" is to be retired by the revision`))
+    write_choices("filled.csv", ["a,plates,1,other:{id}"])
+    run = run_command("apply revision.json --choices filled.csv")
+    expect run.exit_code == 2 and run.stdout == "" and tags_of("a") == "plates"
+    expect run.stderr.ends_with(stopped_by_choice(problem))
+  })
+}
+
 // ## Failures, and several at work at once
 
 fn add_collection() {

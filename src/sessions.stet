@@ -3,6 +3,7 @@
 import error
 import ./catalogs { Catalog, Conflict, Usage, Vocabulary }
 import ./fates { Object }
+import ./other_terms { Unusable }
 import ./plans { Plan }
 import ./reports
 import ./retags { Retag }
@@ -105,8 +106,18 @@ pub fn Session.catch_up(edit self) {
   @reshape()
 }
 
-// Returns how many of the objects the catalog confirmed.
-pub fn Session.retag(edit self, batch: [Retag]) -> Size {
+// The plan covers the revision's own targets, but curators may choose any term.
+pub fn Session.check_chosen(self, chosen: Set<TermId>) {
+  for id in chosen {
+    if other_terms.obstacle_to(id, @revision, @vocabulary.tree) is some(obstacle) {
+      fail Unusable { id, obstacle }
+    }
+  }
+}
+
+// Returns how many of the objects the catalog confirmed. `chosen` has the terms that curators chose
+// for them.
+pub fn Session.retag(edit self, batch: [Retag], chosen: Set<TermId>) -> Size {
   proved require @has_live_targets()
   claim if succeeds { @carries_on_from(old self) }
   claim before Catalog.retag(_, _, sent) { identical(sent, batch) }
@@ -120,7 +131,10 @@ pub fn Session.retag(edit self, batch: [Retag]) -> Size {
   loop {
     confirmed = @send_batch(batch) catch Conflict(_) {
       @reread_after_conflict()
-      @reshape()  // This fails if a term that the batch gives out has been retired.
+
+      // One of these fails if a term that the batch gives out has been retired.
+      @reshape()
+      @check_chosen(chosen)
       continue
     }
 

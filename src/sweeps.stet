@@ -267,6 +267,9 @@ fn retag_in_batches(
       and retags.are_retags_of(batch, found, old session.revision.old_terms, answers)
   }
 
+  chosen = answers.chosen_for(found)
+  session.check_chosen(chosen)
+
   changes =
     found.filter_map(object => retags.retag_for(object, session.revision.old_terms, answers))
 
@@ -280,7 +283,7 @@ fn retag_in_batches(
       any change in changes { identical(change, retag) }
     }
 
-    accepted = session.retag(batch)
+    accepted = session.retag(batch, chosen)
     reports.tell("retag {term}: {accepted} of {batch.size} confirmed")
   }
 }
