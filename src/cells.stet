@@ -60,3 +60,13 @@ pub fn chosen_id(part: Str, candidates: [TermId]) -> Text {
   if candidates.any(candidate => candidate == part) { return part }
   unicode.trim(part.strip_prefix(other_mark) else return part)
 }
+
+// Returns a part that stands for this id.
+pub fn choice_part(id: TermId, candidates: [TermId]) -> Text {
+  if candidates.has(id) { return id }
+
+  // If a candidate has the id other:x, only a space can tell the term x from it.
+  var mark = Text(other_mark)
+  while candidates.any(candidate => candidate == "{mark}{id}") { mark.push(' ') }
+  "{mark}{id}"
+}

@@ -942,14 +942,46 @@ test "a curator can choose a term in the vocabulary, or one that the revision cr
     write_choices("filled.csv", corrected)
     Peers.curate(:retitle("c", "Werf"))
 
+    since = checkpoint()
+    expect run_command("plan revision.json --choices filled.csv") == CommandResult {
+      stdout: """
+        create dredgers (baggerschepen / dredgers), at the top
+        retag ships: 0 to sail, 1 to steam, 1 to dredgers, 2 to shipyards, 1 for a curator
+        choices for ships: 2 current, 1 out of date, 0 not found
+
+        """,
+    }
+
+    expect since.outgoing_calls("POST").is_empty()
+
     first = run_command("apply revision.json --choices filled.csv")
     expect first.exit_code == 1 and versions_of(first) == ["c ships 2"]
+    expect cells_of(first)[0][6..8] == [
+      "its date range straddles the split; changed since this was chosen: sail; other:shipyards",
+      "sail (sail (nl) / sail (en)); steam (steam (nl) / steam (en))",
+    ]
     expect tags_of("a") == "steam dredgers shipyards" and tags_of("b") == "shipyards"
 
     write_file("second.csv", filled_in(first, ["sail; other:shipyards"]))
     last = run_command("apply revision.json --choices filled.csv --choices second.csv")
     expect last.exit_code == 0 and last.stdout == "{list_heading}\n"
     expect tags_of("c") == "sail shipyards" and not Peers.is_live("ships")
+  })
+}
+
+test "plan gives other terms by code point, and only those that an object would get" {
+  with_catalog(() => {
+    set_up_shipyards()
+    for term in terms_of("\u{1f6a2} \u{fffc} Zuiderzee") { Peers.terms[term.id] = term }
+    write_choices("filled.csv", [
+      "a,ships,1,other:\u{1f6a2}; other:dredgers",
+      "b,ships,1,other:\u{fffc}; other:Zuiderzee",
+      "c,ships,0,other:shipyards",
+      "z,ships,1,other:shipyards",
+    ])
+    expect run_command("plan revision.json --choices filled.csv").stdout.lines()[1]
+      == "retag ships: 0 to sail, 0 to steam, 1 to Zuiderzee, 1 to dredgers, 1 to \u{fffc}, "
+        + "1 to \u{1f6a2}, 1 for a curator"
   })
 }
 

@@ -46,9 +46,15 @@ pub fn forecast_line(
   found: [Object],
 ) -> Text {
   outcomes = found.map(object => answers.outcome(object, term, fate))
-  var parts = fate.targets().map(target => {
-    "{outcomes.count(outcome => outcome is :replace(terms) and terms.has(target))} to {target}"
-  })
+  candidates = fate.targets()
+  var gains = Map.of(candidates, id => (id, 0))
+  for outcome in outcomes {
+    :replace(ids) = outcome else continue
+    for id in ids { gains.increment(id) }
+  }
+
+  others = gains.keys().filter(id => not candidates.has(id)).sorted()
+  var parts = (candidates + others).map(id => "{gains[id]} to {id}")
 
   undecided = outcomes.count(outcome => outcome is :ask_curator(_))
   if undecided > 0 { parts.push("{undecided} for a curator") }
@@ -124,7 +130,7 @@ pub fn choices_csv(
 
       row = object_cells(choice.object) + [
         cells.of_id(standing.term),
-        reason(choice, standing.term, answers),
+        reason(choice, standing.term, targets, answers),
         candidates,
         "{choice.object.version}",
         "",
@@ -137,9 +143,10 @@ pub fn choices_csv(
 }
 
 // An object with a current choice isn't listed, so any that it has is out of date.
-fn reason(choice: Choice, term: Str, answers: Answers) -> Text {
+fn reason(choice: Choice, term: Str, candidates: [TermId], answers: Answers) -> Text {
   chosen = answers.latest(choice.object.id, term) else return choice.doubt.reason
-  "{choice.doubt.reason}; changed since this was chosen: {chosen.join("; ")}"
+  parts = chosen.map(id => cells.choice_part(id, candidates))
+  "{choice.doubt.reason}; changed since this was chosen: {parts.join("; ")}"
 }
 
 fn object_cells(object: Object) -> List<Text> {
