@@ -5,7 +5,7 @@ import server/scenarios {
   CommandResult, Peers, checkpoint, peer_address, run_command, set_peer, write_file,
 }
 import ./fake_catalog { FakeCatalog }
-import ./model { Action, Draft, Mark, Material, Museum, Pick, Row, Year }
+import ./model { Action, Draft, Mark, Material, Museum, Pick, Row, WideMark, Year }
 import ./samples { creating, object_of, term_of, terms_of }
 import ./tree { Term }
 import ./fates { Object }
@@ -1143,6 +1143,32 @@ test "if two curators apply their own lists at once, one choice is used and the 
   })
 }
 
+test "whatever fails, two runs at once give a chosen term only while it's live" {
+  set_time_limit(120s)
+  with_catalog(() => {
+    set_up_shipyards()
+    write_choices("1.csv", ["a,ships,1,other:shipyards"])
+    write_choices("2.csv", ["b,ships,1,other:dredgers"])
+
+    // The curator's edit is left out if the first batch was a's.
+    Peers.edits = [("retag", :retitle("c", "Werf")), ("retag", :retire("shipyards"))]
+    runs = simulate(() => {
+      tasks.map_index(2, at => run_command("apply revision.json --choices {at + 1}.csv"))
+    })
+
+    if runs[0].exit_code <= 1 { expect tags_of("a") == "shipyards" }
+    expect run_command("apply revision.json --choices 2.csv").exit_code == 1
+    expect tags_of("b") == "dredgers"
+
+    last = run_command(apply_both)
+    if Peers.is_live("shipyards") {
+      expect last.exit_code == 1 and tags_of("a") == "shipyards"
+    } else {
+      expect last.exit_code == 2 and tags_of("a") == "ships"
+    }
+  })
+}
+
 // ## A plain model of the demo revision
 
 type Tag = ships | mugs | plates | cups | places
@@ -1237,6 +1263,18 @@ test "drawn choices keep every rule, and a fresh list can be filled in and used"
   })
 }
 
+test "drawn choices with other: keep every rule, whichever terms they name" (
+  draft: Draft,
+  drawn: Museum,
+  day: Workday,
+  marks: [WideMark; 8],
+) {
+  set_time_limit(120s)
+  with_catalog(() => {
+    _ = expect_every_rule_kept(draft, drawn, day, draft.rows([], marks))
+  })
+}
+
 // Returns the last run, which came after the edits had ended.
 fn expect_every_rule_kept(draft: Draft, drawn: Museum, day: Workday, rows: [Row]) -> CommandResult {
   write_file("revision.json", draft.file())
@@ -1247,7 +1285,11 @@ fn expect_every_rule_kept(draft: Draft, drawn: Museum, day: Workday, rows: [Row]
   Peers.timed_edits = day.actions.map(((gap, action)) => (Int(gap), action.as_edit()))
 
   // Search catches up and the edits end, so there are enough sweeps.
-  expect_true_report(draft, run_command("apply {inputs(rows)} --batch {day.batch} --sweeps 30"))
+  expect_true_report(
+    draft,
+    run_command("apply {inputs(rows)} --batch {day.batch} --sweeps 30"),
+    rows,
+  )
 
   for (_, change) in replace(edit Peers.timed_edits, []) { Peers.curate(change) }
   Peers.lag_for(0)
@@ -1282,9 +1324,10 @@ fn listed_under(term: Str, run: CommandResult) -> List<Text> {
 }
 
 // Rule 6. A run can't know of an edit that came after it last looked, but it has to look last.
-fn expect_true_report(draft: Draft, run: CommandResult) {
+fn expect_true_report(draft: Draft, run: CommandResult, rows: [Row] = []) {
   if run.exit_code == 2 {
     expect draft.reshaped(Peers.terms) is none
+      or rows.any(row => draft.may_refuse(row, Peers.terms))
     return
   }
 
@@ -1309,16 +1352,25 @@ fn expect_exact_result_of_quiet_run(draft: Draft, rows: [Row]) -> CommandResult 
   reshaped = draft.reshaped(Peers.terms)
   tags = Peers.objects.map((_, object) => draft.final_tags(object, rows))
   foreseen = Peers.objects.map((_, object) => draft.tags_for(object, rows))
+  invalid = draft.invalid_rows(rows, Peers.terms, Peers.objects.values())
+  is_stopped = Peers.objects.any((_, object) => draft.stops_at(object, rows, Peers.terms))
   since = checkpoint()
   forecast = run_command("plan {inputs(rows)}")
   if forecast.exit_code == 0 { expect_lines_about_objects(draft, rows, forecast) }
   run = run_command("apply {inputs(rows)}")
-  expect_true_report(draft, run)
+  expect_true_report(draft, run, rows)
+  expect reported_rows(forecast) == invalid and reported_rows(run) == invalid
+
+  if is_stopped and invalid.is_empty() and reshaped is not none {
+    expect forecast.exit_code == 0
+    expect run.exit_code == 2 and run.stderr.contains("a choice can't be used")
+    return run
+  }
 
   // `plan` can't know what version a retag will give, so it can't foresee a row for that version.
   if foreseen == tags { expect_true_forecast(draft, forecast, run) }
 
-  terms = reshaped else {
+  terms = (if invalid.is_empty() { reshaped } else { none }) else {
     expect run.exit_code == 2 and since.outgoing_calls("POST").is_empty()
     return run
   }
@@ -1328,11 +1380,16 @@ fn expect_exact_result_of_quiet_run(draft: Draft, rows: [Row]) -> CommandResult 
   expect Peers.objects.map((_, object) => Set.of(object.terms)) == tags
   for row in cells_of(run) {
     object = Peers.objects[row[0]]
-    expect row[6].cut(';').1 == model.reason_ending(object, row[5], rows)
+    expect row[6].cut(';').1 == draft.reason_ending(object, row[5], rows)
     expect row[8] == "{object.version}"
   }
 
   run
+}
+
+fn reported_rows(run: CommandResult) -> List<Int> {
+  run.stderr.lines()
+    .filter_map(line => (try line.strip_prefix("list.csv, row ")).cut(',').0.to_int())
 }
 
 // Each term's lines come together and in order, and there are no others.

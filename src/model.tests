@@ -38,6 +38,9 @@ pub data Museum { parents: [Existing?; 6], pieces: [Piece; 4] }
 pub type Pick = first | second | both
 pub data Mark { object: ObjectId, term: Old, version: EarlyVersion, pick: Pick }
 
+// A mark that also has terms after `other:`, or has only those.
+pub data WideMark { mark: Mark, others: (AnyTerm, Target), has_only_others: Bool }
+
 pub type Action =
   | tag(ObjectId, Old)
   | untag(ObjectId, Old)
@@ -143,7 +146,14 @@ fn material_groups(targets: Targets, ignores_paint: Bool) -> Text {
 
 // ## The curators' choices
 
-pub data Row { object: Text, term: Text, version: Int, chosen: List<TermId> }
+// `marked` has the chosen terms that are written with `other:`, which may include candidates.
+pub data Row {
+  object: Text,
+  term: Text,
+  version: Int,
+  chosen: List<TermId>,
+  marked: List<TermId> = [],
+}
 
 fn Draft.candidates(self, term: Str) -> List<TermId> {
   match @old_terms().get(term) else :keep {
@@ -163,19 +173,36 @@ pub fn Draft.chosen(self, term: Str, pick: Pick) -> List<TermId>? {
   }
 }
 
-// Leaves out the marks that would get the file refused.
-pub fn Draft.rows(self, marks: [Mark]) -> List<Row> {
-  rows = marks.filter_map(mark => {
-    chosen = try @chosen(id_of(mark.term), mark.pick)
-    Row { object: "{mark.object}", term: id_of(mark.term), version: mark.version, chosen }
-  })
+fn Draft.row(self, mark: Mark) -> Row? {
+  chosen = try @chosen(id_of(mark.term), mark.pick)
+  Row { object: "{mark.object}", term: id_of(mark.term), version: mark.version, chosen }
+}
 
+fn Draft.wide_row(self, wide: WideMark) -> Row? {
+  row = try @row(wide.mark)
+  marked: List<TermId> = [id_of(wide.others.0), id_of(wide.others.1)]
+  ids = if wide.has_only_others { marked } else { row.chosen + marked }
+  in_order = Set.of(@candidates(row.term) + List.filled_by(9, index => id_of(index))).keys()
+  Row { ..row, chosen: in_order.filter(id => ids.has(id)), marked }
+}
+
+// Leaves out the marks that would get the file refused without a look at the catalog.
+pub fn Draft.rows(self, marks: [Mark], wide_marks: [WideMark] = []) -> List<Row> {
+  rows = marks.filter_map(mark => @row(mark)) + wide_marks.filter_map(wide => @wide_row(wide))
   Map.of(rows, row => ((row.object, row.term, row.version), row)).values()
 }
 
 pub fn file_of(rows: [Row]) -> Text {
-  lines = rows.map(row => "{row.object},{row.term},{row.version},{row.chosen.reversed().join(";")}")
+  lines = rows.map(row => {
+    parts = row.chosen.map(id => written(id, row.marked.has(id)))
+    "{row.object},{row.term},{row.version},{parts.reversed().join(";")}"
+  })
+
   "object,term,version,choice\n{lines.join("\n")}"
+}
+
+fn written(id: Str, is_marked: Bool) -> Text {
+  if is_marked { "other:{id}" } else { id }
 }
 
 fn rows_for(object: Object, term: Str, rows: [Row]) -> List<Row> {
@@ -235,16 +262,63 @@ pub fn Draft.final_tags(self, object: Object, rows: [Row]) -> Set<TermId> {
   @final_tags(Object { ..object, terms: tags.keys(), version: object.version + 1 }, rows)
 }
 
+fn Draft.names_closed_term(self, row: Row, terms: Map<Text, Term>) -> Bool {
+  row.marked.any(id => {
+    not @candidates(row.term).has(id)
+      and (@old_terms().has(id) or terms.get(id)?.is_retired == true)
+  })
+}
+
+// Whether the row could have stopped a run that left these terms, if it was current at the time.
+pub fn Draft.may_refuse(self, row: Row, terms: Map<Text, Term>) -> Bool {
+  row.marked.has(id_of(8)) or @names_closed_term(row, terms)
+}
+
+// Returns the numbers of the rows that are refused before any write.
+pub fn Draft.invalid_rows(
+  self,
+  rows: [Row],
+  terms: Map<Text, Term>,
+  objects: [Object],
+) -> List<Int> {
+  var numbers = List<Int>()
+  for at, row in rows {
+    is_current =
+      objects.any(object => object.terms.any(tag => current_row(object, tag, rows) == row))
+    is_unknown = row.marked.has(id_of(8)) and not terms.has(id_of(8))
+    if is_unknown or (is_current and @names_closed_term(row, terms)) { numbers.push(at + 2) }
+  }
+
+  numbers
+}
+
+// Whether a choice that can't be used is current, or becomes so by the run's own retags.
+pub fn Draft.stops_at(self, object: Object, rows: [Row], terms: Map<Text, Term>) -> Bool {
+  current = object.terms.filter_map(tag => current_row(object, tag, rows))
+  if current.any(row => @names_closed_term(row, terms)) { return true }
+
+  tags = @tags_for(object, rows)
+  tags != Set.of(object.terms)
+    and @stops_at(Object { ..object, terms: tags.keys(), version: object.version + 1 }, rows, terms)
+}
+
 // Returns what the list adds to the object's reason.
-pub fn reason_ending(object: Object, term: Str, rows: [Row]) -> Text? {
+pub fn Draft.reason_ending(self, object: Object, term: Str, rows: [Row]) -> Text? {
   by_version = rows_for(object, term, rows).sorted_by(row => row.version)
-  " changed since this was chosen: {(try by_version.last()).chosen.join("; ")}"
+  parts = (try by_version.last()).chosen.map(id => written(id, not @candidates(term).has(id)))
+  " changed since this was chosen: {parts.join("; ")}"
 }
 
 // Returns all of `plan`'s lines about the term's objects.
 pub fn Draft.forecast(self, id: TermId, users: [Object], rows: [Row]) -> List<Text> {
   gains = users.flat_map(user => @successors(user, id, rows))
   var parts = @candidates(id).map(term => "{gains.count(gain => gain == term)} to {term}")
+  for term in List.filled_by(9, index => id_of(index)) {
+    if term != id and gains.has(term) and not @candidates(id).has(term) {
+      parts.push("{gains.count(gain => gain == term)} to {term}")
+    }
+  }
+
   if gains.has(id) {
     parts.push("{gains.count(gain => gain == id)} for a curator")
   }
