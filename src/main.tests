@@ -1018,6 +1018,16 @@ test "a row may name a term that's retired, or is to be, while it isn't current"
   })
 }
 
+test "a row is reported for a new term that a curator has since retired" {
+  with_catalog(() => {
+    set_up_shipyards()
+    expect run_command("apply revision.json").exit_code == 1
+    Peers.curate(:retire("dredgers"))
+    write_choices("filled.csv", ["a,ships,1,other:dredgers"])
+    expect_refusal_of_filled([`filled.csv, row 2, object "a": "dredgers" is retired`])
+  })
+}
+
 fn stopped_by_choice(problem: Str) -> Text {
   "revise: a choice can't be used, so run this again to see its row: {problem}\n"
 }

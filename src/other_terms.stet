@@ -36,8 +36,8 @@ pub fn check_rows(
   for row in answers.with_others {
     var faults = List<Text>()
     for id in row.others {
-      if new_ids.has(id) { continue }
       obstacle = obstacle_to(id, revision, current) else continue
+      if obstacle is :unknown and new_ids.has(id) { continue }
 
       // The term may have been retired since the row was used, and files can be given again.
       if obstacle is not :unknown {
