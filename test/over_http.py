@@ -161,6 +161,34 @@ def test_round_trip(object_count=200_000):
     assert refusal.count("isn't a candidate") == len(rows)
 
 
+def test_many_other_terms(term_count=50_000, object_count=40_000):
+    """Each object is given a different term from outside the candidates."""
+    catalog, revision = small_museum(), DEMO / "revision.json"
+    for i in range(term_count):
+        catalog.add_term(f"werf {i}", f"werf {i}", f"shipyard {i}")
+    picks = {f"N{i}": f"werf {i}" for i in range(object_count)}
+    for id in picks:
+        catalog.add_object(id, "Prent", ["ships"])
+    rows = [dict(object=id, term="ships", version=1, choice=f"other:{picks[id]}") for id in picks]
+
+    slips = [{**row, "choice": row["choice"] + "?; other:mugs"} for row in rows]
+    save_sheet("slips.csv", slips, ",")
+    version = catalog.version
+    run = revise(catalog, ["apply", revision, "--choices", "slips.csv"], 2)
+    assert run.stderr.count("isn't in the vocabulary") == object_count
+    assert run.stderr.count("is to be retired") == object_count
+    assert run.stdout == "" and catalog.version == version
+
+    save_sheet("others.csv", rows, ",")
+    lines = revise(catalog, ["plan", revision, "--choices", "others.csv"], 0).stdout.splitlines()
+    gains = ", ".join(f"1 to {term}" for term in sorted(picks.values()))
+    assert f"retag ships: 1 to sail, 1 to steam, {gains}, 1 for a curator" in lines
+
+    listed = listed_rows(catalog, revision, 1, "--choices", "others.csv")
+    assert [row["object"] for row in listed] == ["NG-3", "BK-3"]
+    assert all(catalog.objects[id]["terms"] == [term] for id, term in picks.items())
+
+
 if __name__ == "__main__":
     test_demo()
     test_lagging_search()
@@ -168,3 +196,4 @@ if __name__ == "__main__":
     test_large_museum()
     test_many_unlisted_materials()
     test_round_trip()
+    test_many_other_terms()
