@@ -88,11 +88,25 @@ pub fn quoted(value: Str) -> Text { "\"{value}\"" }
 pub fn Reader.finish(self, old_terms: Map<Text, Fate>) -> Answers {
   claim if succeeds { result.fit(old_terms) }
 
+  // An id that isn't a candidate was written after `other:`, in a row for that object, term and
+  // version.
+  claim if succeeds {
+    every answer in result.with_others {
+      any row in @rows { row.is_source_of(answer) }
+    }
+  }
+
   var problems = copy @problems, valid = List<Answer>()
   samples = differing_samples(@rows, old_terms)
   for row in @rows {
     invariant every answer in valid {
-      answers.are_candidates(answer.chosen, answer.term, old_terms)
+      any source in @rows { source.is_source_of(answer) }
+    }
+
+    invariant every answer in valid {
+      answers.is_split(answer.term, old_terms) and every id in answer.chosen {
+        old_terms[answer.term].has_target(id) or answer.others.has(id)
+      }
     }
 
     var faults = row.faults(old_terms)
@@ -113,8 +127,16 @@ pub fn Reader.finish(self, old_terms: Map<Text, Fate>) -> Answers {
   Answers(valid)
 }
 
+spec fn Row.marks_all_others(self, fate: Fate) -> Bool {
+  every part in @parts() {
+    part.starts_with("other:") or any id in fate.targets() { id == part }
+  }
+}
+
 fn Row.faults(self, old_terms: Map<Text, Fate>) -> List<Text> {
-  claim if result.is_empty() { old_terms.has(@term) and old_terms[@term] is not :merge(_) }
+  claim if result.is_empty() {
+    answers.is_split(@term, old_terms) and @marks_all_others(old_terms[@term])
+  }
 
   var faults = List<Text>()
   if is_blank(@object) { faults.push("its object is blank") }
@@ -140,8 +162,21 @@ fn Row.faults(self, old_terms: Map<Text, Fate>) -> List<Text> {
   faults
 }
 
+spec fn Row.names_other(self, id: Str) -> Bool {
+  any part in @parts() { cells.marks(part, id) }
+}
+
+spec fn Row.is_source_of(self, answer: Answer) -> Bool {
+  answer.object == @object
+    and answer.term == @term
+    and answer.version == @version_number()
+    and every id in answer.others { @names_other(id) }
+}
+
 fn Row.answer(self, fate: Fate) -> Answer {
-  claim result.term == @term and every id in result.chosen { fate.has_target(id) }
+  proved require @marks_all_others(fate)
+  claim @is_source_of(result)
+  claim every id in result.chosen { fate.has_target(id) or result.others.has(id) }
 
   candidates = fate.targets()
   ids = @ids(candidates).map(id => TermId.of(id) else panic("a row with no faults has no empty id"))
@@ -161,6 +196,10 @@ fn Row.parts(self) -> Set<Text> {
 }
 
 fn Row.ids(self, candidates: [TermId]) -> Set<Text> {
+  claim every id in result {
+    any part in @parts() { cells.chosen_id(part, candidates) == id }
+  }
+
   Set.of(@parts().map(part => cells.chosen_id(part, candidates)))
 }
 

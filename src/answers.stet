@@ -31,6 +31,15 @@ pub fn Answers.new(rows: [Answer]) -> Answers {
   claim result.come_from(rows)
   claim every row in rows { result.get(row.object, row.term, row.version) is not none }
 
+  // No row with other terms escapes the check against the catalog.
+  claim every row: Answer {
+    result.with_others.has(row) == (rows.has(row) and not row.others.is_empty())
+  }
+
+  claim every row in rows {
+    every id in row.others { result.names_other(row.object, row.term, row.version, id) }
+  }
+
   var answers = Answers {
     by_term: Map(),
     with_others: rows.filter(row => not row.others.is_empty()),
@@ -67,16 +76,26 @@ pub spec fn Answers.come_from(self, rows: [Answer]) -> Bool {
   }
 }
 
-// Whether the revision splits the term, and these are among its candidates.
-pub spec fn are_candidates(chosen: [TermId], term: Str, old_terms: Map<Text, Fate>) -> Bool {
-  old_terms.has(term)
-    and old_terms[term] is not :merge(_)
-    and every id in chosen { old_terms[term].has_target(id) }
+pub spec fn is_split(term: Str, old_terms: Map<Text, Fate>) -> Bool {
+  old_terms.has(term) and old_terms[term] is not :merge(_)
 }
 
+// Whether a row for exactly this object, term and version names the id with `other:`.
+pub spec fn Answers.names_other(self, object: Str, term: Str, version: Int, id: TermId) -> Bool {
+  any row in @with_others {
+    row.object == object and row.term == term and row.version == version and row.others.has(id)
+  }
+}
+
+// Whether each choice is for a split term, and has only its candidates and terms named with
+// `other:`.
 pub spec fn Answers.fit(self, old_terms: Map<Text, Fate>) -> Bool {
   every object: Text, term: Text, version: Int {
-    if @get(object, term, version) is some(chosen) { are_candidates(chosen, term, old_terms) }
+    if @get(object, term, version) is some(chosen) {
+      is_split(term, old_terms) and every id in chosen {
+        old_terms[term].has_target(id) or @names_other(object, term, version, id)
+      }
+    }
   }
 }
 
@@ -92,8 +111,19 @@ pub fn Answers.current(self, object: Object, term: Str) -> Chosen? {
   @get(object.id, term, object.version)
 }
 
+// Whether one of the object's current choices has this term.
+pub spec fn Answers.chooses(self, object: Object, id: TermId) -> Bool {
+  any term in object.terms {
+    @get(object.id, term, object.version) is some(chosen) and chosen.has(id)
+  }
+}
+
 // Returns the terms in all of these objects' current choices.
 pub fn Answers.chosen_for(self, objects: [Object]) -> Set<TermId> {
+  claim every id: TermId {
+    result.has(id) == any object in objects { @chooses(object, id) }
+  }
+
   var ids = Set<TermId>()
   for object in objects {
     for term in object.terms {

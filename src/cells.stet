@@ -55,8 +55,18 @@ fn coded_char(text: Str) -> Char? {
 // Comes before a term that needn't be a candidate.
 pub const other_mark = "other:"
 
+pub spec fn marks(part: Str, id: Str) -> Bool {
+  part.strip_prefix("other:") is some(rest) and unicode.trim(rest) == id
+}
+
 // Returns the id that one trimmed part of a choice stands for.
 pub fn chosen_id(part: Str, candidates: [TermId]) -> Text {
+  claim if part.starts_with("other:") and candidates.all(id => id != part) {
+    marks(part, result)
+  } else {
+    result == part
+  }
+
   if candidates.any(candidate => candidate == part) { return part }
   unicode.trim(part.strip_prefix(other_mark) else return part)
 }

@@ -39,7 +39,8 @@ claim before Catalog.retag(_, _, batch) {
     and retags.are_retags_of(batch, found, revision.old_terms, answers)
 }
 
-// Curators can choose only for a term that the revision splits, and only among its candidates.
+// Curators can choose only for a term that the revision splits, and only among its candidates
+// unless the row names another with `other:`.
 claim before Catalog.retag(_, _, _) {
   last revisions.parse(_) returned revision
     and last read_answers(_, _) returned answers

@@ -34,9 +34,15 @@ pub fn retag_for(object: Object, old_terms: Map<Text, Fate>, answers: Answers) -
     }
   }
 
-  // Any tag that it gains is the target of a merge or a split.
+  // Any tag that it gains is a target of one of its own tags, or was named with `other:` in a row
+  // for one of them at this very version.
   claim if result is some(retag) and answers.fit(old_terms) {
-    every tag in retag.terms { object.terms.has(tag) or is_target(tag, old_terms) }
+    every tag in retag.terms {
+      object.terms.has(tag) or any term in object.terms {
+        (old_terms.has(term) and old_terms[term].has_target(tag))
+          or answers.names_other(object.id, term, object.version, tag)
+      }
+    }
   }
 
   if object.terms.all(term => successors(term, object, old_terms, answers) == [term]) {
@@ -62,6 +68,23 @@ pub spec fn are_retags_of(
   every retag in batch {
     any object in objects {
       retag_for(object, old_terms, answers) is some(made) and identical(made, retag)
+    }
+  }
+}
+
+// Whether the batch gives these objects nothing but the revision's targets and the terms in
+// `chosen`.
+pub spec fn give_only(
+  batch: [Retag],
+  objects: [Object],
+  old_terms: Map<Text, Fate>,
+  chosen: Set<TermId>,
+) -> Bool {
+  every retag in batch {
+    any object in objects {
+      object.id == retag.id and every tag in retag.terms {
+        object.terms.has(tag) or is_target(tag, old_terms) or chosen.has(tag)
+      }
     }
   }
 }

@@ -47,6 +47,13 @@ pub spec fn Session.has_live_targets(self) -> Bool {
   }
 }
 
+// Whether these terms are live in the copy, and the revision retires none of them.
+pub spec fn Session.can_give(self, ids: Set<TermId>) -> Bool {
+  every id in ids {
+    @vocabulary.tree.is_live(id) and not @revision.old_terms.has(id)
+  }
+}
+
 // Whether the catalog has vouched for each term that's retired in the copy, and wasn't in
 // `earlier`.
 spec fn Session.has_confirmed_retirements(self, earlier: Session) -> Bool {
@@ -108,6 +115,8 @@ pub fn Session.catch_up(edit self) {
 
 // The plan covers the revision's own targets, but curators may choose any term.
 pub fn Session.check_chosen(self, chosen: Set<TermId>) {
+  claim succeeds == @can_give(chosen)
+
   for id in chosen {
     if other_terms.obstacle_to(id, @revision, @vocabulary.tree) is some(obstacle) {
       fail Unusable { id, obstacle }
@@ -118,9 +127,13 @@ pub fn Session.check_chosen(self, chosen: Set<TermId>) {
 // Returns how many of the objects the catalog confirmed. `chosen` has the terms that curators chose
 // for them.
 pub fn Session.retag(edit self, batch: [Retag], chosen: Set<TermId>) -> Size {
-  proved require @has_live_targets()
+  proved require @has_live_targets() and @can_give(chosen)
   claim if succeeds { @carries_on_from(old self) }
+  claim if succeeds { @can_give(chosen) }
   claim before Catalog.retag(_, _, sent) { identical(sent, batch) }
+
+  // **No object is given a retired term,** even one that a curator chose.
+  claim before Session.send_batch(sender, _) { sender.can_give(chosen) }
 
   // The catalog doesn't say which it accepted, and a reply may be lost, so they all count.
   for retag in batch {

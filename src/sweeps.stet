@@ -267,6 +267,11 @@ fn retag_in_batches(
       and retags.are_retags_of(batch, found, old session.revision.old_terms, answers)
   }
 
+  // The session is told of every term that it has to check.
+  claim before Session.retag(_, batch, checked) {
+    retags.give_only(batch, found, old session.revision.old_terms, checked)
+  }
+
   chosen = answers.chosen_for(found)
   session.check_chosen(chosen)
 
