@@ -47,7 +47,22 @@ Save that as tmp/filled.csv, and hand it back:
 - Save as UTF-8 CSV, with commas or semicolons. Rows may be sorted, removed or left without a choice. Only `object`, `term`, `version` and `choice` are read, by their headings, and one leading `'` is dropped from each cell.
 - If a file or a row is invalid, or two rows disagree, nothing is done. Every bad row is reported with its file and number, and the exit code is 2.
 
-A curator can also choose by replacing the old tag in the catalog.
+### A term outside the candidates
+If no candidate fits, write `other:` and the id of a term that's in the vocabulary, or that the revision creates. It mixes with candidates:
+
+    object,title,term,version,choice
+    NG-3,Gezicht op het IJ,ships,1,steam; other:harbours
+
+`plan` counts such terms after the candidates:
+
+    retag ships: 1 to sail, 2 to steam, 1 to harbours
+
+- Without `other:`, an id has to be a candidate, so that slips are caught. Spaces after the colon don't matter, and `other:sail` is the same as `sail`. Text that's exactly a candidate's id always means that candidate.
+- A missing or unknown id makes its row invalid. Unknown ids are reported once the vocabulary has been read, and before any write.
+- **A current choice can't name a term that's retired, or that the revision merges or splits.** Its row is invalid too. So write `other:cups`, and not `other:mugs`.
+- If the choice goes out of date, the reason ends in `steam; other:harbours`, which can be copied back.
+
+**The list can't choose a term whose id has a semicolon, or a space at either end,** with or without `other:`. A curator can always choose by replacing the old tag in the catalog.
 
 ## A revision
 It's a JSON object with up to four lists, as in [demo/revision.json](demo/revision.json).
@@ -77,8 +92,8 @@ The program checks each write against its own copy of the vocabulary, and sends 
 
 **Writing**
 - Each object in a batch is a record from the latest search, and carries that record's version. Its new tags are exactly its old ones, with each old term replaced by its current choice if it has one, or else by the term that the revision decides, if any. No tag is replaced by nothing.
-- A choice is used only for exactly the object, term and version that it was read with. Its term is one that the revision splits, and the chosen terms are among that term's candidates.
-- A batch is sent only when every term that it can give out is live in the copy.
+- A choice is used only for exactly the object, term and version that it was read with. Its term is one that the revision splits, and each chosen term is among that term's candidates, or was written after `other:` in a row for that object, term and version. So an object gets a term outside a split's candidates only that way, or in place of another of its tags.
+- A batch is sent only when every term that it can give out is live in the copy, and isn't one that the revision retires. For curators' choices, that's because they're checked after each sweep's search, and again if a batch meets a conflict.
 - It asks to retire a term only if the revision merges or splits it, it has no live child in the copy, and the catalog's latest count of it was zero. It passes on that count's version.
 - No term is ever its own ancestor in the copy. Every creation and move is made in the copy before it's sent, and puts nothing under a term that's retired there.
 - The copy's version and terms are read together, and after a term is created, moved or retired its version is the one that the catalog replied with.
@@ -94,7 +109,8 @@ The proofs start at the revision and the rows of choices as they were parsed, an
 
 ## What's only tested
 - Reading the revision, matching how materials are spelled, and telling which are blank.
-- Reading the files of choices, which rows are refused, and that an id reads back from the list as it was.
+- Reading the files of choices, which rows are refused, and that an id or an outdated choice reads back from the list as it was.
+- That rows with unknown or retired terms are all reported, and before any write.
 - That the creations and moves are the revision's, and that a safe order for them is found.
 - The HTTP requests and replies, paging through search, and recovering from conflicts. So it's only tested that the copy matches the catalog in every respect.
 - What's in the list's cells, including the version and the reason, the messages, `plan`'s forecast and its lines on unlisted materials and choices, and the choice between exit codes 2 and 3.
@@ -102,7 +118,7 @@ The proofs start at the revision and the rows of choices as they were parsed, an
 - That each sweep ends by reading the vocabulary again, and counts the kept terms after its last write.
 - That a run does all that it can, and that a second one finishes what the first left.
 
-The tests use a fake catalog with lagging search, lost and late replies, and two runs at once. One compares drawn revisions with a plain model, while curators tag, untag, redate and delete objects, change their materials, and add, move and retire terms. It also compares `plan` with what `apply` then does. Another does the same with drawn choices, and then fills in the last list and hands it back. A script runs the built program over real HTTP, on up to 50,000 terms and 200,000 objects, with 40,000 choices.
+The tests use a fake catalog with lagging search, lost and late replies, and two runs at once. One compares drawn revisions with a plain model, while curators tag, untag, redate and delete objects, change their materials, and add, move and retire terms. It also compares `plan` with what `apply` then does. Another does the same with drawn choices, and then fills in the last list and hands it back. A third draws choices with `other:`, of live, new, old, retired and unknown terms. A script runs the built program over real HTTP, on up to 50,000 terms and 200,000 objects, with 40,000 choices.
 
 ## What's checked as it runs
-Each filled-in row is checked against the revision before the catalog is called. A revision whose periods overlap is refused as it's read, and so is a vocabulary that has a cycle. New terms that form a cycle are refused before the first write. Each step is tried in the copy first, and the run stops if it would make a cycle or use a retired term.
+Each filled-in row is checked against the revision before the catalog is called, and its `other:` terms against the vocabulary before the first write. A revision whose periods overlap is refused as it's read, and so is a vocabulary that has a cycle. New terms that form a cycle are refused before the first write. Each step is tried in the copy first, and the run stops if it would make a cycle or use a retired term.
