@@ -84,36 +84,44 @@ A split by material assigns an object if it has a listed material, all its liste
 [NOTES.md](NOTES.md) has the finer rules.
 
 ## What's proved
-The program checks each write against its own copy of the vocabulary, and sends that copy's version with it. So "in the copy" below means in the catalog too, as long as the catalog counts exactly and refuses out-of-date writes.
+The proofs cover the program's decisions, from the revision, choices and replies as it has read them, to the requests before they're encoded. The rules on writing say what's never sent, and not that anything is.
+
+The program checks each write against its own copy of the vocabulary, and sends that copy's version with it. What holds "in the copy" holds in the catalog too, if the catalog counts exactly and refuses out-of-date writes, and the copy matches it. That it matches is only tested.
 
 **Deciding**
 - When a split by date assigns a term, every year in the object's range belongs to that term and to no other. An undated object or a reversed range is never assigned, and a range within one period always gets that period's term.
 - A split by material assigns a term exactly when one of the object's materials leads to it, none leads elsewhere, and each that isn't listed is ignored or blank. So it never assigns an object with a material that the editors left out. A merge always assigns its term.
 
 **Writing**
-- Each object in a batch is a record from the latest search, and carries that record's version. Its new tags are exactly its old ones, with each old term replaced by its current choice if it has one, or else by the term that the revision decides, if any. No tag is replaced by nothing.
-- A choice is used only for exactly the object, term and version that it was read with. Its term is one that the revision splits, and each chosen term is among that term's candidates, or was written after `other:` in a row for that object, term and version. So an object gets a term outside a split's candidates only that way, or in place of another of its tags.
-- A batch is sent only when every term that it can give out is live in the copy, and isn't one that the revision retires. For curators' choices, that's because they're checked after each sweep's search, and again if a batch meets a conflict.
-- It asks to retire a term only if the revision merges or splits it, it has no live child in the copy, and the catalog's latest count of it was zero. It passes on that count's version.
+- Each object in a batch comes from the latest search, and is sent with the version that search gave. Each of its old terms is replaced by its current choice, or else by the term that the revision decides, if there is one. Its other tags stay, and no tag is replaced by nothing.
+- A choice is used only for the object, term and version in its row, and only for a term that the revision splits. Each chosen term is a candidate, or was written after `other:` in such a row. **It's only tested that every filled-in row is used, and gives just the terms that the curator wrote.**
+- An object gets a term outside a split's candidates only through `other:`, or in place of another of its tags.
+- Every term that a batch adds is live in the copy, and isn't one that the revision retires. For curators' choices, this is checked before they're sent, and again after a conflict.
+- The program asks to retire a term only if the revision merges or splits it, it has no live child in the copy, and the catalog's latest count of it was zero. It passes on that count's version.
 - No term is ever its own ancestor in the copy. Every creation and move is made in the copy before it's sent, and puts nothing under a term that's retired there.
 - The copy's version and terms are read together, and after a term is created, moved or retired its version is the one that the catalog replied with.
 - `plan` makes none of the catalog's four writes.
 
 **Reporting**
-- `apply` exits with 0 only if the catalog has accepted each old term's retirement, or has listed it as retired.
-- If it exits with 0 or 1, the list was written. For each old term that's kept, the list has as many rows as the catalog's latest count. They're for different objects, which search gave with that term, which have no current choice for it and which the revision can't decide, and the count's version was the same before that search. A retired term has no rows, and a kept one has at least one row or child to show for it.
-- The CSV has just that many rows, besides its heading.
-- If it exits with 0 or 1, no listed record is from before one of the run's own retags of that object, in a batch that the catalog answered.
+- `apply` exits with 0 only if, at some point in the run, the catalog accepted each old term's retirement or listed it as retired. Someone may have brought the term back since.
 
-The proofs start at the revision and the rows of choices as they were parsed, and the replies as src/catalogs.stet returns them, and stop before it encodes a request. Those about writing say what's never sent, and not that anything is.
+If `apply` exits with 0 or 1:
+- The list was written, with one row for each object that the catalog last counted for a kept term, and no other rows but its heading.
+- A term's rows are for different objects, which search found with that term. None has a current choice for it, and the revision can't decide any of them.
+- No object gained or lost the term between the start of that search and the last count.
+- Each kept term has an object for a curator, or a narrower term, to show for it.
+- No row comes from a record that's older than the run's own retag of that object. This leaves out batches that the catalog never answered.
+
+That's proved of the records that the rows are made from, and of the total number of rows. What's written in their cells is only tested.
 
 ## What's only tested
 - Reading the revision, matching how materials are spelled, and telling which are blank.
-- Reading the files of choices, which rows are refused, and that an id or an outdated choice reads back from the list as it was.
+- Reading the files of choices, which rows are refused, and that an id or an outdated choice reads back from the list as it was. [REVIEWS.md](REVIEWS.md) has cases where a choice is misread.
 - That rows with unknown or retired terms are all reported, and before any write.
 - That the creations and moves are the revision's, and that a safe order for them is found.
-- The HTTP requests and replies, paging through search, and recovering from conflicts. So it's only tested that the copy matches the catalog in every respect.
-- What's in the list's cells, including the version and the reason, the messages, `plan`'s forecast and its lines on unlisted materials and choices, and the choice between exit codes 2 and 3.
+- The HTTP requests and replies, paging through search, and recovering from conflicts.
+- The list's cells, including the ids, the version and the reason.
+- The messages, all that `plan` prints, and the choice between exit codes 2 and 3.
 - That the children named for a kept term are its own.
 - That each sweep ends by reading the vocabulary again, and counts the kept terms after its last write.
 - That a run does all that it can, and that a second one finishes what the first left.
