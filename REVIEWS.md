@@ -41,3 +41,36 @@ README.md or NOTES.md describes each of these, and I saw each happen.
 - **The revision overrules curators on every run,** and the round trip can mean weeks between runs. A later move of `harbours` is undone, with only the usual progress line. Rewording the English label of the new term `sail` stops the next run with 2, so no choices are used until the revision is amended.
 - **`other:mugs` is refused,** though the ticket allows any term in the vocabulary. That's the open question in NOTES.md.
 - **A reply with a false, huge length** ends the run with 102, for lack of memory, and not with 3.
+
+## 2027-01-08, second review, of ce771e4
+The code hasn't changed since the review above, so its bugs stand. I ran the built program against demo/catalog.py's catalog, and tried:
+- Faults that last for a whole run, a catalog that takes 20 ms a call, and a curator who keeps working on a split term.
+- 600 rounds of three different revisions at once, while a curator retags. I checked the spec's rules on retirement and ancestors after every write.
+- The round trip with 96,000 odd object ids, and with 3,000 odd ids of split terms. Every choice reached its own object.
+- Files of choices from a pipe or a link, joined, cut short, in UTF-16, or with blank lines and cells of several lines.
+- Signals during a call, a pause and the list, a full or closed standard error, addresses with a path or a query, HTTP/1.0, and replies with no length.
+- 40,000 choices for a split by 5,000 materials, which took 7 s, and for one into 100 terms, which took 1 s.
+
+I saw none of the spec's three rules broken. Both bugs keep a run from finishing, and neither loses data.
+
+### Bugs
+**1. Under a steady rate limit, calls stop getting their four tries, and a large term is never retagged, however often the command is run.**
+- Input: the demo, with 30,000 more objects tagged `mugs`. The catalog answers 429, with no `Retry-After`, to any call within 0.1 s of the last one that it served. Run `apply demo/revision.json`.
+- Right: the run finishes, with 1. NOTES.md says that a call gets four tries, and no call was refused more than twice in a row. README.md says to run the same command again after any failure.
+- Seen: after 21 s, a page of the search gets only one or two tries. The run prints `client: not retried, because a site keeps failing and its retry budget is used up` and `stopped, and safe to run again`, and exits with 3. No object has been retagged. Three runs in a row each stopped near offset 9,000, with all 30,001 mugs left.
+- `plan` stops too, and 12,000 objects are enough. It's the same with 503 in place of 429, and with no rate limit but a 502 for every second call, as when one of two servers is down.
+- With `--batch 1000` the mugs are retagged, though that run also stops with 3. A run with a 502 for every tenth call finishes.
+
+**2. Merges that are already finished make a run take minutes, and one working curator then keeps it from settling.**
+- Input: the demo, with 1,000 more undated objects tagged `ships`, and 500 more merges of unused terms into `cups`. Apply it once, so that those 500 are retired. Now let each call take 20 ms, and have a curator replace `ships` with `sail` on one object every 15 s, as README.md allows. Apply it again.
+- Right: exit 1 and the list, in seconds. Nothing is left to write, and the spec has curators go on editing. With the finished merges left out of the revision, the run exits with 1 in under a second.
+- Seen: ten sweeps in 261 s, and then exit 3 with `ships: unfinished, and still on 984 objects, so run this again`. Of its 10,200 calls, 10,020 asked about terms that were retired before it began. A first run, with the merges still to do, ends the same way after 272 s.
+
+### For the owner to decide
+I saw each of these happen. The documents describe the first three, and don't rule out the rest.
+- **The revision can overrule a curator's outdated choice, and `apply` doesn't say so.** A curator chooses `ceramics` for a plate of `zilver` and `hout`. Then someone edits the object, and editors add `hout` to `ignore`. The plate gets `metalware`, `plates` is retired, and neither the list nor the progress mentions the choice. `plan` only counts it as out of date. Should such objects be named?
+- **A curator can be asked about an object that no longer needs it.** NG-3 is redated to 1840–1845 just after its search. The run exits with 1, and lists it with its old dates and version, so a choice in that row can't be used.
+- **Two adjoining periods with the same term count as a split.** If 1849 and 1850 both lead to one term, an object from 1840 to 1860 is still listed, with "its date range straddles the split".
+- **A choice can reach a new object that reuses an id.** NG-3 is listed at version 1 and deleted. A steamboat from 1920 is entered as NG-3, with `ships`, at version 1. The old row's `sail` is applied to it, against rule 9. Should CATALOG.md require that an id's versions never start again?
+- **A file of choices that's cut off within its last cell is still used.** `NG-3,ships,1,sail; steam` cut after `sail` gives just `sail`. Nothing but the missing line ending could tell.
+- **One malformed record stops the whole run, and isn't named.** With `"earliest": "ca. 1840"` on NG-3, the run exits with 3 before any ship or plate is retagged. It says "safe to run again" and `objects[2].earliest`, with no object id, term or offset.
