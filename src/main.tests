@@ -826,6 +826,48 @@ test "faulty choices are refused, before the catalog's settings are looked at" {
   })
 }
 
+const ships_and_mugs = `
+  {"merge": [{"term": "mugs", "into": "cups"}], "split": [
+    {"term": "ships", "by_date": [{"into": "sail", "through": 1849}, {"into": "steam", "from": 1850}]}
+  ]}
+  `
+
+fn set_up_ships_and_mugs() {
+  write_file("revision.json", ships_and_mugs)
+  Peers.terms = Map.of(terms_of("ships sail steam mugs cups"), term => (Text(term.id), term))
+}
+
+test "a second term that has slipped into a column with no name isn't lost" {
+  with_catalog(() => {
+    set_up_ships_and_mugs()
+    (list, complaint) = each(
+      (
+        "object,term,version,choice,\nNG-1,ships,3,sail,\nNG-3,ships,1,sail,steam\n",
+        `list.csv, row 3, object "NG-3": "steam" is under a blank heading`,
+      ),
+      (
+        "\u{feff}{list_heading.replace(",", ";")};;\r\n"
+          + "NG-3;Gezicht op het IJ;1840;1860;;ships;its date range straddles the split;"
+          + "\"{ship_terms}\";1;sail;;steam\r\n",
+        `list.csv, row 2, object "NG-3": "steam" is under a blank heading`,
+      ),
+      (
+        "object,term,version,choice, ,notes\nNG-1,ships,3,sail,,checked\n"
+          + "NG-7,ships,2,sail,other:harbours,checked\n",
+        `list.csv, row 3, object "NG-7": "other:harbours" is under a blank heading`,
+      ),
+      (
+        ",object,term,version,choice,notes,,\n1,NG-1,ships,3,sail,checked, ,\n"
+          + "2,NG-2,ships,1,,,later,\n3,NG-3,ships,1,sail; steam\n",
+        "CATALOG_URL",
+      ),
+    )
+    write_file("list.csv", list)
+    run = run_command("CATALOG_URL= {each("plan", "apply")} revision.json --choices list.csv")
+    expect run.exit_code == 2 and run.stdout == "" and run.stderr.contains(complaint)
+  })
+}
+
 test "a file that can't be read doesn't hide what's wrong with the others" {
   with_catalog(() => {
     write_file("latin.csv", concat(["object,term,version,choice\nfa", [0xef], "ence,ships,1,sail"]))
