@@ -129,6 +129,61 @@ test "every bad row is reported, with the number that a spreadsheet shows" {
   ]
 }
 
+type Heading = named | empty | spaces
+type ColumnCount = Int where 0 <= it <= 4
+
+// A column that the reader has no use for.
+data Extra { heading: Heading, has_text: Bool }
+
+// Returns the heading row's cells and the row's. Each text is different, as in "<left 0>".
+fn extra_cells(side: Str, extras: [Extra]) -> (List<Text>, List<Text>) {
+  var names = List<Text>(), cells = List<Text>()
+  for at, extra in extras {
+    names.push(match extra.heading {
+      :named => "notes"
+      :empty => ""
+      :spaces => " \u{a0}"
+    })
+
+    cells.push(if extra.has_text { "<{side} {at}>" } else { " " })
+  }
+
+  (names, cells)
+}
+
+test "text to the right of a choice is reported, unless its column has a name" (
+  left: [Extra; 2],
+  right: [Extra; 4],
+  headed: ColumnCount,
+  has_object_last: Bool,
+  has_semicolons: Bool,
+) {
+  (left_names, left_cells) = extra_cells("left", left)
+  (right_names, right_cells) = extra_cells("right", right)
+  var names = left_names + ["term", "version", "choice"] + right_names[..headed]
+  var row = left_cells + ["ships", "3", "sail"] + right_cells
+  object_at = if has_object_last { names.size } else { 0 }
+  names.insert(object_at, "object")
+  row.insert(object_at, "007")
+
+  separator: Str = if has_semicolons { ";" } else { "," }
+  outcome = outcome_of("{names.join(separator)}\n{row.join(separator)}\n")
+
+  var is_valid = true
+  for at, extra in right {
+    is_stray = extra.has_text and (at >= headed or extra.heading is not :named)
+    expect outcome.contains("\"<right {at}>\"") == is_stray
+    if is_stray { is_valid = false }
+  }
+
+  expect not outcome.contains("<left")
+  expect if is_valid {
+    outcome == "sail"
+  } else {
+    outcome.starts_with(`1.csv, row 2, object "007"`)
+  }
+}
+
 test "no file makes the reader panic" (start: Text, rest: Text) {
   _ = problems_in([start, heading + rest, "{heading}{start},ships,1,{rest}"])
   _ = problems_in(["{heading}a,ships,1,other:{rest}"])
