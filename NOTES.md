@@ -47,7 +47,7 @@ Rules 1, 3, 4 and 9 rest on the catalog's exact counts and its refusal of out-of
 - In the list, a cell that a spreadsheet would run, or change as it would 1923-4 or 007, starts with `'`. Control characters, including line breaks, become U+FFFD.
 - So that an id reads back exactly, one that starts with `'` gets a second, and a U+FFFD in it is followed by six hex digits for the character that it stands for. Reading an id also drops a `'` that the list put inside it, as in `a;'=b`.
 - A choices file's separator is the one that finds the four headings. They have to be spelled exactly, and each may come only once.
-- A cell that a short row leaves off is blank. A filled-in row is invalid if it has text beyond the last heading, which may be the rest of an unquoted `sail;steam`.
+- A cell that a short row leaves off is blank. A heading or a cell of only spaces is blank too. Each text that's to the right of a choice, in a column with no name, is reported, since it may be the rest of an unquoted `sail;steam`.
 - Spaces count in `object` and `term`, but not around a version, which is digits alone. An empty id in a choice, as in `sail;`, isn't a candidate.
 - When rows disagree, each of them is reported. They're compared by the terms that they mean, so `other:sail` agrees with `sail`.
 - `other:` has to be spelled exactly, and is dropped only once, so `other:other:x` names the term `other:x`.

@@ -45,6 +45,7 @@ Save that as tmp/filled.csv, and hand it back:
 - **Repeat `--choices` to give all the curators' files in one run.** A retag is an edit too, so one choice for an object outdates another that comes in a later run.
 - The same files can be given again. A row whose object isn't found with its term does nothing.
 - Save as UTF-8 CSV, with commas or semicolons. Rows may be sorted, removed or left without a choice. Only `object`, `term`, `version` and `choice` are read, by their headings, and one leading `'` is dropped from each cell.
+- **Keep all of a row's terms in its `choice` cell.** A filled-in row is invalid if it has text to the right of `choice`, under a blank heading or none. But a column with a name, such as `notes`, is ignored, so a second term that slips into one is lost without warning.
 - If a file or a row is invalid, or two rows disagree, nothing is done. Every bad row is reported with its file and number, and the exit code is 2.
 
 ### A term outside the candidates

@@ -10,8 +10,11 @@ pub data Invalid { problems: List<Text> }
 
 const headings: List<Text> = ["object", "term", "version", "choice"]
 
-// A row whose choice isn't blank. `surplus` is its first text beyond the last heading.
-data Row { place: Text, object: Text, term: Text, version: Text, choice: Text, surplus: Text? }
+// A row whose choice isn't blank.
+data Row { place: Text, object: Text, term: Text, version: Text, choice: Text, strays: List<Stray> }
+
+// Text to the right of a choice, in a column with no name. It may be a second term.
+data Stray { text: Text, has_heading: Bool }
 
 // Collects the files' rows, so that all that's wrong can be reported at once.
 pub type Reader { rows: List<Row> = [], problems: List<Text> = [] }
@@ -41,9 +44,20 @@ fn Reader.add_rows(edit self, name: Str, text: Str) {
       term: cells.id_in(term),
       version: unmarked(version),
       choice: unmarked(choice),
-      surplus: sheet.row[min(names.size, sheet.row.size)..].first_where(cell => not is_blank(cell)),
+      strays: strays_after(columns[3], sheet.row, names),
     })
   }
+}
+
+fn strays_after(choice_column: Int, row: [Text], names: [Text]) -> List<Stray> {
+  var strays = List<Stray>()
+  for at, text in row {
+    if at > choice_column and not is_blank(text) and is_blank(names.get(at) else "") {
+      strays.push(Stray { text, has_heading: at < names.size })
+    }
+  }
+
+  strays
 }
 
 fn Reader.find_columns(edit self, name: Str, names: [Text]) -> List<Int>? {
@@ -158,7 +172,11 @@ fn Row.faults(self, old_terms: Map<Text, Fate>) -> List<Text> {
     faults.push("the revision doesn't split {quoted(@term)}")
   }
 
-  if @surplus is some(text) { faults.push("{quoted(text)} is beyond the last heading") }
+  for stray in @strays {
+    place: Str = if stray.has_heading { "under a blank heading" } else { "beyond the last heading" }
+    faults.push("{quoted(stray.text)} is {place}")
+  }
+
   faults
 }
 
