@@ -47,6 +47,11 @@ pub shared type FakeCatalog {
   // Terms that were added after their own last count, with nothing but counts since. Some count has
   // to come last, so no run could have noticed these.
   pub added_too_late: Set<Text> = Set(),
+  // A call gets a 429, with no Retry-After, if it comes this soon after the last that was served.
+  pub min_gap: Duration = 0s,
+  last_served: Moment = Moment.epoch(),
+  // The next calls get these statuses, in turn and then over again. Only a 200 is served.
+  pub statuses: List<Int> = [200],
 }
 
 pub fn FakeCatalog.new(terms: [Term]) -> FakeCatalog {
@@ -58,6 +63,8 @@ pub FakeCatalog is Peers {
     if request.header("authorization") != "Bearer placeholder" {
       return FakeResponse { status: 401 }
     }
+
+    if @refusal() is some(status) { return FakeResponse { status } }
 
     if @edits.first() is some((word, _)) and request.route.last() == word {
       @curate(@edits.remove(0).1)
@@ -87,6 +94,16 @@ pub FakeCatalog is Peers {
       else => FakeResponse { status: 404 }
     }
   }
+}
+
+fn FakeCatalog.refusal(edit self) -> Int? {
+  status = @statuses.remove(0)
+  @statuses.push(status)
+  if status != 200 { return status }
+  if Clock.now() - @last_served < @min_gap { return 429 }
+
+  @last_served = Clock.now()
+  none
 }
 
 fn body_of<T: json.Json + Owned>(request: PeerRequest) -> T {

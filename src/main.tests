@@ -1145,6 +1145,20 @@ test "two people can apply a revision at once, on a flaky catalog" {
   })
 }
 
+test "a long run finishes under a rate limit, or when every second call fails" {
+  set_time_limit(120s)
+  with_catalog(() => {
+    set_up_ships_and_mugs()
+    add_mugs(400)
+    if each(false, true) { Peers.min_gap = 100ms } else { Peers.statuses = [502, 200] }
+
+    plan = run_command("plan revision.json")
+    expect plan.exit_code == 0 and plan.stdout.starts_with("retag mugs: 400 to cups\n")
+    expect run_command("apply revision.json --batch 1").exit_code == 0
+    expect Peers.users_of("cups").size == 400
+  })
+}
+
 // Two curators have each chosen for one of the dish's terms.
 fn add_chosen_dish() {
   Peers.put_object(object_of("dish", "ships plates mugs", 1840, 1860, "hout"))
