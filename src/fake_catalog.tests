@@ -52,6 +52,8 @@ pub shared type FakeCatalog {
   last_served: Moment = Moment.epoch(),
   // The next calls get these statuses, in turn and then over again. Only a 200 is served.
   pub statuses: List<Int> = [200],
+  // How long each reply takes.
+  pub delay_ms: Int = 0,
 }
 
 pub fn FakeCatalog.new(terms: [Term]) -> FakeCatalog {
@@ -60,39 +62,42 @@ pub fn FakeCatalog.new(terms: [Term]) -> FakeCatalog {
 
 pub FakeCatalog is Peers {
   fn respond(edit self, request: PeerRequest) -> FakeResponse {
-    if request.header("authorization") != "Bearer placeholder" {
-      return FakeResponse { status: 401 }
-    }
+    response = @answer(request)
+    FakeResponse { ..response, delay_ms: @delay_ms }
+  }
+}
 
-    if @refusal() is some(status) { return FakeResponse { status } }
+fn FakeCatalog.answer(edit self, request: PeerRequest) -> FakeResponse {
+  if request.header("authorization") != "Bearer placeholder" { return FakeResponse { status: 401 } }
 
-    if @edits.first() is some((word, _)) and request.route.last() == word {
-      @curate(@edits.remove(0).1)
-    }
+  if @refusal() is some(status) { return FakeResponse { status } }
 
-    while @timed_edits.first() is some((0, _)) { @curate(@timed_edits.remove(0).1) }
-    if not @timed_edits.is_empty() { @timed_edits[0].0 -= 1 }
+  if @edits.first() is some((word, _)) and request.route.last() == word {
+    @curate(@edits.remove(0).1)
+  }
 
-    if request.route[1] != "usage" or @closing_counts.has(request.query["term"]) {
-      @has_late_term_edit = false
-    }
+  while @timed_edits.first() is some((0, _)) { @curate(@timed_edits.remove(0).1) }
+  if not @timed_edits.is_empty() { @timed_edits[0].0 -= 1 }
 
-    if request.route[1] != "usage" { @closing_counts.clear() }
-    @added_too_late.retain(term => request.route[1] == "usage" and request.query["term"] != term)
-    if request.route[0] == "POST" and request.query["vocabulary"] != "{@version}" {
-      return FakeResponse { status: 409 }
-    }
+  if request.route[1] != "usage" or @closing_counts.has(request.query["term"]) {
+    @has_late_term_edit = false
+  }
 
-    match request.route {
-      ["GET", "terms"] => @vocabulary()
-      ["POST", "terms", "create"] => @create(body_of<Term>(request))
-      ["POST", "terms", "move"] => @move(body_of<Placement>(request))
-      ["POST", "terms", "retire"] => @retire(request.text_at("id"), request.int_at("usage_version"))
-      ["GET", "usage"] => @usage(request.query["term"])
-      ["GET", "objects"] => @search(request.query)
-      ["POST", "objects", "retag"] => @retag(body_of<List<Change>>(request))
-      else => FakeResponse { status: 404 }
-    }
+  if request.route[1] != "usage" { @closing_counts.clear() }
+  @added_too_late.retain(term => request.route[1] == "usage" and request.query["term"] != term)
+  if request.route[0] == "POST" and request.query["vocabulary"] != "{@version}" {
+    return FakeResponse { status: 409 }
+  }
+
+  match request.route {
+    ["GET", "terms"] => @vocabulary()
+    ["POST", "terms", "create"] => @create(body_of<Term>(request))
+    ["POST", "terms", "move"] => @move(body_of<Placement>(request))
+    ["POST", "terms", "retire"] => @retire(request.text_at("id"), request.int_at("usage_version"))
+    ["GET", "usage"] => @usage(request.query["term"])
+    ["GET", "objects"] => @search(request.query)
+    ["POST", "objects", "retag"] => @retag(body_of<List<Change>>(request))
+    else => FakeResponse { status: 404 }
   }
 }
 

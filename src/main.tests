@@ -1159,6 +1159,39 @@ test "a long run finishes under a rate limit, or when every second call fails" {
   })
 }
 
+table Trouble | status: Int {
+  too_many    | 429
+  broken      | 500
+  bad_gateway | 502
+  unavailable | 503
+  timed_out   | 504
+}
+
+// Each call in turn fails up to three times before it's served.
+test "every call gets its four tries, however many earlier calls failed" (
+  calls: [[Trouble?; 3]; 3],
+  last_trouble: Trouble,
+) {
+  set_time_limit(120s)
+  with_catalog(() => {
+    set_up_ships_and_mugs()
+    add_mugs(30)
+    Peers.delay_ms = 300
+    statuses = calls.flat_map(tries => tries.filter_map(trouble => trouble?.status) + [200])
+
+    // The 46th call fails four times. By then every page has been read, and some batches sent.
+    served = List.filled(15, statuses).flat_map(round => round)
+    Peers.statuses = served + List.filled(4, last_trouble.status)
+    since = checkpoint()
+    expect run_command("apply revision.json --batch 1").exit_code == 3
+    expect since.outgoing_calls("").size == served.size + 4
+
+    Peers.statuses = statuses
+    expect run_command("apply revision.json --batch 1").exit_code == 0
+    expect Peers.users_of("cups").size == 30
+  })
+}
+
 // Two curators have each chosen for one of the dish's terms.
 fn add_chosen_dish() {
   Peers.put_object(object_of("dish", "ships plates mugs", 1840, 1860, "hout"))
