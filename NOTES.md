@@ -15,6 +15,7 @@
 9. A choice is never applied to an object that has changed since it was listed, nor to any other object or term than its row's.
 10. An object gets only terms that the revision decides or a curator chose. It gets one outside a split's candidates only if the revision decides it for another of its tags, or a current choice names it with `other:`.
 11. After exit 0 or 1, the list's versions count the run's own retags. So if nobody else has edited, every choice made on a fresh list can be used.
+12. Every call gets its four tries, however many earlier calls failed.
 
 Rules 1, 3, 4 and 9 rest on the catalog's exact counts and its refusal of out-of-date writes. CATALOG.md is its API, and only src/catalogs.stet calls it.
 
@@ -36,7 +37,8 @@ Rules 1, 3, 4 and 9 rest on the catalog's exact counts and its refusal of out-of
 - A refused move's message names the first move that can't be made, which may only be waiting on a cycle that others make.
 - The revision has the last word over a curator's later change to a new or moved term, since a run keeps no record of earlier ones.
 - The whole plan is checked before the first write, and again after each conflict and each sweep. If a curator's edit has made it impossible, the run stops with 2 and no list, and what's done stays done.
-- A call gets four tries of 30 seconds each, and a run gives up after 20 conflicts in a row. It also stops, with 3, if the reply to an accepted write is cut off.
+- A try lasts up to 30 seconds. A call is tried again if it gets no reply, or a 429, 500, 502, 503 or 504, unless its `Retry-After`s ask for over two minutes or so in all.
+- A run stops with 3 after a call's last try, after 20 conflicts in a row, or if the reply to an accepted write is cut off.
 - Replies have no size limit. A false, huge length can end the run for lack of memory, and it's safe to run again.
 - Which objects are listed is as of each term's last count, and every kept term is counted again at the end of a sweep. An object that's edited after its search may be listed with its old details until the next run.
 - A term's choices are final only after a sweep in which no object gained or lost it. So a split with both retags and choices needs at least two sweeps.

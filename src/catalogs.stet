@@ -22,7 +22,9 @@ data Page is Json { total: Size, objects: List<Object> }
 
 pub fn Catalog.from_env() -> Catalog {
   api = web.from_env(url: "CATALOG_URL", bearer: "CATALOG_TOKEN")
-  retry = web.Retry { statuses: [429, 500, 502, 503, 504] }
+
+  // With a budget, a catalog that keeps failing some calls would use up the later ones' tries.
+  retry = web.Retry { statuses: [429, 500, 502, 503, 504], budget: false }
   Catalog { api: web.Client { ..api, timeout: 30s, retry } }
 }
 
