@@ -32,6 +32,8 @@ pub shared type FakeCatalog {
   // For this many more pages, search goes by the tags that the objects in `old_index` had.
   lagging_pages: Int = 0,
   old_index: List<Object> = [],
+  // In the JSON of each page, the first text of each pair is replaced by the second.
+  pub misprints: List<(Text, Text)> = [],
   // The first of these is made just before the next call whose path ends in its word.
   pub edits: List<(Text, Edit)> = [],
   // The first of these is made once that many more calls have been answered.
@@ -248,7 +250,9 @@ fn FakeCatalog.search(edit self, query: Map<Text, Text>) -> FakeResponse {
 
   hits = index.filter(hit => hit.terms.has(query["term"]) and not @unindexed.has(hit.id))
   page = hits[min(offset, hits.size)..].first_items(limit).filter_map(hit => @objects.get(hit.id))
-  FakeResponse { body: json.object().put("total", hits.size).put("objects", page).finish() }
+  var body = json.object().put("total", hits.size).put("objects", page).finish()
+  for (right, wrong) in @misprints { body = body.replace(right, wrong) }
+  FakeResponse { body }
 }
 
 fn FakeCatalog.retag(edit self, changes: [Change]) -> FakeResponse {

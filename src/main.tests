@@ -1101,6 +1101,41 @@ test "no object is given a chosen old term because search missed it at first" {
   })
 }
 
+// ## Odd records
+
+test "an object whose date can't be read is left to a curator only by a split by date" {
+  with_catalog(() => {
+    set_up_ships_and_mugs()
+    Peers.put_object(object_of("a", "ships", 1640, 1660))
+    Peers.put_object(object_of("b", "ships", 1840, 1845))
+    Peers.put_object(object_of("c", "ships", 1900, 1910))
+    Peers.put_object(object_of("d", "mugs", 1650, 1651))
+    Peers.misprints = [
+      ("1840", `"ca. 1840"`),
+      ("1910", "1910.5"),
+      ("1650", `"1650"`),
+      ("1651", "null"),
+    ]
+
+    expect run_command("plan revision.json") == CommandResult {
+      stdout: "retag mugs: 1 to cups\nretag ships: 1 to sail, 0 to steam, 2 for a curator\n",
+    }
+
+    first = run_command("apply revision.json")
+    expect first.exit_code == 1 and not Peers.is_live("mugs")
+    expect tags_of("a") == "sail" and tags_of("d") == "cups"
+    candidates = "sail (sail (nl) / sail (en)); steam (steam (nl) / steam (en))"
+    expect rows_of(first)[1..] == [
+      "b||ca. 1840|1845||ships|its date can't be read|{candidates}|1|",
+      "c||1900|||ships|its date can't be read|{candidates}|1|",
+    ]
+
+    write_file("filled.csv", filled_in(first, ["sail", "steam"]))
+    expect run_command("apply revision.json --choices filled.csv").exit_code == 0
+    expect tags_of("b") == "sail" and tags_of("c") == "steam" and not Peers.is_live("ships")
+  })
+}
+
 // ## Failures, and several at work at once
 
 fn add_collection() {
