@@ -1,5 +1,7 @@
 // These tests run the real main against a fake catalog, on a simulated network and clock.
 import csv
+import json
+import printf
 import tasks
 import server/scenarios {
   CommandResult, Peers, checkpoint, peer_address, run_command, set_peer, write_file,
@@ -1133,6 +1135,66 @@ test "an object whose date can't be read is left to a curator only by a split by
     write_file("filled.csv", filled_in(first, ["sail", "steam"]))
     expect run_command("apply revision.json --choices filled.csv").exit_code == 0
     expect tags_of("b") == "sail" and tags_of("c") == "steam" and not Peers.is_live("ships")
+  })
+}
+
+// What a record may have for one end of its date. A script in Python may send 1849 as 1849.0.
+type SentEnd =
+  | year(Year, has_point: Bool)
+  | null
+  | text(Text)
+  | digits_as_text(Int)
+  | fraction(Year)
+  | too_large
+  | bool(Bool)
+  | in_list(json.Sample)
+  | in_object(json.Sample)
+
+fn SentEnd.source(self) -> Text {
+  match self {
+    :year(year, has_point) => if has_point { "{year}.0" } else { "{year}" }
+    :null => "null"
+    :text(text) => json.quote(text)
+    :digits_as_text(number) => "\"{number}\""
+    :fraction(year) => "{year}.5"
+    :too_large => "9223372036854775808"
+    :bool(value) => "{value}"
+    :in_list(item) => "[{json.encode(item.tree())}]"
+    :in_object(item) => "\{\"year\": {json.encode(item.tree())}}"
+  }
+}
+
+fn SentEnd.cell(self) -> Text {
+  match self {
+    :year(number, _) => "{number}"
+    :digits_as_text(number) => "{number}"
+    :text(text) => printf.replace_control_chars(text)
+    else => ""
+  }
+}
+
+test "whatever is sent for a date, the run goes on, and a split by date uses only years" (
+  earliest: SentEnd,
+  latest: SentEnd,
+) {
+  set_time_limit(120s)
+  with_catalog(() => {
+    Peers.put_object(object_of("a", "ships mugs plates", 7, 8, "tin"))
+    Peers.misprints = [
+      (`"earliest":7,"latest":8`, "\"earliest\":{earliest.source()},\"latest\":{latest.source()}"),
+    ]
+    run = run_command("apply revision.json")
+    expect tags_of("a").ends_with(" cups metalware")
+
+    if [earliest, latest].all(end => end is :year(_, _) | :null) {
+      expect run.exit_code <= 1 and not run.stdout.contains("can't be read")
+      return
+    }
+
+    expect run.exit_code == 1 and tags_of("a") == "ships cups metalware"
+    [_, row] = csv.rows(run.stdout, ',') catch e { panic("{e}") } else panic("one row is listed")
+    expect row[2..4].map(cell => csv.unescape_formula(cell)) == [earliest.cell(), latest.cell()]
+    expect row[6] == "its date can't be read"
   })
 }
 
