@@ -6,7 +6,7 @@ This is what the command expects of the server at `CATALOG_URL`. Every request h
 
     {"version": 7, "terms": [{"id": "ships", "parent": "transport", "nl": "schepen", "en": "ships", "retired": false}]}
 
-`GET /objects?term=ships&offset=0&limit=100` searches for the objects that have this very term. Its index may lag, and its pages may shift, but each record that it returns is current. `total` counts the index's hits, so objects that have since been deleted can leave a page short or empty. An object's `version` rises with every edit. `earliest` and `latest` are years, and may be missing, as may `title` and `materials`.
+`GET /objects?term=ships&offset=0&limit=100` searches for the objects that have this very term. Its index may lag, and its pages may shift, but each record that it returns is current. `total` counts the index's hits, so objects that have since been deleted can leave a page short or empty. An object's `version` rises with every edit. `earliest` and `latest` are years, and may be missing, as may `title` and `materials`. Any other value for a year, including text, makes the date unreadable.
 
     {"total": 1, "objects": [{"id": "NG-1", "version": 3, "title": "Fluitschip", "terms": ["ships"], "earliest": 1640, "latest": 1660, "materials": ["eiken"]}]}
 

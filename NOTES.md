@@ -16,6 +16,7 @@
 10. An object gets only terms that the revision decides or a curator chose. It gets one outside a split's candidates only if the revision decides it for another of its tags, or a current choice names it with `other:`.
 11. After exit 0 or 1, the list's versions count the run's own retags. So if nobody else has edited, every choice made on a fresh list can be used.
 12. Every call gets its four tries, however many earlier calls failed.
+13. An object with an unreadable date is never assigned by a split by date.
 
 Rules 1, 3, 4 and 9 rest on the catalog's exact counts and its refusal of out-of-date writes. CATALOG.md is its API, and only src/catalogs.stet calls it.
 
@@ -23,6 +24,7 @@ Rules 1, 3, 4 and 9 rest on the catalog's exact counts and its refusal of out-of
 - A revision changes each term once, and nothing can go into or under a term that it retires. So merges can't be chained.
 - A split needs two different targets. Its periods can't overlap, but may leave gaps, whose objects go to a curator.
 - A date with one unknown end could go on forever, so it fits only a period that's open at that end.
+- A year is a whole number that fits in 64 bits, written as 1840 or 1840.0. So 1840.5, 1.84e3 and any text can't be read. In the list, such an end's cell has the value if it's text, and is otherwise blank.
 - Materials match whatever their case and the spaces around them, in `ignore` too. Accents count.
 - A split by material assigns an object exactly when it has a listed material, all its listed materials lead to one term, and each of its others is ignored or blank.
 - Otherwise the reason is the first that fits: it has none of the listed materials, they lead to different terms, or it has a material that the split doesn't list.

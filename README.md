@@ -75,7 +75,7 @@ It's a JSON object with up to four lists, as in [demo/revision.json](demo/revisi
 | `merge` | `term`, and the term that it goes `into` |
 | `split` | `term`, and either `by_date`, a list of `{into, from, through}`, or `by_material`, a list of `{into, materials}`. Beside `by_material`, `ignore` may list materials that play no part |
 
-A period includes both of its years, and either may be left out. A split by date assigns an object only if its whole date range is within one period.
+A period includes both of its years, and either may be left out. A split by date assigns an object only if its whole date range is within one period. If either end is anything but a year, null or missing, as `"ca. 1840"` and `"1840"` are, the split lists the object with "its date can't be read", before any other reason. Merges, splits by material and choices treat it as usual.
 
 A split by material assigns an object if it has a listed material, all its listed materials lead to one term, and each of its others is ignored or blank. Any other object goes to a curator. `plan` shows editors what they've left out, with the number of objects that have each material, so that they can list or ignore it:
 

@@ -30,6 +30,12 @@ test "an object's optional fields may be missing or null" {
     == [object_of("NG-1", "ships")]
 }
 
+test "spaces around a date's ends don't matter" {
+  ends = "\"earliest\" :\n null\r\n, \"latest\":\t1840.0 "
+  expect search_giving(`{"id": "NG-1", "version": 0, "terms": ["ships"], ` + ends + "}")
+    == [object_of("NG-1", "ships", none, 1840)]
+}
+
 test "a term's optional field may be missing or null" {
   term = `{"id": "a", "nl": "a (nl)", "en": "a (en)", "retired": false` + absent(["parent"]) + "}"
   list = `{"version": 1, "terms": [` + term + "]}"

@@ -138,7 +138,7 @@ pub fn FakeCatalog.curate(edit self, change: Edit) {
       @put_object(Object { ..object, title })
     }
     :redate(id, earliest, latest) => if @objects.get(id) is some(object) {
-      @put_object(Object { ..object, earliest, latest })
+      @put_object(Object { ..object, earliest: :year(earliest), latest: :year(latest) })
     }
     :set_material(id, material) => if @objects.get(id) is some(object) {
       @put_object(Object { ..object, materials: [material] })

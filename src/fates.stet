@@ -10,12 +10,38 @@ pub data Object {
   version: Int,
   title: Text? = none,
   terms: List<TermId>,
-  earliest: Int?,
-  latest: Int?,
+  earliest: DateEnd = :unknown,
+  latest: DateEnd = :unknown,
   materials: List<Text> = [],
 }
 
 pub Object is Json
+
+// An end that can't be read keeps its value if that's text, for a curator to see.
+pub type DateEnd = unknown | year(Int) | unreadable(Text?)
+
+// Any JSON will do, so that one odd date can't stop a run.
+pub DateEnd is StandIn {
+  fn from_stand_in(take value: json.RawJson) -> DateEnd? {
+    // Text comes first, since the reader of an Int would take a long number in quotes.
+    if json.try_decode<Text>(value.text()) is some(text) { return :unreadable(text) }
+    if json.try_decode<Int>(value.text()) is some(year) { return :year(year) }
+    if value.text() == "null" { :unknown } else { :unreadable(none) }
+  }
+
+  fn stand_in(self) -> json.RawJson {
+    match self {
+      :unknown => json.encode_raw<Int?>(none)
+      :year(year) => json.encode_raw(year)
+      :unreadable(some(text)) => json.encode_raw(text)
+      :unreadable(none) => json.encode_raw(false)
+    }
+  }
+}
+
+pub fn DateEnd.known_year(self) -> Int? {
+  if self is :year(year) { year } else { none }
+}
 
 // A period includes both of its years, and goes on forever where one is left out.
 pub data Period { into: TermId, first: Int?, last: Int? }
@@ -35,6 +61,7 @@ pub data Materials { targets: Map<Text, TermId>, ignored: Set<Text> }
 pub type Fate = merge(TermId) | split_by_date(Periods) | split_by_material(Materials)
 
 pub table Doubt      | reason: Str {
+  unreadable_date    | "its date can't be read"
   undated            | "it has no date"
   reversed_dates     | "its date range ends before it begins"
   straddles          | "its date range straddles the split"
@@ -80,13 +107,19 @@ pub fn Fate.decide(self, object: Object) -> Decision {
   // assigned term, and to no other.
   claim if self is :split_by_date(periods) and result is :assign(target) {
     every year: Int {
-      if spans(object.earliest, object.latest, year) {
+      if spans(object.earliest.known_year(), object.latest.known_year(), year) {
         (any period in periods { spans(period.first, period.last, year) })
           and every period in periods {
             if spans(period.first, period.last, year) { period.into == target }
           }
       }
     }
+  }
+
+  // **An unreadable date is never assigned,** whatever its other end is. No other gets this reason.
+  claim if self is :split_by_date(_) {
+    (result == :ask_curator(:unreadable_date))
+      == (object.earliest is :unreadable(_) or object.latest is :unreadable(_))
   }
 
   // An object with no date, or an impossible one, is always left to a curator.
@@ -117,7 +150,7 @@ pub fn Fate.decide(self, object: Object) -> Decision {
 
   match self {
     :merge(target) => :assign(target)
-    :split_by_date(periods) => decide_by_date(periods, object.earliest, object.latest)
+    :split_by_date(periods) => decide_by_date(periods, object)
     :split_by_material(materials) => {
       decide_by_material(materials, object.materials.map(material => material_key(material)))
     }
@@ -131,7 +164,12 @@ pub fn Fate.unlisted_materials(self, object: Object) -> Set<Text> {
   Set.of(keys.filter(key => materials.leaves_out(key)))
 }
 
-fn decide_by_date(periods: Periods, earliest: Int?, latest: Int?) -> Decision {
+fn decide_by_date(periods: Periods, object: Object) -> Decision {
+  if object.earliest is :unreadable(_) or object.latest is :unreadable(_) {
+    return :ask_curator(:unreadable_date)
+  }
+
+  (earliest, latest) = (object.earliest.known_year(), object.latest.known_year())
   if earliest is none and latest is none { return :ask_curator(:undated) }
   if is_before(latest, earliest) { return :ask_curator(:reversed_dates) }
   if periods.first_where(each => each.covers(earliest, latest)) is some(covering) {
@@ -160,15 +198,15 @@ spec fn spans(first: Int?, last: Int?, year: Int) -> Bool {
 
 spec fn has_a_date(object: Object) -> Bool {
   match (object.earliest, object.latest) {
-    (none, none) => false
-    (some(low), some(high)) => low <= high
-    else => true
+    (:year(low), :year(high)) => low <= high
+    (:year(_), :unknown) | (:unknown, :year(_)) => true
+    else => false
   }
 }
 
 spec fn lies_within(object: Object, period: Period) -> Bool {
-  (period.first is none or (object.earliest is some(low) and spans(period.first, none, low)))
-    and (period.last is none or (object.latest is some(high) and spans(none, period.last, high)))
+  (period.first is none or (object.earliest is :year(low) and spans(period.first, none, low)))
+    and (period.last is none or (object.latest is :year(high) and spans(none, period.last, high)))
 }
 
 spec fn leads_only_to(object: Object, materials: Materials, target: TermId) -> Bool {

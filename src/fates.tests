@@ -1,3 +1,5 @@
+import ./samples { object_of }
+
 // Nothing covers 1900 to 1949.
 fn ship_made(earliest: Int?, latest: Int?) -> Decision {
   fate = Fate.split_by_date([
@@ -5,7 +7,7 @@ fn ship_made(earliest: Int?, latest: Int?) -> Decision {
     Period { into: "motor", first: 1950, last: none },
     Period { into: "steam", first: 1850, last: 1899 },
   ])
-  fate.decide(Object { id: "1", version: 1, terms: [], earliest, latest })
+  fate.decide(object_of("1", "", earliest, latest))
 }
 
 test ship_made {
@@ -29,7 +31,7 @@ fn cup_of(materials: List<Text>) -> Decision {
   targets: List<(Text, TermId)> = [("zilver", "metal"), ("tin", "metal"), ("faïence", "ceramic")]
   fate =
     Fate.split_by_material(Materials { targets: Map.of_pairs(targets), ignored: Set.of(["verf"]) })
-  fate.decide(Object { id: "1", version: 1, terms: [], earliest: none, latest: none, materials })
+  fate.decide(Object { id: "1", version: 1, terms: [], materials })
 }
 
 test cup_of {

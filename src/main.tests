@@ -1138,6 +1138,20 @@ test "an object whose date can't be read is left to a curator only by a split by
   })
 }
 
+test "a date in text is marked if a spreadsheet would run or change it, and is never a year" {
+  with_catalog(() => {
+    (text, cell) = each(
+      ("1840-5", "'1840-5"),
+      ("=A1", "'=A1"),
+      ("1650", "1650"),
+      ("9007199254740993", "'9007199254740993"),
+    )
+    Peers.put_object(Object { ..object_of("a", "ships", -50), latest: :unreadable(text) })
+    expect cells_of(run_command("apply revision.json"))[0][2..7]
+      == ["-50", cell, "", "ships", "its date can't be read"]
+  })
+}
+
 // What a record may have for one end of its date. A script in Python may send 1849 as 1849.0.
 type SentEnd =
   | year(Year, has_point: Bool)

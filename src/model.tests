@@ -2,7 +2,7 @@
 // them. It shares no logic with the program.
 import json
 import ./fake_catalog { Edit, FakeCatalog }
-import ./fates { Object }
+import ./fates { DateEnd, Object }
 import ./samples { object_of, term_of }
 import ./tree { Term, TermId }
 
@@ -33,7 +33,11 @@ type Change =
 pub data Draft { changes: [Change; 3], moves: [(Stable, Target?)?; 2], new_parents: [Stable?; 2] }
 
 data Piece { tags: (Old, Existing), earliest: Year?, latest: Year?, materials: [Material; 2] }
-pub data Museum { parents: [Existing?; 6], pieces: [Piece; 4] }
+
+// One end of one object's date can't be read.
+data OddDate { object: ObjectId, is_earliest: Bool, is_text: Bool }
+
+pub data Museum { parents: [Existing?; 6], pieces: [Piece; 4], odd_date: OddDate? }
 
 pub type Pick = first | second | both
 pub data Mark { object: ObjectId, term: Old, version: EarlyVersion, pick: Pick }
@@ -72,8 +76,14 @@ pub fn Museum.objects(self) -> List<Object> {
     piece = @pieces[index]
     tags = Set.of([id_of(piece.tags.0), id_of(piece.tags.1)]).keys().join(" ")
     materials = piece.materials.map(material => material.spelling())
-    Object { ..object_of("{index}", tags, piece.earliest, piece.latest), materials }
+    object = Object { ..object_of("{index}", tags, piece.earliest, piece.latest), materials }
+    if @odd_date is some(odd) and odd.object == index { odd.put_in(object) } else { object }
   })
+}
+
+fn OddDate.put_in(self, object: Object) -> Object {
+  end = DateEnd.unreadable(if @is_text { "1849" } else { none })
+  if @is_earliest { Object { ..object, earliest: end } } else { Object { ..object, latest: end } }
 }
 
 pub fn Action.as_edit(self) -> Edit {
@@ -215,13 +225,24 @@ fn current_row(object: Object, term: Str, rows: [Row]) -> Row? {
 
 // ## What should come of it
 
+// Returns the years in which the object may have been made, or no years if its date can't be read.
+fn years_of(object: Object) -> List<Int> {
+  years: List<Int> = [1847, 1848, 1849, 1850, 1851, 1852]
+  match (object.earliest, object.latest) {
+    (:unreadable(_), _) | (_, :unreadable(_)) => []
+    (:year(low), :year(high)) => years.filter(year => low <= year <= high)
+    (:year(low), :unknown) => years.filter(year => low <= year)
+    (:unknown, :year(high)) => years.filter(year => year <= high)
+    (:unknown, :unknown) => years
+  }
+}
+
 // Returns where each year or material that the object may have would send it, if anywhere.
 fn Change.outcomes(self, object: Object) -> List<Target?> {
   var outcomes = List<Target?>()
   match self {
     :merge(target) => outcomes.push(target)
-    :by_date(targets, has_gap) => for year in (object.earliest else 1847)..=(object.latest
-        else 1852) {
+    :by_date(targets, has_gap) => for year in years_of(object) {
       target: Target = if year <= 1849 { targets.first } else { targets.second }
       outcomes.push(if has_gap and year == 1850 { none } else { target })
     }

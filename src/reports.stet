@@ -4,7 +4,7 @@ import io
 import printf
 import ./answers { Answers }
 import ./cells
-import ./fates { Fate, Object }
+import ./fates { DateEnd, Fate, Object }
 import ./revisions { Revision }
 import ./sweeps { Choice, Standing }
 import ./tree { Step, Term, TermId, Tree }
@@ -98,21 +98,7 @@ pub fn choices_csv(
   claim csv.Writer.write_row.calls.size == 1 + standings.sum(standing => standing.choices.size)
   claim last csv.Writer.take_text(_) returned text and text == result
 
-  // Only the years are numbers. A spreadsheet would take an id such as 1923-4 for a date, and round
-  // a long version.
-  formats: List<csv.ColumnFormat> = [
-    :words,
-    :words,
-    :general,
-    :general,
-    :words,
-    :words,
-    :words,
-    :words,
-    :words,
-    :words,
-  ]
-  var sheet = csv.Writer.for_people(',', formats, line_ending: :lf)
+  var sheet = csv.Writer.for_people(',', line_ending: :lf)
   sheet.write_row([
     "object", "title", "earliest", "latest", "materials", "term", "reason", "candidates", "version",
     "choice",
@@ -135,7 +121,8 @@ pub fn choices_csv(
         "{choice.object.version}",
         "",
       ]
-      sheet.write_row(row.map(cell => printf.replace_control_chars(cell)))
+      printable = row.map(cell => printf.replace_control_chars(cell))
+      sheet.write_row_with_nulls(printable, nulls: [], kinds: cell_formats(choice.object))
     }
   }
 
@@ -153,14 +140,27 @@ fn object_cells(object: Object) -> List<Text> {
   [
     cells.of_id(object.id),
     object.title else "",
-    year_cell(object.earliest),
-    year_cell(object.latest),
+    date_cell(object.earliest),
+    date_cell(object.latest),
     object.materials.join("; "),
   ]
 }
 
-fn year_cell(year: Int?) -> Text {
-  if year is some(known) { "{known}" } else { "" }
+fn date_cell(end: DateEnd) -> Text {
+  match end {
+    :year(year) => "{year}"
+    :unreadable(some(text)) => text
+    :unreadable(none) | :unknown => ""
+  }
+}
+
+// Only the years are numbers. A spreadsheet would take an id or an unreadable date such as 1923-4
+// for a month, and round a long version.
+fn cell_formats(object: Object) -> List<csv.ColumnFormat> {
+  var formats = List.filled(10, csv.ColumnFormat.words)
+  if object.earliest is :year(_) { formats[2] = :general }
+  if object.latest is :year(_) { formats[3] = :general }
+  formats
 }
 
 fn with_labels(term: Term) -> Text { "{term.id} ({term.nl} / {term.en})" }

@@ -1,5 +1,6 @@
 import ./answers { Answer }
 import ./fates { Period }
+import ./samples { end_of }
 
 fn new_tags(terms: List<TermId>, year: Int?, rows: [Answer] = []) -> Text? {
   var old_terms = Map<Text, Fate>()
@@ -10,7 +11,7 @@ fn new_tags(terms: List<TermId>, year: Int?, rows: [Answer] = []) -> Text? {
     Period { into: "steam", first: 1850, last: none },
   ])
 
-  object = Object { id: "1", version: 1, terms, earliest: year, latest: year }
+  object = Object { id: "1", version: 1, terms, earliest: end_of(year), latest: end_of(year) }
   retag_for(object, old_terms, Answers(rows)).map(retag => retag.terms.join(" "))
 }
 

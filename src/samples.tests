@@ -1,6 +1,6 @@
 // Short ways to write test data.
 import json
-import ./fates { Object }
+import ./fates { DateEnd, Object }
 import ./tree { Term, TermId }
 
 // In an outline such as "a b<a c<b", a is at the top, b is under a, and c is under b.
@@ -27,8 +27,12 @@ pub fn object_of(
     id,
     version: 0,
     terms: tags.words().map(word => TermId(word)),
-    earliest,
-    latest,
+    earliest: end_of(earliest),
+    latest: end_of(latest),
     materials: materials.words().map(word => Text(word)),
   }
+}
+
+pub fn end_of(year: Int?) -> DateEnd {
+  if year is some(known) { :year(known) } else { :unknown }
 }
