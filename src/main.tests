@@ -1212,6 +1212,20 @@ test "whatever is sent for a date, the run goes on, and a split by date uses onl
   })
 }
 
+test "a malformed record stops the run, and is named" {
+  with_catalog(() => {
+    set_up_ships_and_mugs()
+    Peers.put_object(object_of("NG-1", "ships", 1640, 1660))
+    Peers.put_object(object_of("NG-3", "ships", materials: "tin"))
+    Peers.misprints = [(`["tin"]`, `"tin"`)]
+    run = run_command("{each("plan", "apply")} revision.json")
+    expect run.exit_code == 3
+      and run.stderr.lines().last() is some(message)
+      and ["NG-3", "ships", "materials"].all(word => message.contains(word))
+    expect tags_of("NG-1") == "ships" and tags_of("NG-3") == "ships"
+  })
+}
+
 // ## Failures, and several at work at once
 
 fn add_collection() {
