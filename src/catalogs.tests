@@ -1,3 +1,4 @@
+import json
 import ./samples { object_of, term_of }
 
 fn catalog() -> Catalog {
@@ -42,4 +43,37 @@ test "a term's optional field may be missing or null" {
   with web.Http = web.FakeHttp { replies: [web.reply(200, list)] } {
     expect catalog().vocabulary().tree.terms.values() == [term_of("a")]
   }
+}
+
+type Field = id | version | title | terms | materials
+
+// Returns the message with which the search fails, if it does.
+fn complaint_about(record: Str) -> Text? {
+  _ = search_giving(record) catch e { return e.operator_message() }
+  none
+}
+
+test "whatever is wrong with a record, the message has the term, and the id if that's text" (
+  field: Field,
+  value: json.Sample?,
+) {
+  var members = Map<Text, Text>()
+  members["version"] = "1"
+  members["terms"] = `["ships"]`
+  members["id"] = `"NG 3/é"`
+  if value is some(sample) {
+    members[field.name] = json.encode(sample.tree())
+  } else {
+    _ = members.swap_remove(field.name)
+  }
+
+  record = "\{{members.map((name, source) => "\"{name}\": {source}").join(", ")}}"
+  message = complaint_about(`{"id": "NG-1", "version": 1, "terms": []}, ` + record) else return
+  expect message.contains("ships") and message.contains(field.name)
+  expect message.contains("NG 3/é") == (field is not :id) and not message.contains("NG-1")
+}
+
+test "the term is named even if a record isn't an object, or isn't JSON" {
+  record: Str = each("null", "[]", `"NG-3"`, `{"id": "NG-3", "earliest": NaN}`)
+  expect complaint_about(record) is some(message) and message.contains("ships")
 }
