@@ -25,6 +25,7 @@ Rules 1, 3, 4 and 9 rest on the catalog's exact counts and its refusal of out-of
 - A split needs two different targets. Its periods can't overlap, but may leave gaps, whose objects go to a curator.
 - A date with one unknown end could go on forever, so it fits only a period that's open at that end.
 - A year is a whole number that fits in 64 bits, written as 1840 or 1840.0. So 1840.5, 1.84e3 and any text can't be read. In the list, such an end's cell has the value if it's text, and is otherwise blank.
+- A record that's malformed in any other way stops the run with 3. The message names the term that was searched for, and the object's id if the reply is valid JSON and the id is text.
 - Materials match whatever their case and the spaces around them, in `ignore` too. Accents count.
 - A split by material assigns an object exactly when it has a listed material, all its listed materials lead to one term, and each of its others is ignored or blank.
 - Otherwise the reason is the first that fits: it has none of the listed materials, they lead to different terms, or it has a material that the split doesn't list.

@@ -3,6 +3,7 @@ import error
 import json { Json }
 import system
 import web
+import ./answer_files { quoted }
 import ./fates { Object }
 import ./retags { Retag }
 import ./tree { Term, TermId, Tree }
@@ -18,7 +19,7 @@ pub data Usage is Json { count: Size, version: Int }
 pub type BatchSize = Int where it >= 1
 
 data TermList is Json { version: Int, terms: List<Term> }
-data Page is Json { total: Size, objects: List<Object> }
+data Page { total: Size, objects: List<Object> }
 
 pub fn Catalog.from_env() -> Catalog {
   api = web.from_env(url: "CATALOG_URL", bearer: "CATALOG_TOKEN")
@@ -47,7 +48,11 @@ pub fn Catalog.search(self, term: Str, page_size: BatchSize) -> List<Object> {
   loop {
     invariant every id, object in found { object.id == id }
 
-    page = @fetch("/objects?term={term}&offset={offset}&limit={page_size}").parse_json<Page>()
+    reply = @fetch("/objects?term={term}&offset={offset}&limit={page_size}")
+    page = page_in(reply) catch e {
+      fail error.with_context(e, "searching for {system.unquoted_line(quoted(term))}")
+    }
+
     for object in page.objects { found[object.id] = object }
 
     // A page is empty if all of its objects were deleted, and more may follow. A short one may
@@ -59,6 +64,23 @@ pub fn Catalog.search(self, term: Str, page_size: BatchSize) -> List<Object> {
 
   found.retain((_, object) => object.terms.any(tag => tag == term))
   found.values()
+}
+
+data RawPage is Json { total: Size, objects: List<json.RawJson> }
+data Named is Json { id: Text }
+
+// Each record is read by itself, so that a malformed one can be named.
+fn page_in(reply: web.Response) -> Page {
+  raw = reply.parse_json<RawPage>()
+  Page { total: raw.total, objects: raw.objects.map(record => object_in(record)) }
+}
+
+fn object_in(record: json.RawJson) -> Object {
+  record.decode<Object>() catch e {
+    named = json.try_decode<Named>(record.text())
+      else fail error.other("an object with no readable id is malformed: {e}")
+    fail error.other("object {system.unquoted_line(quoted(named.id))} is malformed: {e}")
+  }
 }
 
 pub spec fn are_different_users(objects: [Object], term: Str) -> Bool {

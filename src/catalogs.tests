@@ -45,6 +45,8 @@ test "a term's optional field may be missing or null" {
   }
 }
 
+const odd_id = `NG "3"/é`
+
 type Field = id | version | title | terms | materials
 
 // Returns the message with which the search fails, if it does.
@@ -60,7 +62,7 @@ test "whatever is wrong with a record, the message has the term, and the id if t
   var members = Map<Text, Text>()
   members["version"] = "1"
   members["terms"] = `["ships"]`
-  members["id"] = `"NG 3/é"`
+  members["id"] = json.quote(odd_id)
   if value is some(sample) {
     members[field.name] = json.encode(sample.tree())
   } else {
@@ -70,7 +72,7 @@ test "whatever is wrong with a record, the message has the term, and the id if t
   record = "\{{members.map((name, source) => "\"{name}\": {source}").join(", ")}}"
   message = complaint_about(`{"id": "NG-1", "version": 1, "terms": []}, ` + record) else return
   expect message.contains("ships") and message.contains(field.name)
-  expect message.contains("NG 3/é") == (field is not :id) and not message.contains("NG-1")
+  expect message.contains(odd_id) == (field is not :id) and not message.contains("NG-1")
 }
 
 test "the term is named even if a record isn't an object, or isn't JSON" {
