@@ -9,6 +9,7 @@ import ./tree { Term, TermId }
 pub type Edit =
   | put_term(Term)
   | retire(Text)
+  | revive(Text)
   | tag(Text, TermId)
   | untag(Text, TermId)
   | retitle(Text, Text)
@@ -38,6 +39,8 @@ pub shared type FakeCatalog {
   pub edits: List<(Text, Edit)> = [],
   // The first of these is made once that many more calls have been answered.
   pub timed_edits: List<(Int, Edit)> = [],
+  // Each term's edits are made once, just after the program has retired it.
+  pub edits_on_retiring: Map<Text, List<Edit>> = Map(),
   pub writes: List<Write> = [],
   // Whether a curator has changed a term, with nothing since but one count of each term. The counts
   // have to come last, so no run could have noticed that.
@@ -124,6 +127,9 @@ pub fn FakeCatalog.curate(edit self, change: Edit) {
     :retire(id) => if @is_live(id) and @users_of(id).is_empty() and not @has_live_child(id) {
       @curate_term(Term { ..@terms[id], is_retired: true })
     }
+    :revive(id) => if @is_retired(id) and @can_hold(@terms[id]) {
+      @curate_term(Term { ..@terms[id], is_retired: false })
+    }
     :tag(id, term) => {
       object = @objects.get(id) else return
       if not @is_live(term) or object.terms.has(term) { return }
@@ -181,7 +187,9 @@ fn FakeCatalog.retire(edit self, id: Str, usage_version: Int) -> FakeResponse {
   expect @users_of(id).is_empty()  // Rule 1.
   expect not @has_live_child(id)   // Rule 5.
   @writes.push(:retire(id))
-  @put_term(Term { ..@terms[id], is_retired: true })
+  response = @put_term(Term { ..@terms[id], is_retired: true })
+  for change in @edits_on_retiring.swap_remove(id) else [] { @curate(change) }
+  response
 }
 
 fn FakeCatalog.put_term(edit self, term: Term) -> FakeResponse {

@@ -421,6 +421,25 @@ test "curators aren't offered a term that was retired during the run" {
   })
 }
 
+test "a term that a curator brings back during the run isn't reported as retired" {
+  with_catalog(() => {
+    set_up_ships_and_mugs()
+    Peers.put_object(object_of("m", "mugs"))
+    Peers.put_object(object_of("n", ""))
+
+    // After ships, which is retired last, no write is left to meet a conflict.
+    Peers.edits_on_retiring[each("mugs", "ships")] = [:revive("mugs"), :tag("n", "mugs")]
+    if each(false, true) {
+      run = run_command("apply revision.json --sweeps 1")
+      expect run.exit_code == 3
+      expect run.stderr.contains("mugs: unfinished, and still on 1 object, so run this again")
+    }
+
+    expect run_command("apply revision.json").exit_code == 0
+    expect tags_of("m") == "cups" and tags_of("n") == "cups" and not Peers.is_live("mugs")
+  })
+}
+
 // ## Reporting
 
 fn rows_of(run: CommandResult) -> List<Text> {
