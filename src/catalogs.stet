@@ -134,6 +134,11 @@ pub spec fn said_retired(id: Str) -> Bool {
     or any Catalog.vocabulary(_) returned vocabulary { vocabulary.tree.is_retired(id) }
 }
 
+// Whether the term was retired in the vocabulary that was read last.
+pub spec fn lists_as_retired(id: Str) -> Bool {
+  last Catalog.vocabulary(_) returned vocabulary and vocabulary.tree.is_retired(id)
+}
+
 // Returns how many objects were changed. The catalog skips any that was edited since it was read.
 pub fn Catalog.retag(self, based_on: Int, batch: [Retag]) -> Size {
   @write("/objects/retag?vocabulary={based_on}", json.encode(batch)).parse_json<Retagged>().retagged

@@ -24,6 +24,8 @@ pub shared type FakeCatalog {
   pub terms: Map<Text, Term>,
   version: Int = 1,
   lists_backward: Bool = false,
+  // The terms as of the last time that they were read.
+  pub last_listed: Map<Text, Term> = Map(),
   pub objects: Map<Text, Object> = Map(),
   // How much an object's version rises with each edit.
   pub version_step: Int = 1,
@@ -169,6 +171,7 @@ data Placement is json.Json { id: Text, parent: TermId? }
 fn FakeCatalog.vocabulary(edit self) -> FakeResponse {
   terms = if @lists_backward { @terms.values().reversed() } else { @terms.values() }
   @lists_backward = not @lists_backward
+  @last_listed = @terms
   FakeResponse { body: json.object().put("version", @version).put("terms", terms).finish() }
 }
 

@@ -47,6 +47,11 @@ claim before Catalog.retag(_, _, _) {
     and answers.fit(revision.old_terms)
 }
 
+// **No live term is reported as retired,** going by the vocabulary that was read last.
+claim before reports.standing_line(standing) {
+  standing.state is not :retired or catalogs.lists_as_retired(standing.term)
+}
+
 claim never uses network except [Catalog.fetch, Catalog.write]
 claim never uses Catalog.write except [Catalog.create, Catalog.move, Catalog.retag, Catalog.retire]
 claim never uses Catalog.create except [Session.take_step]
@@ -131,7 +136,7 @@ fn show_plan(revision: Revision, answers: Answers, catalog: Catalog) -> Exit {
 }
 
 spec fn are_all_retired(revision: Revision) -> Bool {
-  every id, _ in revision.old_terms { catalogs.said_retired(id) }
+  every id, _ in revision.old_terms { catalogs.lists_as_retired(id) }
 }
 
 fn apply(revision: Revision, answers: Answers, catalog: Catalog, options: sweeps.Options) -> Exit {
@@ -199,8 +204,8 @@ fn run(command: Command) -> Exit {
       and exit == result
   }
 
-  // **Unfinished work is never reported as finished.** `apply` is done only if the catalog has said
-  // that each of the revision's old terms is retired.
+  // **Unfinished work is never reported as finished.** `apply` is done only if each of the
+  // revision's old terms is retired in the vocabulary that it read last.
   claim if command is :apply(_, _, _) and succeeds and result == :done {
     last revisions.parse(_) returned revision and are_all_retired(revision)
   }

@@ -1570,11 +1570,14 @@ fn listed_under(term: Str, run: CommandResult) -> List<Text> {
 fn expect_true_report(draft: Draft, run: CommandResult, rows: [Row] = []) {
   if run.exit_code == 2 {
     expect draft.reshaped(Peers.terms) is none
-      or rows.any(row => draft.may_refuse(row, Peers.terms))
+      or rows.any(row => draft.may_refuse(row, Peers.last_listed))
     return
   }
 
-  kept = draft.old_terms().keys().filter(id => Peers.is_live(id))
+  live_when_read = draft.old_terms().keys().filter(id => not Peers.last_listed[id].is_retired)
+  expect live_when_read.all(id => run.exit_code != 0 and not run.stderr.contains("{id}: retired"))
+
+  kept = live_when_read.filter(id => Peers.is_live(id))
   expect kept.all(id => Peers.closing_counts.has(id))
   for id, _ in draft.old_terms() {
     expect listed_under(id, run) == (Peers.closing_counts.get(id) else []).sorted()

@@ -53,6 +53,7 @@ pub type Action =
   | delete(ObjectId)
   | put_term(AnyTerm, parent: AnyTerm?)
   | retire(AnyTerm)
+  | revive(Old)
 
 pub fn Material.spelling(self) -> Text {
   if self is :blank { " " } else { @name }
@@ -95,6 +96,7 @@ pub fn Action.as_edit(self) -> Edit {
     :delete(object) => :delete("{object}")
     :put_term(term, parent) => :put_term(term_at(term, parent))
     :retire(term) => :retire(id_of(term))
+    :revive(term) => :revive(id_of(term))
   }
 }
 
