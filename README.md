@@ -104,7 +104,7 @@ The program checks each write against its own copy of the vocabulary, and sends 
 - `plan` makes none of the catalog's four writes.
 
 **Reporting**
-- `apply` exits with 0 only if, at some point in the run, the catalog accepted each old term's retirement or listed it as retired. Someone may have brought the term back since.
+- `apply` ends by calling a term retired only if it's retired in the vocabulary that the run read last, and exits with 0 only if every old term is. Someone may bring a term back after that read.
 
 If `apply` exits with 0 or 1:
 - The list was written, with one row for each object that the catalog last counted for a kept term, and no other rows but its heading.

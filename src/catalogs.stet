@@ -128,12 +128,6 @@ pub spec fn said_unused(id: Str, usage_version: Int) -> Bool {
   last Catalog.usage(_, id) returned usage and usage.count == 0 and usage.version == usage_version
 }
 
-// Whether the catalog has accepted the term's retirement, or has listed it as retired.
-pub spec fn said_retired(id: Str) -> Bool {
-  (any Catalog.retire(_, _, retired, _) returned _ { retired == id })
-    or any Catalog.vocabulary(_) returned vocabulary { vocabulary.tree.is_retired(id) }
-}
-
 // Whether the term was retired in the vocabulary that was read last.
 pub spec fn lists_as_retired(id: Str) -> Bool {
   last Catalog.vocabulary(_) returned vocabulary and vocabulary.tree.is_retired(id)

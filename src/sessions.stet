@@ -54,16 +54,6 @@ pub spec fn Session.can_give(self, ids: Set<TermId>) -> Bool {
   }
 }
 
-// Whether the catalog has vouched for each term that's retired in the copy, and wasn't in
-// `earlier`.
-spec fn Session.has_confirmed_retirements(self, earlier: Session) -> Bool {
-  every id: Text {
-    if @vocabulary.tree.is_retired(id) {
-      earlier.vocabulary.tree.is_retired(id) or catalogs.said_retired(id)
-    }
-  }
-}
-
 spec fn Session.remembers(self, id: Str, version: Int) -> Bool {
   @retagged.get(id) is some(latest) and version <= latest
 }
@@ -78,25 +68,43 @@ spec fn Session.remembers_retags(self, earlier: Session) -> Bool {
 
 // What each part of a run leaves true for the next.
 pub spec fn Session.carries_on_from(self, earlier: Session) -> Bool {
-  identical(@revision, earlier.revision)
-    and @has_live_targets()
-    and @has_confirmed_retirements(earlier)
-    and @remembers_retags(earlier)
+  identical(@revision, earlier.revision) and @has_live_targets() and @remembers_retags(earlier)
 }
 
 spec fn is_latest_read(vocabulary: Vocabulary) -> Bool {
   last Catalog.vocabulary(_) returned fetched and identical(fetched, vocabulary)
 }
 
+// Whether each term that's retired in the copy was so in the vocabulary that was read last.
+pub spec fn Session.retires_only_as_listed(self) -> Bool {
+  every id: Text {
+    if @vocabulary.tree.is_retired(id) { catalogs.lists_as_retired(id) }
+  }
+}
+
+spec fn Session.retires_same_as(self, earlier: Session) -> Bool {
+  every id: Text {
+    @vocabulary.tree.is_retired(id) == earlier.vocabulary.tree.is_retired(id)
+  }
+}
+
 // Creates and moves terms until the tree has its revised shape. The whole plan is checked before
 // its first step is taken.
 pub fn Session.reshape(edit self) {
   claim if succeeds { @carries_on_from(old self) }
+  claim if succeeds {
+    if Catalog.vocabulary called { @retires_only_as_listed() } else { @retires_same_as(old self) }
+  }
 
   loop {
     // The copy is the one that this began with, or has just been read.
-    invariant identical(@vocabulary, old @vocabulary) or is_latest_read(@vocabulary)
-    invariant identical(@revision, old @revision) and @has_confirmed_retirements(old self)
+    invariant if Catalog.vocabulary called {
+      is_latest_read(@vocabulary)
+    } else {
+      identical(@vocabulary, old @vocabulary)
+    }
+
+    invariant identical(@revision, old @revision)
 
     return @take_planned_steps() catch Conflict(_) {
       @reread_after_conflict()
@@ -107,7 +115,7 @@ pub fn Session.reshape(edit self) {
 
 // Only a write meets a conflict, so without one the copy misses what curators do to the terms.
 pub fn Session.catch_up(edit self) {
-  claim if succeeds { @carries_on_from(old self) }
+  claim if succeeds { @carries_on_from(old self) and @retires_only_as_listed() }
 
   @reread()
   @reshape()
@@ -174,10 +182,6 @@ fn Session.send_batch(self, batch: [Retag]) -> Size {
 pub fn Session.retire_if_unused(edit self, id: Str) -> Retirement {
   proved require @has_live_targets() and @revision.old_terms.has(id)
   claim if succeeds { @carries_on_from(old self) }
-  claim if succeeds and result is :retired {
-    (old @vocabulary.tree).is_retired(id) or catalogs.said_retired(id)
-  }
-
   claim if succeeds { result.has_its_reason() }
   claim before Catalog.retire(_, _, retired, usage_version) {
     retired == id and catalogs.said_unused(id, usage_version)
@@ -195,10 +199,6 @@ pub fn Session.retire_if_unused(edit self, id: Str) -> Retirement {
 fn Session.try_to_retire(edit self, id: Str) -> Retirement {
   proved require @has_live_targets() and @revision.old_terms.has(id)
   claim if succeeds { @carries_on_from(old self) }
-  claim if succeeds and result is :retired {
-    (old @vocabulary.tree).is_retired(id) or catalogs.said_retired(id)
-  }
-
   claim if succeeds { result.has_its_reason() }
 
   // **No live term is left under a retired one,** in the version that the request is based on.
@@ -239,7 +239,7 @@ pub fn Session.old_terms_bottom_up(self) -> List<Text> {
 }
 
 fn Session.take_planned_steps(edit self) {
-  claim if succeeds { @carries_on_from(old self) }
+  claim if succeeds { @carries_on_from(old self) and @retires_same_as(old self) }
 
   steps = Plan(@vocabulary.tree, @revision).steps
   for at, step in steps {

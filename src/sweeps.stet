@@ -58,12 +58,6 @@ pub type State =
   | needs_choices(Usage)               // Its remaining objects are exactly those in `choices`.
   | unsettled(count: Int)              // Some objects were missed, or it changed during the sweep.
 
-spec fn Standing.is_retired_only_if_confirmed(self, earlier: Session) -> Bool {
-  @state is not :retired
-    or earlier.vocabulary.tree.is_retired(@term)
-    or catalogs.said_retired(@term)
-}
-
 // Whether a kept term's usage is what the catalog gave the last time that it was asked.
 pub spec fn Standing.has_latest_usage(self) -> Bool {
   if @state is :has_children(usage, _) | :needs_choices(usage) {
@@ -98,6 +92,11 @@ fn Standing.lists_outdated_records(self, session: Session) -> Bool {
   @state is :needs_choices(_) and @choices.any(choice => session.has_outdated(choice.object))
 }
 
+// Whether a term that was found retired has been brought back since.
+fn Standing.was_revived(self, session: Session) -> Bool {
+  @state is :retired and session.vocabulary.tree.terms.get(@term)?.is_retired != true
+}
+
 pub fn sweep_until_settled(
   edit session: Session,
   answers: Answers,
@@ -112,7 +111,9 @@ pub fn sweep_until_settled(
   }
 
   claim if succeeds {
-    every standing in result { standing.is_retired_only_if_confirmed(old session) }
+    every standing in result {
+      standing.state is not :retired or catalogs.lists_as_retired(standing.term)
+    }
   }
 
   claim if succeeds {
@@ -152,10 +153,6 @@ fn sweep_terms(edit session: Session, answers: Answers, batch_size: BatchSize) -
   claim if succeeds { session.carries_on_from(old session) }
   claim if succeeds { are_one_for_each(result, old session.revision.old_terms) }
   claim if succeeds {
-    every standing in result { standing.is_retired_only_if_confirmed(old session) }
-  }
-
-  claim if succeeds {
     every standing in result { standing.comes_from_a_sweep() }
   }
 
@@ -173,7 +170,6 @@ fn sweep_terms(edit session: Session, answers: Answers, batch_size: BatchSize) -
   var standings = List<Standing>()
   for at, term in terms {
     invariant standings.size == at and every i in 0..at { standings[i].term == terms[i] }
-    invariant every standing in standings { standing.is_retired_only_if_confirmed(old session) }
     invariant every standing in standings { standing.comes_from_a_sweep() }
 
     // An object that waits for a curator may have had another tag replaced. Only search can say
@@ -204,11 +200,7 @@ fn sweep_term(
   batch_size: BatchSize,
 ) -> Standing {
   proved require session.has_live_targets() and session.revision.old_terms.has(term)
-  claim if succeeds { session.carries_on_from(old session) }
-
-  claim if succeeds {
-    result.term == term and result.is_retired_only_if_confirmed(old session)
-  }
+  claim if succeeds { session.carries_on_from(old session) and result.term == term }
 
   claim before Catalog.retire(_, _, id, usage_version) {
     id == term and catalogs.said_unused(id, usage_version)
@@ -301,7 +293,9 @@ fn recheck_all(edit standings: List<Standing>, session: Session) {
   }
 
   claim if succeeds {
-    every standing in standings { not standing.lists_outdated_records(session) }
+    every standing in standings {
+      not standing.lists_outdated_records(session) and not standing.was_revived(session)
+    }
   }
 
   claim standings.size == old standings.size
@@ -312,11 +306,17 @@ fn recheck_all(edit standings: List<Standing>, session: Session) {
 
 // A sweep can be long. Curators go on using a term that was kept early in it, and the children that
 // it was kept for may have been moved or retired since. A later term's batch may also have had one
-// of its objects.
+// of its objects, and a curator may have brought a retired term back.
 fn Standing.recheck(edit self, session: Session) {
   claim @is_same_or_unsettled(old self)
   claim if succeeds { @has_latest_usage() and not @lists_outdated_records(session) }
+  claim if succeeds { not @was_revived(session) }
   claim every other: Text { other == @term or Catalog.usage(_, other) never called }
+
+  if @was_revived(session) {
+    @state = :unsettled(session.catalog.usage(@term).count)
+    return
+  }
 
   (counted, has_same_children) = match @state {
     :retired | :unsettled(_) => return
