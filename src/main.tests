@@ -440,6 +440,36 @@ test "a term that a curator brings back during the run isn't reported as retired
   })
 }
 
+test "finished merges don't keep a run from settling while a curator works" {
+  set_time_limit(120s)
+  with_catalog(() => {
+    set_up_ships_and_mugs()
+    for term in terms_of("transport ships<transport") { Peers.terms[term.id] = term }
+
+    is_retired = each(false, true)
+    var merges = ""
+    for i in 0..500 {
+      Peers.terms["t{i}"] = Term { ..term_of("t{i}"), is_retired }
+      merges.add("\{\"term\": \"t{i}\", \"into\": \"cups\"}, ")
+    }
+
+    write_file("revision.json", ships_and_mugs.replace(`"merge": [`, `"merge": [` + merges))
+
+    // The curator chooses for an object after each 15 s of calls.
+    Peers.delay_ms = 20
+    for i in 0..20 {
+      Peers.put_object(object_of("{i}", "ships"))
+      Peers.timed_edits.append([(750, :tag("{i}", "sail")), (0, :untag("{i}", "ships"))])
+    }
+
+    start = Clock.now()
+    run = run_command("apply revision.json")
+    expect run.exit_code == 1 and Clock.now() - start < 1m
+    expect run.stderr.contains("sweep 2")
+    expect listed_objects(run) == Peers.users_of("ships").map(object => object.id)
+  })
+}
+
 // ## Reporting
 
 fn rows_of(run: CommandResult) -> List<Text> {
