@@ -440,20 +440,24 @@ test "a term that a curator brings back during the run isn't reported as retired
   })
 }
 
+// Adds the terms t0, t1 and so on, and has the revision merge them into cups too.
+fn add_merges(are_retired: [Bool]) {
+  var merges = ""
+  for i, is_retired in are_retired {
+    Peers.terms["t{i}"] = Term { ..term_of("t{i}"), is_retired }
+    merges.add("\{\"term\": \"t{i}\", \"into\": \"cups\"}, ")
+  }
+
+  write_file("revision.json", ships_and_mugs.replace(`"merge": [`, `"merge": [` + merges))
+}
+
 test "finished merges don't keep a run from settling while a curator works" {
   set_time_limit(120s)
   with_catalog(() => {
     set_up_ships_and_mugs()
     for term in terms_of("transport ships<transport") { Peers.terms[term.id] = term }
 
-    is_retired = each(false, true)
-    var merges = ""
-    for i in 0..500 {
-      Peers.terms["t{i}"] = Term { ..term_of("t{i}"), is_retired }
-      merges.add("\{\"term\": \"t{i}\", \"into\": \"cups\"}, ")
-    }
-
-    write_file("revision.json", ships_and_mugs.replace(`"merge": [`, `"merge": [` + merges))
+    add_merges(List.filled(500, each(false, true)))
 
     // The curator chooses for an object after each 15 s of calls.
     Peers.delay_ms = 20
@@ -467,6 +471,75 @@ test "finished merges don't keep a run from settling while a curator works" {
     expect run.exit_code == 1 and Clock.now() - start < 1m
     expect run.stderr.contains("sweep 2")
     expect listed_objects(run) == Peers.users_of("ships").map(object => object.id)
+  })
+}
+
+// Search never finds this object, so every sweep is used.
+fn add_hidden_ship() {
+  Peers.put_object(object_of("hidden", "ships"))
+  Peers.unindexed.push("hidden")
+}
+
+type User = nobody | found | missed
+
+test "later sweeps call about a term exactly if it isn't yet retired and unused" (
+  are_retired: [Bool; 3],
+  users: [User; 3],
+) {
+  set_time_limit(120s)
+  with_catalog(() => {
+    set_up_ships_and_mugs()
+    add_merges(are_retired)
+    add_hidden_ship()
+    for i, user in users {
+      if user is not :nobody { Peers.put_object(object_of("{i}", "t{i}")) }
+      if user is :missed { Peers.unindexed.push("{i}") }
+    }
+
+    since = checkpoint()
+    run = run_command("apply revision.json --sweeps 3")
+    expect run.exit_code == 3
+
+    // A sweep counts a term twice, and searches it if it's in use.
+    for i, user in users {
+      (calls, status) = match user {
+        :nobody => (2, "retired")
+        :found => (3, "retired")
+        :missed => (9, "unfinished")
+      }
+
+      expect since.outgoing_calls("GET").count(call => call.contains("?term=t{i}")) == calls
+      expect run.stderr.contains("t{i}: {status}")
+      if user is :found { expect tags_of("{i}") == "cups" }
+    }
+  })
+}
+
+test "a term that an earlier sweep finished is swept again once it's seen to be live" {
+  with_catalog(() => {
+    set_up_ships_and_mugs()
+    add_hidden_ship()
+    Peers.put_object(object_of("n", ""))
+
+    // Only ships is searched, once in each sweep.
+    Peers.edits = [("objects", :retitle("n", "Kroes")), ("objects", :revive("mugs"))]
+    Peers.edits.push(("usage", :tag("n", "mugs")))
+    run = run_command("apply revision.json --sweeps 3")
+    expect run.stderr.contains("sweep 3\nretag mugs: 1 of 1 confirmed\nretire mugs\n")
+    expect tags_of("n") == "cups" and not Peers.is_live("mugs")
+  })
+}
+
+test "a term that was seen to be live is swept again, even if someone else then retires it" {
+  with_catalog(() => {
+    set_up_ships_and_mugs()
+    Peers.put_object(object_of("n", ""))
+
+    // The first try at retiring ships meets a conflict, and the read after that has mugs live.
+    Peers.edits_on_retiring["mugs"] = [:revive("mugs"), :tag("n", "mugs")]
+    Peers.edits_on_retiring["ships"] = [:put_term(Term { ..term_of("mugs"), is_retired: true })]
+    expect run_command("apply revision.json").exit_code == 0
+    expect tags_of("n") == "cups"
   })
 }
 
