@@ -128,6 +128,11 @@ pub spec fn said_unused(id: Str, usage_version: Int) -> Bool {
   last Catalog.usage(_, id) returned usage and usage.count == 0 and usage.version == usage_version
 }
 
+// Whether any count of the term was zero.
+pub spec fn was_unused(id: Str) -> Bool {
+  any Catalog.usage(_, counted) returned usage { counted == id and usage.count == 0 }
+}
+
 // Whether the term was retired in the vocabulary that was read last.
 pub spec fn lists_as_retired(id: Str) -> Bool {
   last Catalog.vocabulary(_) returned vocabulary and vocabulary.tree.is_retired(id)

@@ -47,9 +47,11 @@ claim before Catalog.retag(_, _, _) {
     and answers.fit(revision.old_terms)
 }
 
-// **No live term is reported as retired,** going by the vocabulary that was read last.
+// **No live term is reported as retired,** going by the vocabulary that was read last. Nor is one
+// that the run has never found unused.
 claim before reports.standing_line(standing) {
-  standing.state is not :retired or catalogs.lists_as_retired(standing.term)
+  standing.state is not :retired
+    or (catalogs.lists_as_retired(standing.term) and catalogs.was_unused(standing.term))
 }
 
 claim never uses network except [Catalog.fetch, Catalog.write]
@@ -136,7 +138,7 @@ fn show_plan(revision: Revision, answers: Answers, catalog: Catalog) -> Exit {
 }
 
 spec fn are_all_retired(revision: Revision) -> Bool {
-  every id, _ in revision.old_terms { catalogs.lists_as_retired(id) }
+  every id, _ in revision.old_terms { catalogs.lists_as_retired(id) and catalogs.was_unused(id) }
 }
 
 fn apply(revision: Revision, answers: Answers, catalog: Catalog, options: sweeps.Options) -> Exit {

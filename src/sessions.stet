@@ -19,7 +19,11 @@ pub type Session {
   conflicts_in_a_row: Int = 0,
   // For each object that has been in a batch, the latest version that a retag was based on.
   retagged: Map<Text, Int> = Map(),
+  // The old terms that were found retired and unused, and haven't been seen live since. Curators
+  // can't give an object a retired term, so there's no need to count these again.
+  pub readonly finished: Set<Text> = Set(),
 }
+  claim every id in @finished { @vocabulary.tree.is_retired(id) }
   claim every method { identical(@revision, old @revision) }
 
 pub type Retirement = retired | in_use(Usage) | has_children(Usage, List<TermId>)
@@ -34,7 +38,9 @@ pub spec fn Retirement.has_its_reason(self) -> Bool {
 
 pub fn Session.new(catalog: Catalog, revision: Revision) -> Session {
   claim if succeeds {
-    identical(result.revision, revision) and is_latest_read(result.vocabulary)
+    identical(result.revision, revision)
+      and is_latest_read(result.vocabulary)
+      and result.finished.is_empty()
   }
 
   Session { catalog, revision, vocabulary: catalog.vocabulary() }
@@ -54,12 +60,18 @@ pub spec fn Session.can_give(self, ids: Set<TermId>) -> Bool {
   }
 }
 
+// Whether the catalog has counted no objects for each term that's finished, and wasn't in
+// `earlier`.
+spec fn Session.has_counted_finished(self, earlier: Session) -> Bool {
+  every id in @finished { earlier.finished.has(id) or catalogs.was_unused(id) }
+}
+
 spec fn Session.remembers(self, id: Str, version: Int) -> Bool {
   @retagged.get(id) is some(latest) and version <= latest
 }
 
 // Whether it knows of all that `earlier` did, and of each batch that the catalog has taken since.
-spec fn Session.remembers_retags(self, earlier: Session) -> Bool {
+pub spec fn Session.remembers_retags(self, earlier: Session) -> Bool {
   (every id, version in earlier.retagged { @remembers(id, version) })
     and every Catalog.retag(_, _, batch) returned _ {
       every retag in batch { @remembers(retag.id, retag.version) }
@@ -68,7 +80,10 @@ spec fn Session.remembers_retags(self, earlier: Session) -> Bool {
 
 // What each part of a run leaves true for the next.
 pub spec fn Session.carries_on_from(self, earlier: Session) -> Bool {
-  identical(@revision, earlier.revision) and @has_live_targets() and @remembers_retags(earlier)
+  identical(@revision, earlier.revision)
+    and @has_live_targets()
+    and @has_counted_finished(earlier)
+    and @remembers_retags(earlier)
 }
 
 spec fn is_latest_read(vocabulary: Vocabulary) -> Bool {
@@ -104,7 +119,7 @@ pub fn Session.reshape(edit self) {
       identical(@vocabulary, old @vocabulary)
     }
 
-    invariant identical(@revision, old @revision)
+    invariant identical(@revision, old @revision) and @has_counted_finished(old self)
 
     return @take_planned_steps() catch Conflict(_) {
       @reread_after_conflict()
@@ -150,6 +165,9 @@ pub fn Session.retag(edit self, batch: [Retag], chosen: Set<TermId>) -> Size {
   }
 
   loop {
+    invariant @carries_on_from(old self) and @can_give(chosen)
+    invariant every retag in batch { @remembers(retag.id, retag.version) }
+
     confirmed = @send_batch(batch) catch Conflict(_) {
       @reread_after_conflict()
 
@@ -188,11 +206,16 @@ pub fn Session.retire_if_unused(edit self, id: Str) -> Retirement {
   }
 
   loop {
-    return @try_to_retire(id) catch Conflict(_) {
+    invariant @carries_on_from(old self)
+
+    retirement = @try_to_retire(id) catch Conflict(_) {
       @reread_after_conflict()
       @reshape()  // A curator may have given a merged term a new child.
       continue
     }
+
+    if retirement is :retired { @finished.add(id) }
+    return retirement
   }
 }
 
@@ -200,6 +223,9 @@ fn Session.try_to_retire(edit self, id: Str) -> Retirement {
   proved require @has_live_targets() and @revision.old_terms.has(id)
   claim if succeeds { @carries_on_from(old self) }
   claim if succeeds { result.has_its_reason() }
+  claim if succeeds and result is :retired {
+    @vocabulary.tree.is_retired(id) and catalogs.was_unused(id)
+  }
 
   // **No live term is left under a retired one,** in the version that the request is based on.
   claim before Catalog.retire(_, based_on, retired, _) {
@@ -303,6 +329,7 @@ fn Session.take_step(edit self, step: Step) {
 
 fn Session.reread_after_conflict(edit self) {
   claim if succeeds { is_latest_read(@vocabulary) }
+  claim every id in @finished { (old @finished).has(id) }
 
   @conflicts_in_a_row += 1
   if @conflicts_in_a_row >= max_conflicts_in_a_row {
@@ -315,6 +342,8 @@ fn Session.reread_after_conflict(edit self) {
 fn Session.reread(edit self) {
   // The version and the tree come from the same reply.
   claim if succeeds { is_latest_read(@vocabulary) }
+  claim every id in @finished { (old @finished).has(id) }
 
   @vocabulary = @catalog.vocabulary()
+  @finished.retain(id => @vocabulary.tree.terms.get(id)?.is_retired == true)
 }

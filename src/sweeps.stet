@@ -92,9 +92,9 @@ fn Standing.lists_outdated_records(self, session: Session) -> Bool {
   @state is :needs_choices(_) and @choices.any(choice => session.has_outdated(choice.object))
 }
 
-// Whether a term that was found retired has been brought back since.
+// Whether a term that was found retired has been seen live since.
 fn Standing.was_revived(self, session: Session) -> Bool {
-  @state is :retired and session.vocabulary.tree.terms.get(@term)?.is_retired != true
+  @state is :retired and not session.finished.has(@term)
 }
 
 pub fn sweep_until_settled(
@@ -102,7 +102,7 @@ pub fn sweep_until_settled(
   answers: Answers,
   options: Options,
 ) -> List<Standing> {
-  proved require session.has_live_targets()
+  proved require session.has_live_targets() and session.finished.is_empty()
   claim if succeeds { result.size == old session.revision.old_terms.size }
   claim if succeeds {
     every id, _ in old session.revision.old_terms {
@@ -112,7 +112,8 @@ pub fn sweep_until_settled(
 
   claim if succeeds {
     every standing in result {
-      standing.state is not :retired or catalogs.lists_as_retired(standing.term)
+      standing.state is not :retired
+        or (catalogs.lists_as_retired(standing.term) and catalogs.was_unused(standing.term))
     }
   }
 
@@ -136,8 +137,15 @@ pub fn sweep_until_settled(
 
     reports.tell("sweep {sweep}")
     var standings = sweep_terms(edit session, answers, options.batch)
+    prove every id in session.finished { catalogs.was_unused(id) }
+    prove session.remembers_retags(old session)
     session.catch_up()
+    prove every id in session.finished { catalogs.was_unused(id) }
+    prove session.remembers_retags(old session)
     recheck_all(edit standings, session)
+    prove every id in session.finished { catalogs.was_unused(id) }
+    prove every id in session.finished { catalogs.lists_as_retired(id) }
+    prove session.remembers_retags(old session)
 
     if sweep >= options.sweeps or not standings.any(each => each.state is :unsettled(_)) {
       return standings
@@ -224,6 +232,8 @@ fn sweep_term(
     after Catalog.usage(_, _) returned earlier { earlier == usage or Catalog.search never called }
   }
 
+  if session.finished.has(term) { return Standing { term, state: :retired } }
+
   before = session.catalog.usage(term)
 
   // Every page is read before anything is retagged, so that our own writes don't shift them.
@@ -293,8 +303,12 @@ fn recheck_all(edit standings: List<Standing>, session: Session) {
   }
 
   claim if succeeds {
+    every standing in standings { not standing.lists_outdated_records(session) }
+  }
+
+  claim if succeeds {
     every standing in standings {
-      not standing.lists_outdated_records(session) and not standing.was_revived(session)
+      standing.state is not :retired or session.finished.has(standing.term)
     }
   }
 
