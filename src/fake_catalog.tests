@@ -35,6 +35,8 @@ pub shared type FakeCatalog {
   // For this many more pages, search goes by the tags that the objects in `old_index` had.
   lagging_pages: Int = 0,
   old_index: List<Object> = [],
+  // A search for one of these terms gives this total, however many hits it has.
+  pub false_totals: Map<Text, Int> = Map(),
   // In the JSON of each page, the first text of each pair is replaced by the second.
   pub misprints: List<(Text, Text)> = [],
   // The first of these is made just before the next call whose path ends in its word.
@@ -261,7 +263,8 @@ fn FakeCatalog.search(edit self, query: Map<Text, Text>) -> FakeResponse {
 
   hits = index.filter(hit => hit.terms.has(query["term"]) and not @unindexed.has(hit.id))
   page = hits[min(offset, hits.size)..].first_items(limit).filter_map(hit => @objects.get(hit.id))
-  var body = json.object().put("total", hits.size).put("objects", page).finish()
+  total = @false_totals.get(query["term"]) else hits.size
+  var body = json.object().put("total", total).put("objects", page).finish()
   for (right, wrong) in @misprints { body = body.replace(right, wrong) }
   FakeResponse { body }
 }

@@ -308,6 +308,29 @@ test "a page of deleted objects doesn't hide the rest while search lags" {
   })
 }
 
+test "a false total doesn't keep a run paging" {
+  with_catalog(() => {
+    set_up_ships_and_mugs()
+    Peers.put_object(object_of("m", "mugs"))
+    Peers.unindexed = ["m"]
+    Peers.false_totals["mugs"] = 1_000_000_000
+
+    (command, exit_code, pages, line) = each(
+      ("plan revision.json", 0, 100, "retag mugs: 0 to cups, 1 not found by search"),
+      (
+        "apply revision.json --sweeps 2 --pause 0s",
+        3,
+        200,
+        "mugs: unfinished, and still on 1 object, so run this again",
+      ),
+    )
+    since = checkpoint()
+    run = run_command(command)
+    expect run.exit_code == exit_code and (run.stdout + run.stderr).lines().has(line)
+    expect since.outgoing_calls("GET /objects").count(call => call.contains("term=mugs")) == pages
+  })
+}
+
 // What has happened to an object since search indexed it.
 type Hit = unchanged | untagged | deleted
 
