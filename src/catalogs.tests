@@ -79,3 +79,41 @@ test "the term is named even if a record isn't an object, or isn't JSON" {
   record: Str = each("null", "[]", `"NG-3"`, `{"id": "NG-3", "earliest": NaN}`)
   expect complaint_about(record) is some(message) and message.contains("ships")
 }
+
+table Gap   | pages: Size {
+  no_gap    | 0
+  short     | 60
+  just_less | 99
+  limit     | 100
+}
+
+// Some pages with nothing new, and then one with a new object, which may have lost the term.
+data Stretch { gap: Gap, repeats_records: Bool, has_lost_term: Bool }
+
+fn page_of(records: [Text]) -> Text {
+  `{"total": 1000000000, "objects": [` + records.join(", ") + "]}"
+}
+
+test "a search ends after 100 pages in a row with no new object, and no sooner" (
+  stretches: [Stretch; 3],
+  ends_with_repeats: Bool,
+) {
+  var pages = List<Text>(), seen = List<Text>(), expected = List<Text>()
+  last = Stretch { gap: :limit, repeats_records: ends_with_repeats, has_lost_term: false }
+  for i, stretch in stretches[..] + [last] {
+    stale = if stretch.repeats_records { page_of(seen) } else { page_of([]) }
+    pages.grow_by(stretch.gap.pages, stale)
+    if stretch.gap is :limit { break }
+
+    seen.push(json.encode(object_of("{i}", if stretch.has_lost_term { "sail" } else { "ships" })))
+    pages.push(page_of(seen))
+    if not stretch.has_lost_term { expected.push("{i}") }
+  }
+
+  var http = web.FakeHttp { replies: pages.map(page => web.reply(200, page)) }
+  with web.Http = edit http {
+    expect catalog().search("ships", 10).map(object => object.id) == expected
+  }
+
+  expect http.sent.size == pages.size
+}
