@@ -49,6 +49,7 @@ Rules 1, 3, 4 and 9 rest on the catalog's exact counts and its refusal of out-of
 - If a run retags an object that it also has to list, it reads that term again in the same sweep, for the new version. If its own retag outdates a row after that, the term takes another sweep.
 - The vocabulary is read again at the end of each sweep, just before the closing counts. What a run says of the tree is as of then. A term that was found retired, and has been read as live since, takes another sweep, or is unfinished if none is left.
 - Once a run has found a term retired and unused, later sweeps spend no calls on it while it stays retired. Objects that are still on a retired term are retagged.
+- For the limit of 100 pages, an object is new if that search hasn't given it before, even if it no longer has the term.
 - An object that's deleted before its batch is skipped. "Confirmed" leaves those out, and writes whose reply was lost.
 - The list is UTF-8 with commas and no byte-order mark.
 - In the list, a cell that a spreadsheet would run, or change as it would 1923-4 or 007, starts with `'`. Control characters, including line breaks, become U+FFFD.

@@ -16,6 +16,8 @@ For a real catalog, set `CATALOG_URL` and `CATALOG_TOKEN`, and run the program b
 
 **The revision has the last word** over a curator's later change to a new or moved term. If a curator moves one, the next run puts it back. If a curator retires one, or relabels a new one, runs stop with 2. To let such a change stand, amend the revision first.
 
+**A search ends after 100 pages in a row that bring no new object,** whatever total the catalog gives. The exact count then decides, as when search lags: if objects were missed, `plan` says how many, and `apply` sweeps again. So if the index still has a long run of deleted objects, wait for it to catch up, or raise `--batch`.
+
 | Exit code | Meaning |
 |-|-|
 | 0 | The plan was shown, or the revision is complete |

@@ -8,6 +8,9 @@ import ./fates { Object }
 import ./retags { Retag }
 import ./tree { Term, TermId, Tree }
 
+// A page's total may be false, so a search also ends after this many in a row with no new object.
+const max_fruitless_pages = 100
+
 pub type Catalog { api: web.Client }
 
 // `version` changes whenever anyone changes a term.
@@ -44,7 +47,7 @@ pub fn Catalog.usage(self, term: Str) -> Usage { @fetch("/usage?term={term}").pa
 pub fn Catalog.search(self, term: Str, page_size: BatchSize) -> List<Object> {
   claim if succeeds { are_different_users(result, term) }
 
-  var found = Map<Text, Object>(), offset = 0
+  var found = Map<Text, Object>(), offset = 0, fruitless_pages = 0
   loop {
     invariant every id, object in found { object.id == id }
 
@@ -53,7 +56,10 @@ pub fn Catalog.search(self, term: Str, page_size: BatchSize) -> List<Object> {
       fail error.with_context(e, "searching for {system.unquoted_line(quoted(term))}")
     }
 
+    known = found.size
     for object in page.objects { found[object.id] = object }
+    fruitless_pages = if found.size > known { 0 } else { fruitless_pages + 1 }
+    if fruitless_pages == max_fruitless_pages { break }
 
     // A page is empty if all of its objects were deleted, and more may follow. A short one may
     // also come from a catalog with a lower limit of its own, so the next starts right after it.
