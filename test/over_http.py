@@ -121,6 +121,22 @@ def test_many_unlisted_materials(object_count=100_000):
     assert list(catalog.users["metalware"]) == [f"N{i}" for i in range(0, object_count, 2)]
 
 
+def test_many_odd_dates(object_count=100_000):
+    catalog = small_museum()
+    values = [1840.0, "ca. 1840", "1840", 1840.5, True, [1840], {"year": 1840}, 2**63]
+    sent = {f"N{i}": values[i % len(values)] for i in range(object_count)}
+    for id, value in sent.items():
+        catalog.add_object(id, "Prent", ["ships", "mugs"], earliest=value, latest=1845)
+
+    rows = listed_rows(catalog, DEMO / "revision.json", 1)
+    unreadable = [row for row in rows if row["reason"] == "its date can't be read"]
+    assert {row["object"]: row["earliest"] for row in unreadable} == {
+        id: value if isinstance(value, str) else "" for id, value in sent.items() if value != 1840
+    }
+    for id, value in sent.items():
+        assert catalog.objects[id]["terms"] == ["sail" if value == 1840 else "ships", "cups"]
+
+
 def test_round_trip(object_count=200_000):
     """Every fifth object needs a choice, and has a tag that the first run replaces."""
     catalog, revision = small_museum(), DEMO / "revision.json"
@@ -195,5 +211,6 @@ if __name__ == "__main__":
     test_deletion_before_a_batch()
     test_large_museum()
     test_many_unlisted_materials()
+    test_many_odd_dates()
     test_round_trip()
     test_many_other_terms()
