@@ -137,12 +137,10 @@ pub fn sweep_until_settled(
 
     reports.tell("sweep {sweep}")
     var standings = sweep_terms(edit session, answers, options.batch)
-    prove every id in session.finished { catalogs.was_unused(id) }
-    prove session.remembers_retags(old session)
     session.catch_up()
-    prove every id in session.finished { catalogs.was_unused(id) }
-    prove session.remembers_retags(old session)
     recheck_all(edit standings, session)
+
+    // The standings now agree with the session, so what holds of its records holds of them.
     prove every id in session.finished { catalogs.was_unused(id) }
     prove every id in session.finished { catalogs.lists_as_retired(id) }
     prove session.remembers_retags(old session)
