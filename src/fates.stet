@@ -40,6 +40,8 @@ pub DateEnd is StandIn {
 }
 
 pub fn DateEnd.known_year(self) -> Int? {
+  claim every year: Int { (result == year) == (self == :year(year)) }
+
   if self is :year(year) { year } else { none }
 }
 
