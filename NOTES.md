@@ -1,7 +1,7 @@
 # Notes
 
 ## Open questions
-- **Is it right to refuse a current choice of a term that's retired, or that the revision merges or splits?** The ticket lets `other:` name any term in the vocabulary, but rule 5 forbids giving a retired one. A merged or split one may be retired before the choice's turn comes, and otherwise the run would replace it again or list it, which `plan` doesn't forecast (rule 8). So `other:mugs` is refused, and isn't taken to mean `cups`.
+None.
 
 ## Rules that must always hold
 1. A term is retired only when exactly zero objects use it.

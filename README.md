@@ -62,7 +62,7 @@ If no candidate fits, write `other:` and the id of a term that's in the vocabula
 
 - Without `other:`, an id has to be a candidate, so that slips are caught. Spaces after the colon don't matter, and `other:sail` is the same as `sail`. Text that's exactly a candidate's id always means that candidate.
 - A missing or unknown id makes its row invalid. Unknown ids are reported once the vocabulary has been read, and before any write.
-- **A current choice can't name a term that's retired, or that the revision merges or splits.** Its row is invalid too. So write `other:cups`, and not `other:mugs`.
+- **A current choice can't name a term that's retired, or that the revision merges or splits.** Its row is invalid too. So write `other:cups`, since `other:mugs` doesn't mean `cups`.
 - If the choice goes out of date, the reason ends in `steam; other:harbours`, which can be copied back.
 
 **The list can't choose a term whose id has a semicolon, or a space at either end,** with or without `other:`. A curator can always choose by replacing the old tag in the catalog.
@@ -92,7 +92,7 @@ The proofs cover the program's decisions, from the revision, choices and replies
 The program checks each write against its own copy of the vocabulary, and sends that copy's version with it. What holds "in the copy" holds in the catalog too, if the catalog counts exactly and refuses out-of-date writes, and the copy matches it. That it matches is only tested.
 
 **Deciding**
-- When a split by date assigns a term, every year in the object's range belongs to that term and to no other. An undated object or a reversed range is never assigned, and a range within one period always gets that period's term.
+- When a split by date assigns a term, every year in the object's range belongs to that term and to no other. An undated object, a reversed range or an unreadable date is never assigned, and a range within one period always gets that period's term.
 - A split by material assigns a term exactly when one of the object's materials leads to it, none leads elsewhere, and each that isn't listed is ignored or blank. So it never assigns an object with a material that the editors left out. A merge always assigns its term.
 
 **Writing**
@@ -106,7 +106,7 @@ The program checks each write against its own copy of the vocabulary, and sends 
 - `plan` makes none of the catalog's four writes.
 
 **Reporting**
-- `apply` ends by calling a term retired only if it's retired in the vocabulary that the run read last, and exits with 0 only if every old term is. Someone may bring a term back after that read.
+- `apply`'s closing report has a term as retired only if it's retired in the vocabulary that the run read last, and the catalog counted no objects for it at some point in the run. It exits with 0 only if that's so of every old term. Someone may bring a term back after that read.
 
 If `apply` exits with 0 or 1:
 - The list was written, with one row for each object that the catalog last counted for a kept term, and no other rows but its heading.
@@ -122,14 +122,16 @@ That's proved of the records that the rows are made from, and of the total numbe
 - Reading the files of choices, which rows are refused, and that an id or an outdated choice reads back from the list as it was. [REVIEWS.md](REVIEWS.md) has cases where a choice is misread.
 - That rows with unknown or retired terms are all reported, and before any write.
 - That the creations and moves are the revision's, and that a safe order for them is found.
-- The HTTP requests and replies, paging through search, and recovering from conflicts.
+- The HTTP requests and replies, including which dates are unreadable, and that every call gets its four tries.
+- Paging through search, its limit of 100 pages, and recovering from conflicts.
 - The list's cells, including the ids, the version and the reason.
 - The messages, all that `plan` prints, and the choice between exit codes 2 and 3.
 - That the children named for a kept term are its own.
 - That each sweep ends by reading the vocabulary again, and counts the kept terms after its last write.
+- That later sweeps spend no calls on a term that's retired and unused, and take it up again if it comes back.
 - That a run does all that it can, and that a second one finishes what the first left.
 
-The tests use a fake catalog with lagging search, lost and late replies, and two runs at once. One compares drawn revisions with a plain model, while curators tag, untag, redate and delete objects, change their materials, and add, move and retire terms. It also compares `plan` with what `apply` then does. Another does the same with drawn choices, and then fills in the last list and hands it back. A third draws choices with `other:`, of live, new, old, retired and unknown terms. A script runs the built program over real HTTP, on up to 50,000 terms and 200,000 objects, with 40,000 choices.
+The tests use a fake catalog with lagging search, odd records, rate limits, lost and late replies, and two runs at once. One compares drawn revisions with a plain model, while curators tag, untag, redate and delete objects, change their materials, and add, move, retire and bring back terms. It also compares `plan` with what `apply` then does. Another does the same with drawn choices, and then fills in the last list and hands it back. A third draws choices with `other:`, of live, new, old, retired and unknown terms. A script runs the built program over real HTTP, on up to 50,000 terms and 200,000 objects, with 40,000 choices. Another, slow/long_runs.py, tries slow and failing catalogs in real time, and is run by hand.
 
 ## What's checked as it runs
 Each filled-in row is checked against the revision before the catalog is called, and its `other:` terms against the vocabulary before the first write. A revision whose periods overlap is refused as it's read, and so is a vocabulary that has a cycle. New terms that form a cycle are refused before the first write. Each step is tried in the copy first, and the run stops if it would make a cycle or use a retired term.

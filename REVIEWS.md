@@ -1,5 +1,7 @@
 # Reviews
 
+Each review describes the commit that it names. Of their bugs, only 2 and 4 of the first review are still open. An odd date no longer stops a run, and the owner has decided that `other:mugs` is refused.
+
 ## 2027-01-08, of 0ccffd0
 I ran the built program over HTTP against demo/catalog.py's catalog, and tried:
 - 1,500 drawn revisions with choices, against a model of my own. A third had conflicts, failed calls and lost replies, and a third had two runs at once. All agreed, including the 607 that had to be refused for a cycle.
