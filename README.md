@@ -25,7 +25,7 @@ For a real catalog, set `CATALOG_URL` and `CATALOG_TOKEN`, and run the program b
 | 2 | A setting, the revision or a file of choices is invalid, or the revision doesn't fit the catalog as it now is |
 | 3 | Unfinished: the catalog failed, the sweeps ran out, or the list couldn't be written. Any list may be incomplete |
 
-A `plan` whose output can't be written ends with 101, or 141 for a closed pipe. Running out of memory gives 102.
+A `plan` whose output can't be written ends with 101, or 141 for a closed pipe. Running out of memory gives 102, as may a reply with a false, huge length.
 
 ## The curators' round trip
 The list from a run that exits with 1 has a row for each choice to be made. In its last column, `choice`, a curator writes a candidate's id, or several with semicolons between them. With some columns left out:
@@ -65,7 +65,7 @@ If no candidate fits, write `other:` and the id of a term that's in the vocabula
 - **A current choice can't name a term that's retired, or that the revision merges or splits.** Its row is invalid too. So write `other:cups`, since `other:mugs` doesn't mean `cups`.
 - If the choice goes out of date, the reason ends in `steam; other:harbours`, which can be copied back.
 
-**The list can't choose a term whose id has a semicolon, or a space at either end,** with or without `other:`. A curator can always choose by replacing the old tag in the catalog.
+**The list can't choose a term whose id has a semicolon, or a space at either end,** with or without `other:`. A curator can always choose in the catalog, by removing the old tag and adding the new one.
 
 ## A revision
 It's a JSON object with up to four lists, as in [demo/revision.json](demo/revision.json).

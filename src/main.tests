@@ -1671,7 +1671,7 @@ fn inputs(rows: [Row]) -> Str {
   if rows.is_empty() { "revision.json" } else { "revision.json --choices list.csv" }
 }
 
-// Rule 11. The model goes by the versions in the catalog, and the program by those in the list.
+// Rule 10. The model goes by the versions in the catalog, and the program by those in the list.
 fn expect_every_choice_used(draft: Draft, list: CommandResult, picks: [Pick]) {
   var rows = List<Row>()
   for at, row in cells_of(list) {
@@ -1806,7 +1806,7 @@ fn lines_starting(prefix: Str, output: Str) -> List<Text> {
   output.lines().filter(line => line.starts_with(prefix)).map(line => Text(line)).sorted()
 }
 
-// Rules 2, 4, 9 and 10. Each write is judged by the record that it replaced, with curators' edits
+// Rules 2, 4, 8 and 9. Each write is judged by the record that it replaced, with curators' edits
 // so far.
 fn expect_only_the_revisions_writes(draft: Draft, rows: [Row]) {
   for write in Peers.writes {
