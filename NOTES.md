@@ -15,14 +15,14 @@ The tests cite these by number.
 10. After exit 0 or 1, the list's versions count the run's own retags. So if nobody else has edited, every choice made on a fresh list can be used.
 11. Every call gets its four tries, however many earlier calls failed.
 
-Rules 1, 3, 4 and 8 rest on the catalog's exact counts and its refusal of out-of-date writes.
+Rules 1, 3, 4 and 8 rest on the catalog's exact counts and its refusal of out-of-date writes. Rule 8 knows an object only by its id and version, and rule 9 goes by a choice as it's read from its file. README.md has the limits that follow from that.
 
 ## Other rules
 These are the ones that neither SPEC.md nor README.md gives.
 
 ### The revision and the tree
 - A revision changes each term once, and nothing can go into or under a term that it retires. So merges can't be chained.
-- A split needs two different targets. Its periods can't overlap, but may leave gaps, whose objects go to a curator.
+- A split needs two different targets. Its periods can't overlap, but may leave gaps, whose objects go to a curator. A date range that spans two periods straddles the split, even if both lead to one term.
 - A revision is invalid if `ignore` has a blank name, or is on a split by date, even as an empty list. A null counts as left out. A split can name a material only once, whether to list or to ignore it.
 - A merged term's children follow it, unless the revision moves them. To merge a term into one below it, the revision has to move that one out.
 - A split term's children stay unless the revision moves them, and keep it from being retired.
@@ -63,5 +63,5 @@ These are the ones that neither SPEC.md nor README.md gives.
 - When rows disagree, each of them is reported. They're compared by the terms that they mean, so `other:sail` agrees with `sail`.
 - `other:` has to be spelled exactly, and is dropped only once, so `other:other:x` names the term `other:x`.
 - Ids after `other:` are looked up only if the files have no other fault. An unknown one makes its row invalid whether or not the choice is current. Current choices of a term that's retired, or is to be, are reported along with those.
-- If such a choice only comes to light during a run, because search lagged or a curator has just retired the term, the run stops with 2 and no list before it uses the choice. It names the term, and the next run names the rows.
+- If such a choice only comes to light during a run, because search lagged or a curator has just retired the term, the run stops with 2 and no list before it uses the choice. It names the term. A later run names the rows, once search finds their objects under the rows' own terms.
 - A row for a version that its object hasn't reached is out of date. If the run's own retag then gives the object that version, the choice becomes current, which `plan` can't foresee.

@@ -63,9 +63,16 @@ If no candidate fits, write `other:` and the id of a term that's in the vocabula
 - Without `other:`, an id has to be a candidate, so that slips are caught. Spaces after the colon don't matter, and `other:sail` is the same as `sail`. Text that's exactly a candidate's id always means that candidate.
 - A missing or unknown id makes its row invalid. Unknown ids are reported once the vocabulary has been read, and before any write.
 - **A current choice can't name a term that's retired, or that the revision merges or splits.** Its row is invalid too. So write `other:cups`, since `other:mugs` doesn't mean `cups`.
-- If the choice goes out of date, the reason ends in `steam; other:harbours`, which can be copied back.
+- If the choice goes out of date, the reason ends in `steam; other:harbours`, which can be copied back, within the limits below.
 
-**The list can't choose a term whose id has a semicolon, or a space at either end,** with or without `other:`. A curator can always choose in the catalog, by removing the old tag and adding the new one.
+### Limits of choices
+- **The list can't choose a term whose id has a semicolon, or a space at either end,** with or without `other:`. A curator can always choose in the catalog, by removing the old tag and adding the new one.
+- **A choice that begins with an id such as `'s-Gravenhage` needs a second `'`,** even when it's copied back from a reason. Without that, the row is usually refused. But with the candidates `'t` and `t`, the choice `'t` gives `t` without warning.
+- An id such as `a,-b` can't be copied back as it's shown, since the list shows it as `a,'-b`. Leave that `'` out.
+- **A file that's cut off within its last cell is still used.** If `sail; steam` is cut off after `sail`, the object gets only `sail`.
+- **A choice can reach a new object** that reuses a deleted one's id and version, since a row knows its object only by those.
+- While search lags, the message "run this again to see its row" can repeat without naming the row. Wait for search to catch up, or look in the files for the term that the message names.
+- `apply` says nothing of a row that matches no object, or of an out-of-date choice whose object the revision then decides. `plan` counts both kinds, but doesn't name them.
 
 ## A revision
 It's a JSON object with up to four lists, as in [demo/revision.json](demo/revision.json).
@@ -97,7 +104,7 @@ The program checks each write against its own copy of the vocabulary, and sends 
 
 **Writing**
 - Each object in a batch comes from the latest search, and is sent with the version that search gave. Each of its old terms is replaced by its current choice, or else by the term that the revision decides, if there is one. Its other tags stay, and no tag is replaced by nothing.
-- A choice is used only for the object, term and version in its row, and only for a term that the revision splits. Each chosen term is a candidate, or was written after `other:` in such a row. **It's only tested that every filled-in row is used, and gives just the terms that the curator wrote.**
+- A choice is used only for the object id, term and version in its row, and only for a term that the revision splits. Each chosen term is a candidate, or was written after `other:` in such a row. **It's only tested that every filled-in row is used, and gives just the terms that the curator wrote.**
 - An object gets a term outside a split's candidates only through `other:`, or in place of another of its tags.
 - Every term that a batch adds is live in the copy, and isn't one that the revision retires. For curators' choices, this is checked before they're sent, and again after a conflict.
 - The program asks to retire a term only if the revision merges or splits it, it has no live child in the copy, and the catalog's latest count of it was zero. It passes on that count's version.
@@ -119,7 +126,7 @@ That's proved of the records that the rows are made from, and of the total numbe
 
 ## What's only tested
 - Reading the revision, matching how materials are spelled, and telling which are blank.
-- Reading the files of choices, which rows are refused, and that an id or an outdated choice reads back from the list as it was. [REVIEWS.md](REVIEWS.md) has cases where a choice is misread.
+- Reading the files of choices, which rows are refused, and that an id or an outdated choice reads back from the list as it was. [Limits of choices](#limits-of-choices) has the cases where that fails.
 - That rows with unknown or retired terms are all reported, and before any write.
 - That the creations and moves are the revision's, and that a safe order for them is found.
 - The HTTP requests and replies, including which dates are unreadable, and that every call gets its four tries.
