@@ -6,34 +6,18 @@ import tasks
 import server/scenarios {
   CommandResult, Peers, checkpoint, peer_address, run_command, set_peer, write_file,
 }
-import ./fake_catalog { FakeCatalog }
 import ./model { Action, Draft, Mark, Material, Museum, Pick, Row, WideMark, Year }
 import ./samples { creating, object_of, term_of, terms_of }
+import ./scenes/helpers {
+  PageSize, add_mugs, add_plate, choices_file, demo_revision, failed, mugs_merge, museum, parent_of,
+  revision_of, set_up, set_up_ships_and_mugs, set_up_shipyards, ships_split, tags_of, with_catalog,
+  write_choices,
+}
 import ./tree { Term }
 import ./fates { Object }
 
-const demo_revision: Str = embed "../demo/revision.json"
-
-fn museum() -> FakeCatalog {
-  terms = terms_of(
-    "places transport ships<transport harbours<ships cups mugs tankards<mugs plates metalware ceramics"
-  )
-  FakeCatalog(terms)
-}
-
 with scenarios
 with Peers = museum()
-
-fn with_catalog(story: fn()) {
-  settings: [Str] = ["CATALOG_URL={peer_address("catalog")}", "CATALOG_TOKEN=placeholder"]
-  scenarios.run(
-    main,
-    autostart: false,
-    settings: settings,
-    files: [("revision.json", demo_revision)],
-    story,
-  )
-}
 
 // ## Planning
 
@@ -71,10 +55,6 @@ test "plan warns of a term that's kept for an old term below it" {
     expect run_command("plan revision.json").stdout
       .contains("keep ships, unless these are moved: plates")
   })
-}
-
-fn failed(exit_code: u8, message: Str) -> CommandResult {
-  CommandResult { exit_code, stderr: "revise: {message}\n" }
 }
 
 test "a revision that can't be used is refused" {
@@ -155,8 +135,6 @@ test "the options are explained and checked" {
 
 // ## Reshaping the tree
 
-fn parent_of(id: Str) -> Text { Peers.terms[id].parent else "the top" }
-
 test "terms are created and moved" {
   with_catalog(() => {
     expect run_command("apply revision.json").exit_code == 0
@@ -207,12 +185,6 @@ test "it gives up if the vocabulary changes before every write" {
 }
 
 // ## Retagging
-
-fn tags_of(id: Str) -> Text { Peers.objects[id].terms.join(" ") }
-
-fn add_mugs(count: Int) {
-  for i in 0..count { Peers.put_object(object_of("mug{i}", "mugs")) }
-}
 
 test "objects are retagged by merge, date and material" {
   with_catalog(() => {
@@ -465,13 +437,13 @@ test "a term that a curator brings back during the run isn't reported as retired
 
 // Adds the terms t0, t1 and so on, and has the revision merge them into cups too.
 fn add_merges(are_retired: [Bool]) {
-  var merges = ""
+  var merges = List<Text>()
   for i, is_retired in are_retired {
     Peers.terms["t{i}"] = Term { ..term_of("t{i}"), is_retired }
-    merges.add("\{\"term\": \"t{i}\", \"into\": \"cups\"}, ")
+    merges.push("\{\"term\": \"t{i}\", \"into\": \"cups\"}")
   }
 
-  write_file("revision.json", ships_and_mugs.replace(`"merge": [`, `"merge": [` + merges))
+  write_file("revision.json", revision_of(merge: merges + [mugs_merge], split: [ships_split]))
 }
 
 test "finished merges don't keep a run from settling while a curator works" {
@@ -715,10 +687,6 @@ const plates_revision = `
   ]}]}
   `
 
-fn add_plate(id: Str, materials: List<Text>) {
-  Peers.put_object(Object { ..object_of(id, "plates"), materials })
-}
-
 fn reasons_of(run: CommandResult) -> List<Text> {
   cells_of(run).map(cells => "{cells[0]}: {cells[6]}")
 }
@@ -827,15 +795,15 @@ test "a version that a spreadsheet would round is marked as text" {
   })
 }
 
-const round_trip_revision = `
-  {"merge": [{"term": "mugs", "into": "cups"}], "split": [
-    {"term": "ships", "by_date": [{"into": "sail", "through": 1849}, {"into": "steam", "from": 1850}]},
+fn round_trip_revision() -> Text {
+  plates_split = `
     {"term": "plates", "by_material": [
       {"into": "metalware", "materials": ["zilver"]},
       {"into": "ceramics", "materials": ["porselein"]}
     ]}
-  ]}
-  `
+    `
+  revision_of(merge: [mugs_merge], split: [ships_split, plates_split])
+}
 
 const list_heading = "object,title,earliest,latest,materials,term,reason,candidates,version,choice"
 
@@ -860,9 +828,7 @@ fn filled_in(run: CommandResult, choices: [Text]) -> Text {
 
 test "curators' choices come back from the filled-in list" {
   with_catalog(() => {
-    write_file("revision.json", round_trip_revision)
-    terms = terms_of("mugs cups ships sail steam plates metalware ceramics")
-    Peers.terms = Map.of(terms, term => (Text(term.id), term))
+    set_up(round_trip_revision(), "mugs cups ships sail steam plates metalware ceramics")
     Peers.put_object(object_of("a", "ships mugs", 1840, 1860))
     Peers.put_object(object_of("007", "ships plates", 1840, 1860, "porselein zilver"))
     for id in ["c", "d"] { Peers.put_object(object_of(id, "ships", 1840, 1860)) }
@@ -910,7 +876,8 @@ test "curators' choices come back from the filled-in list" {
     expect again.exit_code == 1 and again.stdout == first.stdout
     expect since.outgoing_calls("POST").is_empty()
 
-    write_file("revision.json", round_trip_revision.replace("1849", "1860").replace("1850", "1861"))
+    amended = round_trip_revision().replace("1849", "1860").replace("1850", "1861")
+    write_file("revision.json", amended)
     write_file("second.csv", filled_in(again, ["steam", "sail"]))
     last = run_command("apply revision.json --choices first.csv --choices second.csv")
     expect last.exit_code == 0 and last.stdout == "{list_heading}\n"
@@ -922,10 +889,10 @@ test "plan counts an object once, and keeps no term for a child that choices wil
   with_catalog(() => {
     Peers.terms["plates"] = term_of("plates<ships")
     add_plate("a", ["hout"])
-    rows = [
+    write_choices("list.csv", [
       "a,plates,0,metalware", "a,plates,1,ceramics", "z,plates,1,ceramics", "z,plates,2,ceramics",
-    ]
-    write_file("list.csv", "object,term,version,choice\n{rows.join("\n")}\na,ships,1,")
+      "a,ships,1,",
+    ])
     expect run_command("plan revision.json --choices list.csv --choices list.csv").stdout
         .lines()[5..]
       == [
@@ -939,7 +906,7 @@ test "plan counts an object once, and keeps no term for a child that choices wil
 
 test "faulty choices are refused, before the catalog's settings are looked at" {
   with_catalog(() => {
-    write_file("first.csv", "object,term,version,choice\n'1923-4,ships,3,sail\n")
+    write_choices("first.csv", ["'1923-4,ships,3,sail"])
     (list, problems) = each(
       (
         "\u{feff}choice;object;version;term\r\nsail;NG-1;3;ships\r\ncups;BK-2;1;mugs\r\n"
@@ -954,7 +921,7 @@ test "faulty choices are refused, before the catalog's settings are looked at" {
         `list.csv: it has no column "version"`,
       ),
       (
-        "object,term,version,choice\nNG-1,ships,,\nNG-2,ships,drie,steam\n",
+        choices_file(["NG-1,ships,,", "NG-2,ships,drie,steam"]),
         `list.csv, row 3, object "NG-2": its version "drie" can't be read as a whole number`,
       ),
       (
@@ -971,17 +938,6 @@ test "faulty choices are refused, before the catalog's settings are looked at" {
       "CATALOG_URL= {command} revision.json --choices first.csv --choices list.csv"
     ) == CommandResult { exit_code: 2, stderr: "{problems}\nrevise: the choices are invalid\n" }
   })
-}
-
-const ships_and_mugs = `
-  {"merge": [{"term": "mugs", "into": "cups"}], "split": [
-    {"term": "ships", "by_date": [{"into": "sail", "through": 1849}, {"into": "steam", "from": 1850}]}
-  ]}
-  `
-
-fn set_up_ships_and_mugs() {
-  write_file("revision.json", ships_and_mugs)
-  Peers.terms = Map.of(terms_of("ships sail steam mugs cups"), term => (Text(term.id), term))
 }
 
 test "a second term that has slipped into a column with no name isn't lost" {
@@ -1018,7 +974,7 @@ test "a second term that has slipped into a column with no name isn't lost" {
 test "a file that can't be read doesn't hide what's wrong with the others" {
   with_catalog(() => {
     write_file("latin.csv", concat(["object,term,version,choice\nfa", [0xef], "ence,ships,1,sail"]))
-    write_file("list.csv", "object,term,version,choice\na\u{1b},ships,1,zeil")
+    write_choices("list.csv", ["a\u{1b},ships,1,zeil"])
     expect run_command(
       "apply revision.json --choices gone.csv --choices latin.csv --choices list.csv"
     )
@@ -1036,10 +992,6 @@ test "a file that can't be read doesn't hide what's wrong with the others" {
 }
 
 // ## Terms outside the candidates
-
-fn write_choices(name: Str, rows: [Text]) {
-  write_file(name, "object,term,version,choice\n{rows.join("\n")}\n")
-}
 
 test "how other: is written is checked before the catalog's settings are looked at" {
   with_catalog(() => {
@@ -1060,7 +1012,7 @@ test "how other: is written is checked before the catalog's settings are looked 
 test "two rows agree if they mean the same terms" {
   with_catalog(() => {
     (second, complaint) = each(
-      ("object,term,version,choice\nNG-1,ships,3,sail; other:dredgers\n", "differs"),
+      (choices_file(["NG-1,ships,3,sail; other:dredgers"]), "differs"),
       (
         "object;term;version;choice\r\n"
           + "NG-1;ships;3;\"other: shipyards;other:sail;other:shipyards\"\r\n",
@@ -1073,18 +1025,6 @@ test "two rows agree if they mean the same terms" {
     run = run_command("CATALOG_URL= {command} revision.json --choices 1.csv --choices 2.csv")
     expect run.exit_code == 2 and run.stdout == "" and run.stderr.contains(complaint)
   })
-}
-
-const dredgers_revision = `
-  {"create": [{"id": "dredgers", "nl": "baggerschepen", "en": "dredgers"}], "split": [
-    {"term": "ships", "by_date": [{"into": "sail", "through": 1849}, {"into": "steam", "from": 1850}]}
-  ]}
-  `
-
-fn set_up_shipyards() {
-  write_file("revision.json", dredgers_revision)
-  Peers.terms = Map.of(terms_of("ships sail steam shipyards"), term => (Text(term.id), term))
-  for id in ["a", "b", "c"] { Peers.put_object(object_of(id, "ships", 1840, 1860)) }
 }
 
 const choices_with_slips: List<Text> = [
@@ -1465,8 +1405,8 @@ test "every call gets its four tries, however many earlier calls failed" (
 // Two curators have each chosen for one of the dish's terms.
 fn add_chosen_dish() {
   Peers.put_object(object_of("dish", "ships plates mugs", 1840, 1860, "hout"))
-  write_file("1.csv", "object,term,version,choice\ndish,ships,1,sail;steam")
-  write_file("2.csv", "object,term,version,choice\ndish,plates,1,ceramics")
+  write_choices("1.csv", ["dish,ships,1,sail;steam"])
+  write_choices("2.csv", ["dish,plates,1,ceramics"])
 }
 
 const apply_both = "apply revision.json --choices 1.csv --choices 2.csv"
@@ -1604,7 +1544,6 @@ test "matches a plain model, while curators add tags" (pieces: [Piece; 4]) {
 // ## Any revision, while curators make any edit
 
 type Gap = Int where 0 <= it <= 8
-type PageSize = Int where 1 <= it <= 3
 
 // Each action comes `Gap` calls after the one before it.
 data Workday { actions: [(Gap, Action); 8], lagging_pages: Gap, batch: PageSize }
@@ -1647,7 +1586,7 @@ test "drawn choices with other: keep every rule, whichever terms they name" (
 // Returns the last run, which came after the edits had ended.
 fn expect_every_rule_kept(draft: Draft, drawn: Museum, day: Workday, rows: [Row]) -> CommandResult {
   write_file("revision.json", draft.file())
-  write_file("list.csv", model.file_of(rows))
+  write_choices("list.csv", rows.map(row => row.line()))
   Peers.terms = drawn.terms()
   for object in drawn.objects() { Peers.put_object(object) }
   Peers.lag_for(day.lagging_pages)

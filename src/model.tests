@@ -204,13 +204,10 @@ pub fn Draft.rows(self, marks: [Mark], wide_marks: [WideMark] = []) -> List<Row>
   Map.of(rows, row => ((row.object, row.term, row.version), row)).values()
 }
 
-pub fn file_of(rows: [Row]) -> Text {
-  lines = rows.map(row => {
-    parts = row.chosen.map(id => written(id, row.marked.has(id)))
-    "{row.object},{row.term},{row.version},{parts.reversed().join(";")}"
-  })
-
-  "object,term,version,choice\n{lines.join("\n")}"
+// Returns the row as it's written in a file of choices.
+pub fn Row.line(self) -> Text {
+  parts = @chosen.map(id => written(id, @marked.has(id)))
+  "{@object},{@term},{@version},{parts.reversed().join(";")}"
 }
 
 fn written(id: Str, is_marked: Bool) -> Text {
