@@ -13,6 +13,10 @@ import ./scenes/helpers {
   revision_of, set_up, set_up_ships_and_mugs, set_up_shipyards, ships_split, tags_of, with_catalog,
   write_choices,
 }
+import ./scenes/list_rows {
+  ListRow, filled_in, list_heading, listed_objects, listed_under, new_ship_terms, plain_ship_terms,
+  reasons_of, rows_of, versions_of,
+}
 import ./tree { Term }
 import ./fates { Object }
 
@@ -540,22 +544,6 @@ test "a term that was seen to be live is swept again, even if someone else then 
 
 // ## Reporting
 
-fn rows_of(run: CommandResult) -> List<Text> {
-  rows = csv.rows(run.stdout, ',') catch e { panic("{e}") }
-  rows.map(cells => cells.join("|"))
-}
-
-// Returns the cells of each row after the heading.
-fn cells_of(run: CommandResult) -> List<List<Text>> {
-  rows_of(run)[1..].map(row => row.split('|').map(cell => Text(cell)))
-}
-
-fn listed_objects(run: CommandResult) -> List<Text> {
-  rows_of(run)[1..].map(row => Text(row.cut('|').0))
-}
-
-const ship_terms = "sail (zeilschepen / sailing ships); steam (stoomschepen / steamships)"
-
 test "the objects that need a choice are listed, and each old term's state is given" {
   with_catalog(() => {
     Peers.put_object(object_of("fluit", "ships", 1640, 1660))
@@ -566,14 +554,27 @@ test "the objects that need a choice are listed, and each old term's state is gi
 
     plate_terms =
       "metalware (metalware (nl) / metalware (en)); ceramics (ceramics (nl) / ceramics (en))"
-    dish = "dish|Schotel, blauw|1840|1860|tin; faience"
+    for_ships = ListRow {
+      object: "dish",
+      title: "Schotel, blauw",
+      earliest: "1840",
+      latest: "1860",
+      materials: "tin; faience",
+      term: "ships",
+      reason: "its date range straddles the split",
+      candidates: new_ship_terms,
+      version: "1",
+    }
+
+    for_plates = ListRow {
+      ..for_ships,
+      term: "plates",
+      reason: "its materials lead to different terms",
+      candidates: plate_terms,
+    }
+
     run = run_command("apply revision.json")
-    expect run.exit_code == 1
-    expect rows_of(run) == [
-      "object|title|earliest|latest|materials|term|reason|candidates|version|choice",
-      "{dish}|ships|its date range straddles the split|{ship_terms}|1|",
-      "{dish}|plates|its materials lead to different terms|{plate_terms}|1|",
-    ]
+    expect run.exit_code == 1 and rows_of(run) == [for_ships, for_plates]
     expect run.stderr == """
       create sail (zeilschepen / sailing ships), under transport
       create steam (stoomschepen / steamships), under transport
@@ -594,8 +595,14 @@ test "the objects that need a choice are listed, and each old term's state is gi
 test "a title can't run in a spreadsheet or a terminal" {
   with_catalog(() => {
     Peers.put_object(Object { ..object_of("x", "ships"), title: "=A1\u{1b}c" })
-    expect rows_of(run_command("apply revision.json"))[1]
-      == "x|'=A1\u{fffd}c||||ships|it has no date|{ship_terms}|1|"
+    expect rows_of(run_command("apply revision.json"))[0] == ListRow {
+      object: "x",
+      title: "'=A1\u{fffd}c",
+      term: "ships",
+      reason: "it has no date",
+      candidates: new_ship_terms,
+      version: "1",
+    }
   })
 }
 
@@ -605,8 +612,15 @@ test "ids that a spreadsheet would read as numbers or dates are marked as text" 
     write_file("revision.json", demo_revision.replace(`"ships"`, "\"{id}\""))
     Peers.terms[id] = term_of(id)
     Peers.put_object(object_of(id, id, -50, 1900))
-    expect rows_of(run_command("apply revision.json"))[1]
-      == "'{id}||-50|1900||'{id}|its date range straddles the split|{ship_terms}|1|"
+    expect rows_of(run_command("apply revision.json"))[0] == ListRow {
+      object: "'{id}",
+      earliest: "-50",
+      latest: "1900",
+      term: "'{id}",
+      reason: "its date range straddles the split",
+      candidates: new_ship_terms,
+      version: "1",
+    }
   })
 }
 
@@ -687,10 +701,6 @@ const plates_revision = `
   ]}]}
   `
 
-fn reasons_of(run: CommandResult) -> List<Text> {
-  cells_of(run).map(cells => "{cells[0]}: {cells[6]}")
-}
-
 test "a curator is asked about an unlisted material, until editors list or ignore it" {
   with_catalog(() => {
     add_plate("a", ["aardewerk", "zilver"])
@@ -755,11 +765,6 @@ test "plan gives unlisted materials as they're matched, by count and then by cod
 
 // ## The curators' round trip
 
-// Returns each row's object, term and version.
-fn versions_of(run: CommandResult) -> List<Text> {
-  cells_of(run).map(cells => "{cells[0]} {cells[5]} {cells[8]}")
-}
-
 test "a listed version counts the run's own retag, with no need for another sweep" {
   with_catalog(() => {
     // Each of these is swept after ships.
@@ -805,8 +810,6 @@ fn round_trip_revision() -> Text {
   revision_of(merge: [mugs_merge], split: [ships_split, plates_split])
 }
 
-const list_heading = "object,title,earliest,latest,materials,term,reason,candidates,version,choice"
-
 const first_choices = """
   choice;object;version;term;note
   sail;a;11;ships;
@@ -818,13 +821,6 @@ const first_choices = """
   sail;z;1;ships;
 
   """
-
-// Returns the list with a choice in each row, in order.
-fn filled_in(run: CommandResult, choices: [Text]) -> Text {
-  expect rows_of(run).size == 1 + choices.size
-  changes = List.filled_by(choices.size, at => csv.Change.set(at + 2, 9, choices[at]))
-  csv.with_changes(run.stdout, csv.Writer.for_programs(','), changes) catch e { panic("{e}") }
-}
 
 test "curators' choices come back from the filled-in list" {
   with_catalog(() => {
@@ -838,7 +834,7 @@ test "curators' choices come back from the filled-in list" {
     fresh = run_command("apply revision.json")
     expect fresh.exit_code == 1 and not Peers.is_live("mugs")
     expect fresh.stdout.lines()[0] == list_heading
-    expect rows_of(fresh)[1..].all(row => row.ends_with("|"))
+    expect rows_of(fresh).all(row => row.choice == "")
     expect versions_of(fresh)
       == ["a ships 11", "'007 ships 1", "c ships 1", "d ships 1", "e ships 1", "'007 plates 1"]
 
@@ -864,11 +860,24 @@ test "curators' choices come back from the filled-in list" {
     expect first.exit_code == 1 and not Peers.is_live("plates")
     expect ["a", "007", "d"].map(id => tags_of(id))
       == ["sail cups", "steam metalware ceramics", "steam"]
-    candidates = "sail (sail (nl) / sail (en)); steam (steam (nl) / steam (en))"
-    outdated = "its date range straddles the split; changed since this was chosen: sail"
-    expect rows_of(first)[1..] == [
-      "c|Rede van Texel|1840|1860||ships|{outdated}|{candidates}|11|",
-      "e|||||ships|it has no date|{candidates}|1|",
+    expect rows_of(first) == [
+      ListRow {
+        object: "c",
+        title: "Rede van Texel",
+        earliest: "1840",
+        latest: "1860",
+        term: "ships",
+        reason: "its date range straddles the split; changed since this was chosen: sail",
+        candidates: plain_ship_terms,
+        version: "11",
+      },
+      ListRow {
+        object: "e",
+        term: "ships",
+        reason: "it has no date",
+        candidates: plain_ship_terms,
+        version: "1",
+      },
     ]
 
     since = checkpoint()
@@ -951,7 +960,7 @@ test "a second term that has slipped into a column with no name isn't lost" {
       (
         "\u{feff}{list_heading.replace(",", ";")};;\r\n"
           + "NG-3;Gezicht op het IJ;1840;1860;;ships;its date range straddles the split;"
-          + "\"{ship_terms}\";1;sail;;steam\r\n",
+          + "\"{new_ship_terms}\";1;sail;;steam\r\n",
         `list.csv, row 2, object "NG-3": "steam" is under a blank heading`,
       ),
       (
@@ -1085,10 +1094,10 @@ test "a curator can choose a term in the vocabulary, or one that the revision cr
 
     first = run_command("apply revision.json --choices filled.csv")
     expect first.exit_code == 1 and versions_of(first) == ["c ships 2"]
-    expect cells_of(first)[0][6..8] == [
-      "its date range straddles the split; changed since this was chosen: sail; other:shipyards",
-      "sail (sail (nl) / sail (en)); steam (steam (nl) / steam (en))",
-    ]
+    row = rows_of(first)[0]
+    expect row.reason
+      == "its date range straddles the split; changed since this was chosen: sail; other:shipyards"
+    expect row.candidates == plain_ship_terms
     expect tags_of("a") == "steam dredgers shipyards" and tags_of("b") == "shipyards"
 
     write_file("second.csv", filled_in(first, ["sail; other:shipyards"]))
@@ -1211,11 +1220,17 @@ test "an object whose date can't be read is left to a curator only by a split by
     first = run_command("apply revision.json")
     expect first.exit_code == 1 and not Peers.is_live("mugs")
     expect tags_of("a") == "sail" and tags_of("d") == "cups"
-    candidates = "sail (sail (nl) / sail (en)); steam (steam (nl) / steam (en))"
-    expect rows_of(first)[1..] == [
-      "b||ca. 1840|1845||ships|its date can't be read|{candidates}|1|",
-      "c||1900|||ships|its date can't be read|{candidates}|1|",
-    ]
+    row_b = ListRow {
+      object: "b",
+      earliest: "ca. 1840",
+      latest: "1845",
+      term: "ships",
+      reason: "its date can't be read",
+      candidates: plain_ship_terms,
+      version: "1",
+    }
+
+    expect rows_of(first) == [row_b, ListRow { ..row_b, object: "c", earliest: "1900", latest: "" }]
 
     write_file("filled.csv", filled_in(first, ["sail", "steam"]))
     expect run_command("apply revision.json --choices filled.csv").exit_code == 0
@@ -1232,8 +1247,9 @@ test "a date in text is marked if a spreadsheet would run or change it, and is n
       ("9007199254740993", "'9007199254740993"),
     )
     Peers.put_object(Object { ..object_of("a", "ships", -50), latest: :unreadable(text) })
-    expect cells_of(run_command("apply revision.json"))[0][2..7]
-      == ["-50", cell, "", "ships", "its date can't be read"]
+    row = rows_of(run_command("apply revision.json"))[0]
+    expect row.earliest == "-50" and row.latest == cell and row.materials == ""
+    expect row.term == "ships" and row.reason == "its date can't be read"
   })
 }
 
@@ -1291,9 +1307,10 @@ test "whatever is sent for a date, the run goes on, and a split by date uses onl
     }
 
     expect run.exit_code == 1 and tags_of("a") == "ships cups metalware"
-    [_, row] = csv.rows(run.stdout, ',') catch e { panic("{e}") } else panic("one row is listed")
-    expect row[2..4].map(cell => csv.unescape_formula(cell)) == [earliest.cell(), latest.cell()]
-    expect row[6] == "its date can't be read"
+    [row] = rows_of(run) else panic("one row is listed")
+    expect csv.unescape_formula(row.earliest) == earliest.cell()
+    expect csv.unescape_formula(row.latest) == latest.cell()
+    expect row.reason == "its date can't be read"
   })
 }
 
@@ -1613,9 +1630,10 @@ fn inputs(rows: [Row]) -> Str {
 // Rule 10. The model goes by the versions in the catalog, and the program by those in the list.
 fn expect_every_choice_used(draft: Draft, list: CommandResult, picks: [Pick]) {
   var rows = List<Row>()
-  for at, row in cells_of(list) {
-    chosen = draft.chosen(row[5], picks[at]) else panic("only a split term is listed")
-    rows.push(Row { object: row[0], term: row[5], version: Peers.objects[row[0]].version, chosen })
+  for at, row in rows_of(list) {
+    chosen = draft.chosen(row.term, picks[at]) else panic("only a split term is listed")
+    version = Peers.objects[row.object].version
+    rows.push(Row { object: row.object, term: row.term, version, chosen })
   }
 
   tags = Peers.objects.map((_, object) => draft.tags_for(object, rows))
@@ -1624,11 +1642,6 @@ fn expect_every_choice_used(draft: Draft, list: CommandResult, picks: [Pick]) {
   expect_true_report(draft, run)
   expect listed_objects(run).is_empty()
   expect Peers.objects.map((_, object) => Set.of(object.terms)) == tags
-}
-
-fn listed_under(term: Str, run: CommandResult) -> List<Text> {
-  rows = rows_of(run)[1..].filter(row => row.split('|').get(5) == term)
-  rows.map(row => Text(row.cut('|').0)).sorted()
 }
 
 // Rule 6. A run can't know of an edit that came after it last looked, but it has to look last.
@@ -1689,10 +1702,10 @@ fn expect_exact_result_of_quiet_run(draft: Draft, rows: [Row]) -> CommandResult 
   expect run.exit_code != 2
   expect terms.all((id, term) => Peers.terms[id].parent == term.parent)
   expect Peers.objects.map((_, object) => Set.of(object.terms)) == tags
-  for row in cells_of(run) {
-    object = Peers.objects[row[0]]
-    expect row[6].cut(';').1 == draft.reason_ending(object, row[5], rows)
-    expect row[8] == "{object.version}"
+  for row in rows_of(run) {
+    object = Peers.objects[row.object]
+    expect row.reason.cut(';').1 == draft.reason_ending(object, row.term, rows)
+    expect row.version == "{object.version}"
   }
 
   run
