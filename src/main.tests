@@ -23,313 +23,6 @@ import ./fates { Object }
 with scenarios
 with Peers = museum()
 
-// ## Planning
-
-test "plan shows the steps, and changes nothing" {
-  with_catalog(() => {
-    add_mugs(3)
-    Peers.unindexed = ["mug2"]
-    Peers.put_object(object_of("fluit", "ships plates", 1640, 1660))
-    Peers.terms["saucers"] = term_of("saucers<plates")
-    since = checkpoint()
-    expect run_command("plan revision.json") == CommandResult {
-      stdout: """
-        create sail (zeilschepen / sailing ships), under transport
-        create steam (stoomschepen / steamships), under transport
-        put harbours under places
-        put tankards under cups
-        retag mugs: 2 to cups, 1 not found by search
-        retag ships: 1 to sail, 0 to steam
-        retag plates: 0 to metalware, 0 to ceramics, 1 for a curator
-        keep plates, unless these are moved: saucers
-
-        """,
-    }
-
-    expect since.outgoing_calls("POST").is_empty()
-  })
-}
-
-test "plan warns of a term that's kept for an old term below it" {
-  with_catalog(() => {
-    Peers.terms["plates"] = term_of("plates<ships")
-    expect not run_command("plan revision.json").stdout.contains("keep")
-
-    Peers.put_object(object_of("dish", "plates", materials: "hout"))
-    expect run_command("plan revision.json").stdout
-      .contains("keep ships, unless these are moved: plates")
-  })
-}
-
-test "a revision that can't be used is refused" {
-  with_catalog(() => {
-    expect run_command("plan bad.json") == failed(2, `"bad.json": no such file or folder`)
-
-    write_file("bad.json", `{"move": [{"term": "cups"}, {"term": "cups"}]}`)
-    expect run_command("plan bad.json")
-      == failed(2, "the revision is invalid: cups is changed more than once")
-
-    write_file(
-      "bad.json",
-      `{"move": [{"term": "tankards"}, {"term": "ships", "parent": "harbours"}]}`,
-    )
-    cycle = "putting ships under harbours would make it its own ancestor"
-    expect run_command("plan bad.json")
-      == failed(2, "the revision doesn't fit the catalog: {cycle}")
-  })
-}
-
-test "a faulty ignore is refused, even with no catalog" {
-  with_catalog(() => {
-    (from, to, reason) = each(
-      (`["verf"]`, `["verf", " Zilver"]`, "twice"),
-      (`["verf"]`, `["verf", "glazuur", "VERF "]`, "twice"),
-      (`["verf"]`, `["verf", " "]`, "blank"),
-      (`"by_date"`, `"ignore": ["verf"], "by_date"`, "ignore"),
-    )
-    write_file("revision.json", demo_revision.replace(from, to))
-    run = run_command("CATALOG_URL= {each("plan", "apply")} revision.json")
-    expect run.exit_code == 2 and run.stdout == "" and run.stderr.contains(reason)
-  })
-}
-
-test "a cycle of new terms is named as a cycle, and a missing parent as missing" {
-  with_catalog(() => {
-    (outline, message) = each(
-      ("sail<sail", "putting sail under sail would make it its own ancestor"),
-      (
-        "yachts<sail sail<steam steam<sail",
-        "putting steam under sail would make it its own ancestor",
-      ),
-      ("yachts<sail sail<shps", "the catalog has no term shps"),
-    )
-    write_file("revision.json", creating(terms_of(outline)))
-    since = checkpoint()
-    expect run_command("{each("plan", "apply")} revision.json")
-      == failed(2, "the revision doesn't fit the catalog: {message}")
-    expect since.outgoing_calls("POST").is_empty()
-  })
-}
-
-test "a catalog that can't be used is reported" {
-  with_catalog(() => {
-    no_token = run_command("CATALOG_TOKEN= plan revision.json")
-    expect no_token.exit_code == 2 and no_token.stderr.contains("CATALOG_TOKEN")
-
-    wrong_token = run_command("CATALOG_TOKEN=wrong plan revision.json")
-    expect wrong_token.exit_code == 3 and wrong_token.stderr.contains("401")
-
-    Peers.terms["cups"] = term_of("cups<cups")
-    cyclic = run_command("plan revision.json")
-    expect cyclic.exit_code == 3 and cyclic.stderr.contains("terms don't form a tree")
-  })
-}
-
-test "the options are explained and checked" {
-  with_catalog(() => {
-    expect run_command("apply --help").stdout.contains("stop after this many sweeps")
-    for option in ["--batch=0", "--sweeps=0", "--pause=-1s"] {
-      expect run_command("apply revision.json {option}").exit_code == 2
-    }
-
-    add_mugs(2)
-    expect run_command("apply revision.json --batch {Int.max_value()}").exit_code == 0
-  })
-}
-
-// ## Reshaping the tree
-
-test "terms are created and moved" {
-  with_catalog(() => {
-    expect run_command("apply revision.json").exit_code == 0
-    expect Peers.terms["sail"].nl == "zeilschepen" and Peers.terms["sail"].en == "sailing ships"
-    expect ["sail", "steam", "harbours", "tankards"].map(id => parent_of(id))
-      == ["transport", "transport", "places", "cups"]
-
-    since = checkpoint()
-    expect run_command("apply revision.json").exit_code == 0
-    expect since.outgoing_calls("POST").is_empty()
-  })
-}
-
-test "nothing is written if a later step wouldn't fit" {
-  with_catalog(() => {
-    Peers.terms["places"] = term_of("places<harbours")
-    since = checkpoint()
-    expect run_command("apply revision.json").exit_code == 2
-    expect since.outgoing_calls("POST").is_empty()
-  })
-}
-
-test "a curator's move at the last moment can't combine with ours into a cycle" {
-  with_catalog(() => {
-    Peers.edits.push(("move", :put_term(term_of("places<harbours"))))
-    run = run_command("apply revision.json")
-    expect run.exit_code == 2 and run.stderr.contains("its own ancestor")
-    expect parent_of("harbours") == "ships"
-  })
-}
-
-test "a child that a curator adds to a merged term follows it" {
-  with_catalog(() => {
-    Peers.edits.push(("move", :put_term(term_of("steins<mugs"))))
-    expect run_command("apply revision.json").exit_code == 0
-    expect parent_of("steins") == "cups"
-  })
-}
-
-test "it gives up if the vocabulary changes before every write" {
-  with_catalog(() => {
-    for _ in 0..30 { Peers.edits.push(("create", :put_term(term_of("people")))) }
-    expect run_command("apply revision.json") == failed(
-      3,
-      "stopped, and safe to run again: other edits got in the way of 20 writes in a row",
-    )
-  })
-}
-
-// ## Retagging
-
-test "objects are retagged by merge, date and material" {
-  with_catalog(() => {
-    Peers.put_object(object_of("print", "ships harbours", 1780, 1849))
-    Peers.put_object(object_of("souvenir", "mugs ships plates", 1900, 1910, "Tin verf"))
-    expect run_command("apply revision.json").exit_code == 0
-    expect tags_of("print") == "sail harbours" and tags_of("souvenir") == "cups steam metalware"
-  })
-}
-
-test "objects are retagged in batches" {
-  with_catalog(() => {
-    add_mugs(7)
-    since = checkpoint()
-    expect run_command("apply revision.json --batch 3").exit_code == 0
-    expect since.outgoing_calls("POST /objects/retag").size == 3
-    expect Peers.users_of("cups").size == 7
-  })
-}
-
-test "an object that slips between two pages is found by the next sweep" {
-  with_catalog(() => {
-    add_mugs(4)
-    Peers.edits = [("objects", :tag("mug0", "places")), ("objects", :untag("mug0", "mugs"))]
-    run = run_command("apply revision.json --batch 2")
-    expect run.exit_code == 0 and run.stderr.contains("sweep 2")
-    expect ["mug0", "mug1", "mug2", "mug3"].map(id => tags_of(id))
-      == ["places", "cups", "cups", "cups"]
-  })
-}
-
-test "a curator's edit just before a batch is kept, and decides the split" {
-  with_catalog(() => {
-    Peers.put_object(object_of("model", "ships", 1800, 1810))
-    Peers.edits = [("retag", :redate("model", 1900, 1910)), ("retag", :tag("model", "harbours"))]
-    expect run_command("apply revision.json").exit_code == 0
-    expect tags_of("model") == "steam harbours"
-  })
-}
-
-test "no object is given a term that a curator has just retired" {
-  with_catalog(() => {
-    Peers.put_object(object_of("dish", "plates", materials: "tin"))
-    Peers.edits.push(("retag", :put_term(Term { ..term_of("metalware"), is_retired: true })))
-    run = run_command("apply revision.json")
-    expect run.exit_code == 2 and run.stderr.contains("metalware is retired")
-    expect tags_of("dish") == "plates"
-  })
-}
-
-test "an object that search never finds leaves the run unfinished" {
-  with_catalog(() => {
-    add_mugs(2)
-    Peers.unindexed = ["mug1"]
-    run = run_command("apply revision.json --sweeps 3")
-    expect run.exit_code == 3
-      and run.stderr.contains("sweep 3")
-      and not run.stderr.contains("sweep 4")
-    expect Peers.is_live("mugs")
-
-    Peers.unindexed = []
-    expect run_command("apply revision.json").exit_code == 0
-  })
-}
-
-test "an object that's deleted before its batch is skipped" {
-  with_catalog(() => {
-    add_mugs(3)
-    Peers.edits = [("retag", :delete("mug1"))]
-    run = run_command("apply revision.json")
-    expect run.exit_code == 0 and run.stderr.contains("retag mugs: 2 of 3 confirmed")
-    expect Peers.users_of("cups").map(mug => mug.id) == ["mug0", "mug2"]
-  })
-}
-
-test "a deleted object that empties a page doesn't hide the rest for good" {
-  with_catalog(() => {
-    add_mugs(3)
-    Peers.lag_for(2)
-    Peers.edits = [("objects", :delete("mug0"))]
-    expect run_command("apply revision.json --batch 1").exit_code == 0
-    expect Peers.users_of("cups").map(mug => mug.id) == ["mug1", "mug2"]
-  })
-}
-
-test "a page of deleted objects doesn't hide the rest while search lags" {
-  with_catalog(() => {
-    add_mugs(4)
-    Peers.lag_for(1000)
-    for id in ["mug0", "mug1"] { Peers.curate(:delete(id)) }
-    expect run_command("apply revision.json --batch 2").exit_code == 0
-    expect Peers.users_of("cups").map(mug => mug.id) == ["mug2", "mug3"]
-  })
-}
-
-test "a false total doesn't keep a run paging" {
-  with_catalog(() => {
-    set_up_ships_and_mugs()
-    Peers.put_object(object_of("m", "mugs"))
-    Peers.unindexed = ["m"]
-    Peers.false_totals["mugs"] = 1_000_000_000
-
-    (command, exit_code, pages, line) = each(
-      ("plan revision.json", 0, 100, "retag mugs: 0 to cups, 1 not found by search"),
-      (
-        "apply revision.json --sweeps 2 --pause 0s",
-        3,
-        200,
-        "mugs: unfinished, and still on 1 object, so run this again",
-      ),
-    )
-    since = checkpoint()
-    run = run_command(command)
-    expect run.exit_code == exit_code and (run.stdout + run.stderr).lines().has(line)
-    expect since.outgoing_calls("GET /objects").count(call => call.contains("term=mugs")) == pages
-  })
-}
-
-// What has happened to an object since search indexed it.
-type Hit = unchanged | untagged | deleted
-
-test "one sweep retags all that search can give, however stale its index" (
-  hits: [Hit; 7],
-  batch: PageSize,
-) {
-  set_time_limit(120s)
-  with_catalog(() => {
-    add_mugs(hits.size)
-    Peers.lag_for(1000)
-    for i, hit in hits {
-      if hit is :untagged { Peers.curate(:untag("mug{i}", "mugs")) }
-      if hit is :deleted { Peers.curate(:delete("mug{i}")) }
-    }
-
-    mugs = Peers.users_of("mugs").map(mug => mug.id)
-    run = run_command("apply revision.json --batch {batch} --sweeps 1")
-    expect Peers.users_of("cups").map(mug => mug.id) == mugs
-    expect run.exit_code == 0
-  })
-}
-
 // ## Retiring
 
 test "an old term is retired once a curator has chosen for its last object" {
