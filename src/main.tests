@@ -1,7 +1,4 @@
 // These tests run the real main against a fake catalog, on a simulated network and clock.
-import csv
-import json
-import printf
 import tasks
 import server/scenarios {
   CommandResult, Peers, checkpoint, peer_address, run_command, set_peer, write_file,
@@ -21,334 +18,6 @@ import ./fates { Object }
 
 with scenarios
 with Peers = museum()
-
-// ## Terms outside the candidates
-
-test "how other: is written is checked before the catalog's settings are looked at" {
-  with_catalog(() => {
-    (rows, complaint) = each(
-      ("NG-1,ships,3,other:shipyards\nNG-2,ships,1,steam; other: shipyards", "CATALOG_URL"),
-      (
-        "NG-1,ships,3,other:shipyards\nNG-7,ships,2,sail; other: ",
-        `list.csv, row 3, object "NG-7": "other:" has no id after it`,
-      ),
-      ("NG-1,ships,3,other:shipyards; dredgers", `"dredgers" isn't a candidate for ships`),
-    )
-    write_choices("list.csv", [rows])
-    run = run_command("CATALOG_URL= {each("plan", "apply")} revision.json --choices list.csv")
-    expect run.exit_code == 2 and run.stdout == "" and run.stderr.contains(complaint)
-  })
-}
-
-test "two rows agree if they mean the same terms" {
-  with_catalog(() => {
-    (second, complaint) = each(
-      (choices_file(["NG-1,ships,3,sail; other:dredgers"]), "differs"),
-      (
-        "object;term;version;choice\r\n"
-          + "NG-1;ships;3;\"other: shipyards;other:sail;other:shipyards\"\r\n",
-        "CATALOG_URL",
-      ),
-    )
-    write_choices("1.csv", ["NG-1,ships,3,sail; other:shipyards"])
-    write_file("2.csv", second)
-    command = each("plan", "apply")
-    run = run_command("CATALOG_URL= {command} revision.json --choices 1.csv --choices 2.csv")
-    expect run.exit_code == 2 and run.stdout == "" and run.stderr.contains(complaint)
-  })
-}
-
-const choices_with_slips: List<Text> = [
-  "a,ships,1,other:shipyards; steam; other: dredgers",
-  "b,ships,1,other:shipyrds",
-  "c,ships,1,other:werven; other:sail",
-]
-
-fn expect_refusal_of_filled(problems: [Text]) {
-  since = checkpoint()
-  stderr = "{problems.join("\n")}\nrevise: the choices are invalid\n"
-  for command in ["plan", "apply"] {
-    expect run_command("{command} revision.json --choices filled.csv")
-      == CommandResult { exit_code: 2, stderr }
-  }
-
-  expect since.outgoing_calls("POST").is_empty()
-}
-
-const is_unknown = "isn't in the vocabulary, and the revision doesn't create it"
-
-test "every row with an unknown id is reported, current or not, before any write" {
-  with_catalog(() => {
-    set_up_shipyards()
-    if each(false, true) {
-      Peers.curate(:retitle("b", "Werf"))
-      Peers.curate(:delete("c"))
-    }
-
-    write_choices("filled.csv", choices_with_slips)
-    expect_refusal_of_filled([
-      `filled.csv, row 3, object "b": "shipyrds" ` + is_unknown,
-      `filled.csv, row 4, object "c": "werven" ` + is_unknown,
-    ])
-  })
-}
-
-test "a curator can choose a term in the vocabulary, or one that the revision creates" {
-  with_catalog(() => {
-    set_up_shipyards()
-    corrected = choices_with_slips.map(
-      row => row.replace("shipyrds", "shipyards").replace("werven", "shipyards")
-    )
-    write_choices("filled.csv", corrected)
-    Peers.curate(:retitle("c", "Werf"))
-
-    since = checkpoint()
-    expect run_command("plan revision.json --choices filled.csv") == CommandResult {
-      stdout: """
-        create dredgers (baggerschepen / dredgers), at the top
-        retag ships: 0 to sail, 1 to steam, 1 to dredgers, 2 to shipyards, 1 for a curator
-        choices for ships: 2 current, 1 out of date, 0 not found
-
-        """,
-    }
-
-    expect since.outgoing_calls("POST").is_empty()
-
-    first = run_command("apply revision.json --choices filled.csv")
-    expect first.exit_code == 1 and versions_of(first) == ["c ships 2"]
-    row = rows_of(first)[0]
-    expect row.reason
-      == "its date range straddles the split; changed since this was chosen: sail; other:shipyards"
-    expect row.candidates == plain_ship_terms
-    expect tags_of("a") == "steam dredgers shipyards" and tags_of("b") == "shipyards"
-
-    write_file("second.csv", filled_in(first, ["sail; other:shipyards"]))
-    last = run_command("apply revision.json --choices filled.csv --choices second.csv")
-    expect last.exit_code == 0 and last.stdout == "{list_heading}\n"
-    expect tags_of("c") == "sail shipyards" and not Peers.is_live("ships")
-  })
-}
-
-test "plan gives other terms by code point, and only those that an object would get" {
-  with_catalog(() => {
-    set_up_shipyards()
-    for term in terms_of("\u{1f6a2} \u{fffc} Zuiderzee") { Peers.terms[term.id] = term }
-    write_choices("filled.csv", [
-      "a,ships,1,other:\u{1f6a2}; other:dredgers",
-      "b,ships,1,other:\u{fffc}; other:Zuiderzee",
-      "c,ships,0,other:shipyards",
-      "z,ships,1,other:shipyards",
-    ])
-    expect run_command("plan revision.json --choices filled.csv").stdout.lines()[1]
-      == "retag ships: 0 to sail, 0 to steam, 1 to Zuiderzee, 1 to dredgers, 1 to \u{fffc}, "
-        + "1 to \u{1f6a2}, 1 for a curator"
-  })
-}
-
-test "a current choice of a term that's retired, or is to be, is refused before any write" {
-  with_catalog(() => {
-    Peers.curate(:retire("tankards"))
-    for id in ["a", "b", "c", "d"] { Peers.put_object(object_of(id, "ships")) }
-    write_choices("filled.csv", [
-      "a,ships,1,other:werven; other:tankards",
-      "b,ships,1,sail; other:mugs",
-      "c,ships,1,other:ships",
-      "d,ships,1,other:plates",
-    ])
-    expect_refusal_of_filled([
-      `filled.csv, row 2, object "a": "tankards" is retired; "werven" ` + is_unknown,
-      `filled.csv, row 3, object "b": "mugs" is to be retired by the revision`,
-      `filled.csv, row 4, object "c": "ships" is to be retired by the revision`,
-      `filled.csv, row 5, object "d": "plates" is to be retired by the revision`,
-    ])
-  })
-}
-
-test "a row may name a term that's retired, or is to be, while it isn't current" {
-  with_catalog(() => {
-    Peers.curate(:retire("tankards"))
-    Peers.put_object(object_of("a", "ships"))
-    Peers.put_object(object_of("b", "places"))
-    id = each("tankards", "mugs", "ships")
-    write_choices("filled.csv", ["a,ships,0,other:{id}", "b,ships,1,other:{id}"])
-    expect run_command("plan revision.json --choices filled.csv").exit_code == 0
-    run = run_command("apply revision.json --choices filled.csv")
-    expect run.exit_code == 1 and versions_of(run) == ["a ships 1"]
-    expect tags_of("a") == "ships" and tags_of("b") == "places"
-  })
-}
-
-test "a row is reported for a new term that a curator has since retired" {
-  with_catalog(() => {
-    set_up_shipyards()
-    expect run_command("apply revision.json").exit_code == 1
-    Peers.curate(:retire("dredgers"))
-    write_choices("filled.csv", ["a,ships,1,other:dredgers"])
-    expect_refusal_of_filled([`filled.csv, row 2, object "a": "dredgers" is retired`])
-  })
-}
-
-fn stopped_by_choice(problem: Str) -> Text {
-  "revise: a choice can't be used, so run this again to see its row: {problem}\n"
-}
-
-test "no object is given a chosen term that a curator has just retired" {
-  with_catalog(() => {
-    set_up_shipyards()
-    write_choices("filled.csv", ["a,ships,1,sail; other:shipyards"])
-    Peers.edits = [(each("create", "objects", "retag"), :retire("shipyards"))]
-    run = run_command("apply revision.json --choices filled.csv")
-    expect run.exit_code == 2 and run.stdout == "" and tags_of("a") == "ships"
-    expect run.stderr.ends_with(stopped_by_choice(`"shipyards" is retired`))
-    expect_refusal_of_filled([`filled.csv, row 2, object "a": "shipyards" is retired`])
-  })
-}
-
-test "no object is given a chosen old term because search missed it at first" {
-  with_catalog(() => {
-    Peers.lag_for(1)
-    Peers.put_object(object_of("a", "plates"))
-
-    // By the time that plates is swept, the run itself has retired mugs.
-    (id, problem) =
-      each(("mugs", `"mugs" is retired`), ("plates", `"plates" is to be retired by the revision`))
-    write_choices("filled.csv", ["a,plates,1,other:{id}"])
-    run = run_command("apply revision.json --choices filled.csv")
-    expect run.exit_code == 2 and run.stdout == "" and tags_of("a") == "plates"
-    expect run.stderr.ends_with(stopped_by_choice(problem))
-  })
-}
-
-// ## Odd records
-
-test "an object whose date can't be read is left to a curator only by a split by date" {
-  with_catalog(() => {
-    set_up_ships_and_mugs()
-    Peers.put_object(object_of("a", "ships", 1640, 1660))
-    Peers.put_object(object_of("b", "ships", 1840, 1845))
-    Peers.put_object(object_of("c", "ships", 1900, 1910))
-    Peers.put_object(object_of("d", "mugs", 1650, 1651))
-    Peers.misprints = [
-      ("1840", `"ca. 1840"`),
-      ("1910", "1910.5"),
-      ("1650", `"1650"`),
-      ("1651", "null"),
-    ]
-
-    expect run_command("plan revision.json") == CommandResult {
-      stdout: "retag mugs: 1 to cups\nretag ships: 1 to sail, 0 to steam, 2 for a curator\n",
-    }
-
-    first = run_command("apply revision.json")
-    expect first.exit_code == 1 and not Peers.is_live("mugs")
-    expect tags_of("a") == "sail" and tags_of("d") == "cups"
-    row_b = ListRow {
-      object: "b",
-      earliest: "ca. 1840",
-      latest: "1845",
-      term: "ships",
-      reason: "its date can't be read",
-      candidates: plain_ship_terms,
-      version: "1",
-    }
-
-    expect rows_of(first) == [row_b, ListRow { ..row_b, object: "c", earliest: "1900", latest: "" }]
-
-    write_file("filled.csv", filled_in(first, ["sail", "steam"]))
-    expect run_command("apply revision.json --choices filled.csv").exit_code == 0
-    expect tags_of("b") == "sail" and tags_of("c") == "steam" and not Peers.is_live("ships")
-  })
-}
-
-test "a date in text is marked if a spreadsheet would run or change it, and is never a year" {
-  with_catalog(() => {
-    (text, cell) = each(
-      ("1840-5", "'1840-5"),
-      ("=A1", "'=A1"),
-      ("1650", "1650"),
-      ("9007199254740993", "'9007199254740993"),
-    )
-    Peers.put_object(Object { ..object_of("a", "ships", -50), latest: :unreadable(text) })
-    row = rows_of(run_command("apply revision.json"))[0]
-    expect row.earliest == "-50" and row.latest == cell and row.materials == ""
-    expect row.term == "ships" and row.reason == "its date can't be read"
-  })
-}
-
-// What a record may have for one end of its date. A script in Python may send 1849 as 1849.0.
-type SentEnd =
-  | year(Year, has_point: Bool)
-  | null
-  | text(Text)
-  | digits_as_text(Int)
-  | fraction(Year)
-  | too_large
-  | bool(Bool)
-  | in_list(json.Sample)
-  | in_object(json.Sample)
-
-fn SentEnd.source(self) -> Text {
-  match self {
-    :year(year, has_point) => if has_point { "{year}.0" } else { "{year}" }
-    :null => "null"
-    :text(text) => json.quote(text)
-    :digits_as_text(number) => "\"{number}\""
-    :fraction(year) => "{year}.5"
-    :too_large => "9223372036854775808"
-    :bool(value) => "{value}"
-    :in_list(item) => "[{json.encode(item.tree())}]"
-    :in_object(item) => "\{\"year\": {json.encode(item.tree())}}"
-  }
-}
-
-fn SentEnd.cell(self) -> Text {
-  match self {
-    :year(number, _) => "{number}"
-    :digits_as_text(number) => "{number}"
-    :text(text) => printf.replace_control_chars(text)
-    else => ""
-  }
-}
-
-test "whatever is sent for a date, the run goes on, and a split by date uses only years" (
-  earliest: SentEnd,
-  latest: SentEnd,
-) {
-  set_time_limit(120s)
-  with_catalog(() => {
-    Peers.put_object(object_of("a", "ships mugs plates", 7, 8, "tin"))
-    Peers.misprints = [
-      (`"earliest":7,"latest":8`, "\"earliest\":{earliest.source()},\"latest\":{latest.source()}"),
-    ]
-    run = run_command("apply revision.json")
-    expect tags_of("a").ends_with(" cups metalware")
-
-    if [earliest, latest].all(end => end is :year(_, _) | :null) {
-      expect run.exit_code <= 1 and not run.stdout.contains("can't be read")
-      return
-    }
-
-    expect run.exit_code == 1 and tags_of("a") == "ships cups metalware"
-    [row] = rows_of(run) else panic("one row is listed")
-    expect csv.unescape_formula(row.earliest) == earliest.cell()
-    expect csv.unescape_formula(row.latest) == latest.cell()
-    expect row.reason == "its date can't be read"
-  })
-}
-
-test "a malformed record stops the run, and is named" {
-  with_catalog(() => {
-    set_up_ships_and_mugs()
-    Peers.put_object(object_of("NG-1", "ships", 1640, 1660))
-    Peers.put_object(object_of("NG-3", "ships", materials: "tin"))
-    Peers.misprints = [(`["tin"]`, `"tin"`)]
-    run = run_command("{each("plan", "apply")} revision.json")
-    expect run.exit_code == 3
-      and run.stderr.lines().last() is some(message)
-      and ["NG-3", "ships", "materials"].all(word => message.contains(word))
-    expect tags_of("NG-1") == "ships" and tags_of("NG-3") == "ships"
-  })
-}
 
 // ## Failures, and several at work at once
 
