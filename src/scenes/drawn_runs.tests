@@ -1,23 +1,12 @@
-// These tests run the real main against a fake catalog, on a simulated network and clock.
-import tasks
-import server/scenarios {
-  CommandResult, Peers, checkpoint, peer_address, run_command, set_peer, write_file,
-}
-import ./model { Action, Draft, Mark, Material, Museum, Pick, Row, WideMark, Year }
-import ./scenes/helpers {
-  PageSize, add_mugs, add_plate, choices_file, demo_revision, failed, mugs_merge, museum, parent_of,
-  revision_of, set_up, set_up_ships_and_mugs, set_up_shipyards, ships_split, tags_of, with_catalog,
-  write_choices,
-}
-import ./scenes/list_rows {
-  ListRow, filled_in, list_heading, listed_objects, listed_under, new_ship_terms, plain_ship_terms,
-  reasons_of, rows_of, versions_of,
-}
+// Runs a drawn revision while curators make drawn edits, and checks the numbered rules of NOTES.md
+// against src/model.tests.
+import server/scenarios { CommandResult, Peers, checkpoint, run_command, write_file }
+import ./helpers { PageSize, museum, with_catalog, write_choices }
+import ./list_rows { filled_in, listed_objects, listed_under, rows_of }
+import /src/model { Action, Draft, Mark, Museum, Pick, Row, WideMark }
 
 with scenarios
 with Peers = museum()
-
-// ## Any revision, while curators make any edit
 
 type Gap = Int where 0 <= it <= 8
 
