@@ -1,7 +1,11 @@
 // Which objects the list has, and what's in its cells.
 import server/scenarios { Peers, run_command, write_file }
-import ./helpers { demo_revision, museum, with_catalog }
-import ./list_rows { ListRow, listed_objects, new_ship_terms, rows_of, versions_of }
+import ./helpers {
+  demo_revision, mugs_merge, museum, revision_of, set_up_ships_and_mugs, tags_of, with_catalog,
+}
+import ./list_rows {
+  ListRow, listed_objects, new_ship_terms, plain_ship_terms, reasons_of, rows_of, versions_of,
+}
 import /src/fates { Object }
 import /src/samples { object_of, term_of }
 
@@ -85,6 +89,56 @@ test "ids that a spreadsheet would read as numbers or dates are marked as text" 
       candidates: new_ship_terms,
       version: "1",
     }
+  })
+}
+
+test "each cell is marked or not by its own column" {
+  with_catalog(() => {
+    set_up_ships_and_mugs()
+    Peers.put_object(Object {
+      ..object_of("007", "ships", none, -50, "tin hout"),
+      title: "=A1",
+      earliest: :unreadable("1840-5"),
+    })
+
+    run = run_command("apply revision.json")
+    row = ListRow {
+      object: "'007",
+      title: "'=A1",
+      earliest: "'1840-5",
+      latest: "-50",
+      materials: "tin; hout",
+      term: "ships",
+      reason: "its date can't be read",
+      candidates: plain_ship_terms,
+      version: "1",
+    }
+
+    expect run.exit_code == 1 and rows_of(run) == [row]
+  })
+}
+
+test "two periods with one term can be straddled, and give that candidate once" {
+  with_catalog(() => {
+    set_up_ships_and_mugs()
+    split = `
+      {"term": "ships", "by_date": [
+        {"into": "sail", "through": 1799},
+        {"into": "sail", "from": 1800, "through": 1849},
+        {"into": "steam", "from": 1850}
+      ]}
+      `
+    write_file("revision.json", revision_of(merge: [mugs_merge], split: [split]))
+    Peers.put_object(object_of("a", "ships", 1790, 1810))
+    Peers.put_object(object_of("b", "ships", 1800, 1810))
+    expect run_command("plan revision.json").stdout
+      .lines()
+      .has("retag ships: 1 to sail, 0 to steam, 1 for a curator")
+
+    run = run_command("apply revision.json")
+    expect run.exit_code == 1 and tags_of("b") == "sail"
+    expect reasons_of(run) == ["a: its date range straddles the split"]
+    expect rows_of(run)[0].candidates == plain_ship_terms
   })
 }
 

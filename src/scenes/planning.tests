@@ -1,6 +1,6 @@
 // What `plan` shows, and the revisions, settings and options that are refused.
 import server/scenarios { CommandResult, Peers, checkpoint, run_command, write_file }
-import ./helpers { add_mugs, demo_revision, failed, museum, with_catalog }
+import ./helpers { add_mugs, demo_revision, failed, mugs_merge, museum, revision_of, with_catalog }
 import /src/samples { creating, object_of, term_of, terms_of }
 
 with scenarios
@@ -57,6 +57,21 @@ test "a revision that can't be used is refused" {
     cycle = "putting ships under harbours would make it its own ancestor"
     expect run_command("plan bad.json")
       == failed(2, "the revision doesn't fit the catalog: {cycle}")
+  })
+}
+
+test "chained merges and overlapping periods are refused, even with no catalog" {
+  with_catalog(() => {
+    overlapping = `
+      {"term": "ships", "by_date": [{"into": "steam", "from": 1850}, {"into": "sail", "through": 1850}]}
+      `
+    (revision, reason) = each(
+      (revision_of(merge: [mugs_merge, `{"term": "cups", "into": "beakers"}`]), "retired"),
+      (revision_of(split: [overlapping]), "overlap"),
+    )
+    write_file("revision.json", revision)
+    run = run_command("CATALOG_URL= {each("plan", "apply")} revision.json")
+    expect run.exit_code == 2 and run.stdout == "" and run.stderr.contains(reason)
   })
 }
 

@@ -118,6 +118,23 @@ test "a term that a curator brings back during the run isn't reported as retired
   })
 }
 
+test "a term that's brought back takes another sweep, even if nothing is tagged with it" {
+  with_catalog(() => {
+    set_up_ships_and_mugs()
+    Peers.edits_on_retiring["mugs"] = [:revive("mugs")]
+    if each(false, true) {
+      run = run_command("apply revision.json --sweeps 1")
+      expect run.exit_code == 3
+      expect run.stderr.ends_with("mugs: unfinished, so run this again\nships: retired\n")
+    } else {
+      run = run_command("apply revision.json")
+      expect run.exit_code == 0
+      expect run.stderr.ends_with("sweep 2\nretire mugs\nmugs: retired\nships: retired\n")
+      expect not Peers.is_live("mugs") and not Peers.is_live("ships")
+    }
+  })
+}
+
 // Adds the terms t0, t1 and so on, and has the revision merge them into cups too.
 fn add_merges(are_retired: [Bool]) {
   var merges = List<Text>()

@@ -197,6 +197,49 @@ test "faulty choices are refused, before the catalog's settings are looked at" {
   })
 }
 
+test "a marked heading counts as a repeat, and all of a row's faults are given in one line" {
+  with_catalog(() => {
+    set_up_ships_and_mugs()
+    (list, problem) = each(
+      (
+        "object;term;version;choice;'choice\r\nNG-3;ships;1;sail;steam\r\n",
+        `list.csv: it has more than one column "choice"`,
+      ),
+      (
+        choices_file(["NG-1,mugs,x,',steam", ",ships,v2,stoom; other:,steam"]),
+        `list.csv, row 3, object "": its object is blank; `
+          + `its version "v2" can't be read as a whole number; "stoom" isn't a candidate for ships; `
+          + `"other:" has no id after it; "steam" is beyond the last heading`,
+      ),
+    )
+    write_file("list.csv", list)
+    expect run_command("CATALOG_URL= {each("plan", "apply")} revision.json --choices list.csv")
+      == CommandResult { exit_code: 2, stderr: "{problem}\nrevise: the choices are invalid\n" }
+  })
+}
+
+test "a choice that begins with an id's own apostrophe needs a second one" {
+  with_catalog(() => {
+    split = ships_split.replace("sail", "'s-Gravenhage")
+    set_up(
+      revision_of(merge: [mugs_merge], split: [split]),
+      "ships sail steam mugs cups 's-Gravenhage",
+    )
+    Peers.put_object(object_of("a", "ships", 1840, 1860))
+
+    write_choices("list.csv", ["a,ships,1,'s-Gravenhage; steam"])
+    since = checkpoint()
+    run = run_command("apply revision.json --choices list.csv")
+    expect run.exit_code == 2 and run.stderr.contains(`"s-Gravenhage" isn't a candidate for ships`)
+    expect since.outgoing_calls("POST").is_empty()
+
+    choice = each("''s-Gravenhage; steam", "steam; 's-Gravenhage")
+    write_choices("list.csv", ["a,ships,1,{choice}"])
+    expect run_command("apply revision.json --choices list.csv").exit_code == 0
+    expect tags_of("a") == "'s-Gravenhage steam"
+  })
+}
+
 test "a second term that has slipped into a column with no name isn't lost" {
   with_catalog(() => {
     set_up_ships_and_mugs()
