@@ -110,7 +110,7 @@ fn Catalog.fetch(self, path: Url) -> web.Response {
 pub data Conflict {}
 
 data Placement is Json { id: Text, parent: TermId? }
-data Retirement is Json { id: Text, usage_version: Int }
+data RetireRequest is Json { id: Text, usage_version: Int }
 data NewVersion is Json { version: Int }
 data Retagged is Json { retagged: Size }
 
@@ -125,7 +125,7 @@ pub fn Catalog.move(self, based_on: Int, id: TermId, parent: TermId?) -> Int {
 
 // There's also a Conflict if any object has gained or lost the term since `usage_version`.
 pub fn Catalog.retire(self, based_on: Int, id: Str, usage_version: Int) -> Int {
-  body = json.encode(Retirement { id, usage_version })
+  body = json.encode(RetireRequest { id, usage_version })
   @write("/terms/retire?vocabulary={based_on}", body).parse_json<NewVersion>().version
 }
 

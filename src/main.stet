@@ -148,13 +148,13 @@ fn apply(revision: Revision, answers: Answers, catalog: Catalog, options: sweeps
   claim if succeeds {
     last sweeps.sweep_until_settled(_, _, _) returned standings
       and result == exit_for(standings)
-      and last reports.choices_csv(listed, _, _, _) returned sheet
+      and last reports.list_csv(listed, _, _, _) returned sheet
       and listed == standings
       and last io.write_stdout(written) returned _
       and written == sheet.bytes
   }
 
-  // With 0 or 1, every old term is retired, or has a choice for each object in its latest count.
+  // With 0 or 1, every old term is retired, or has a row for each object in its latest count.
   claim if succeeds and result != :interrupted {
     last sweeps.sweep_until_settled(_, _, _) returned standings
       and every id, _ in revision.old_terms {
@@ -178,9 +178,7 @@ fn apply(revision: Revision, answers: Answers, catalog: Catalog, options: sweeps
   standings = sweeps.sweep_until_settled(edit session, answers, options)
   for standing in standings { reports.tell(reports.standing_line(standing)) }
 
-  io.write_stdout(
-    reports.choices_csv(standings, revision, answers, session.vocabulary.tree)
-  ) catch e {
+  io.write_stdout(reports.list_csv(standings, revision, answers, session.vocabulary.tree)) catch e {
     fail Failure { exit: :interrupted, message: "the list was lost, so run this again: {e}" }
   }
 

@@ -6,7 +6,7 @@ import ./answers { Answers }
 import ./cells
 import ./fates { DateEnd, Fate, Object }
 import ./revisions { Revision }
-import ./sweeps { Choice, Standing }
+import ./sweeps { ListedObject, Standing }
 import ./tree { Step, Term, TermId, Tree }
 
 // Progress goes to standard error. It may hold other people's text, such as labels.
@@ -29,7 +29,7 @@ pub fn standing_line(standing: Standing) -> Text {
   status: Text = match standing.state {
     :retired => "retired"
     :has_children(_, children) => "kept until its narrower terms are gone: {children.join(", ")}"
-    :needs_choices(_) => "kept until a curator chooses for {objects(standing.choices.size)}"
+    :needs_choices(_) => "kept until a curator chooses for {objects(standing.listed.size)}"
     :unsettled(0) => "unfinished, so run this again"
     :unsettled(count) => "unfinished, and still on {objects(count)}, so run this again"
   }
@@ -88,14 +88,14 @@ pub fn choices_line(term: Str, answers: Answers, found: [Object]) -> Text? {
 
 fn objects(count: Int) -> Text { count.with_noun("object", "objects") }
 
-// Returns a spreadsheet with a row for each choice that a curator has to make.
-pub fn choices_csv(
+// Returns the list: a spreadsheet with a row for each choice that a curator has to make.
+pub fn list_csv(
   standings: [Standing],
   revision: Revision,
   answers: Answers,
   revised: Tree,
 ) -> Text {
-  claim csv.Writer.write_row.calls.size == 1 + standings.sum(standing => standing.choices.size)
+  claim csv.Writer.write_row.calls.size == 1 + standings.sum(standing => standing.listed.size)
   claim last csv.Writer.take_text(_) returned text and text == result
 
   var sheet = csv.Writer.for_people(',', line_ending: :lf)
@@ -105,24 +105,24 @@ pub fn choices_csv(
   ])
   for at, standing in standings {
     // The heading, and the rows of the earlier terms.
-    spec rows = 1 + standings[..at].sum(each => each.choices.size)
+    spec rows = 1 + standings[..at].sum(each => each.listed.size)
 
     invariant csv.Writer.write_row.calls.size == rows
 
     targets = revision.old_terms[standing.term].targets()
     candidates = targets.map(id => with_labels(revised.terms[id])).join("; ")
-    for done, choice in standing.choices {
+    for done, listed in standing.listed {
       invariant csv.Writer.write_row.calls.size == rows + done
 
-      row = object_cells(choice.object) + [
+      row = object_cells(listed.object) + [
         cells.of_id(standing.term),
-        reason(choice, standing.term, targets, answers),
+        reason(listed, standing.term, targets, answers),
         candidates,
-        "{choice.object.version}",
+        "{listed.object.version}",
         "",
       ]
       printable = row.map(cell => printf.replace_control_chars(cell))
-      sheet.write_row_with_nulls(printable, nulls: [], kinds: cell_formats(choice.object))
+      sheet.write_row_with_nulls(printable, nulls: [], kinds: cell_formats(listed.object))
     }
   }
 
@@ -130,10 +130,10 @@ pub fn choices_csv(
 }
 
 // An object with a current choice isn't listed, so any that it has is out of date.
-fn reason(choice: Choice, term: Str, candidates: [TermId], answers: Answers) -> Text {
-  chosen = answers.latest(choice.object.id, term) else return choice.doubt.reason
+fn reason(listed: ListedObject, term: Str, candidates: [TermId], answers: Answers) -> Text {
+  chosen = answers.latest(listed.object.id, term) else return listed.doubt.reason
   parts = chosen.map(id => cells.choice_part(id, candidates))
-  "{choice.doubt.reason}; changed since this was chosen: {parts.join("; ")}"
+  "{listed.doubt.reason}; changed since this was chosen: {parts.join("; ")}"
 }
 
 fn object_cells(object: Object) -> List<Text> {

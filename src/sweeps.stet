@@ -24,38 +24,39 @@ pub Options is cli.Cli
 pub type SweepCount = Int where it >= 1
 pub type Pause = Duration where it >= 0s, "can't be negative"
 
-pub data Choice { object: Object, doubt: Doubt }
+// An object that goes in the list, since only a curator can choose for it.
+pub data ListedObject { object: Object, doubt: Doubt }
 
 // Where a sweep left an old term.
 pub type Standing {
   pub readonly term: Text,
   pub readonly state: State,
-  pub readonly choices: List<Choice> = [],
+  pub readonly listed: List<ListedObject> = [],
 }
-  // **The list is complete.** Unless the term is unsettled, it has as many choices as the catalog
-  // counted objects. They're for different objects, which each had the term.
+  // **The list is complete.** Unless the term is unsettled, it lists as many objects as the catalog
+  // counted. They're all different, and each had the term.
   claim match @state {
-    :retired => @choices.is_empty()
-    :has_children(usage, _) => @choices.is_empty() and usage.count == 0
-    :needs_choices(usage) => @choices.size == usage.count
+    :retired => @listed.is_empty()
+    :has_children(usage, _) => @listed.is_empty() and usage.count == 0
+    :needs_choices(usage) => @listed.size == usage.count
     :unsettled(_) => true
   }
 
-  claim are_for_different_users(@choices, @term)
+  claim lists_different_users(@listed, @term)
 
   // A term waits for people only if there's something for them to do.
   claim if @state is :has_children(_, children) { not children.is_empty() }
-  claim if @state is :needs_choices(_) { not @choices.is_empty() }
+  claim if @state is :needs_choices(_) { not @listed.is_empty() }
 
-spec fn are_for_different_users(choices: [Choice], term: Str) -> Bool {
-  choices.all_distinct(choice => choice.object.id)
-    and every choice in choices { choice.object.terms.any(tag => tag == term) }
+spec fn lists_different_users(listed: [ListedObject], term: Str) -> Bool {
+  listed.all_distinct(entry => entry.object.id)
+    and every entry in listed { entry.object.terms.any(tag => tag == term) }
 }
 
 pub type State =
   | retired
   | has_children(Usage, List<TermId>)  // No object has it, but editors have to move these terms.
-  | needs_choices(Usage)               // Its remaining objects are exactly those in `choices`.
+  | needs_choices(Usage)               // Its remaining objects are exactly those in `listed`.
   | unsettled(count: Int)              // Some objects were missed, or it changed during the sweep.
 
 // Whether a kept term's usage is what the catalog gave the last time that it was asked.
@@ -70,8 +71,8 @@ pub spec fn Standing.counts_own_retags(self) -> Bool {
   @state is not :needs_choices(_)
     or every Catalog.retag(_, _, batch) returned _ {
       every retag in batch {
-        every choice in @choices {
-          choice.object.id != retag.id or choice.object.version > retag.version
+        every entry in @listed {
+          entry.object.id != retag.id or entry.object.version > retag.version
         }
       }
     }
@@ -83,13 +84,13 @@ spec fn Standing.comes_from_a_sweep(self) -> Bool {
 
 spec fn Standing.is_same_or_unsettled(self, earlier: Standing) -> Bool {
   @term == earlier.term
-    and identical(@choices, earlier.choices)
+    and identical(@listed, earlier.listed)
     and (@state == earlier.state or @state is :unsettled(_))
 }
 
 // Whether a list that's otherwise final has a version that the run itself has since replaced.
 fn Standing.lists_outdated_records(self, session: Session) -> Bool {
-  @state is :needs_choices(_) and @choices.any(choice => session.has_outdated(choice.object))
+  @state is :needs_choices(_) and @listed.any(entry => session.has_outdated(entry.object))
 }
 
 // Whether a term that was found retired has been seen live since.
@@ -126,7 +127,7 @@ pub fn sweep_until_settled(
     every standing in result { standing.counts_own_retags() }
   }
 
-  // So what `sweep_term` claims of a term's choices holds of those that are listed.
+  // So what `sweep_term` claims of a term's listed objects holds of those in the final list.
   claim if succeeds {
     every standing in result { standing.comes_from_a_sweep() }
   }
@@ -215,9 +216,9 @@ fn sweep_term(
   // A curator is asked only about records that search gave, that have no current choice, and that
   // the revision can't decide.
   claim if succeeds {
-    are_doubtful(result.choices, term, (old session).revision.old_terms[term], answers)
-      and every choice in result.choices {
-        last Catalog.search(_, term, _) returned found and found.has(choice.object)
+    are_doubtful(result.listed, term, (old session).revision.old_terms[term], answers)
+      and every entry in result.listed {
+        last Catalog.search(_, term, _) returned found and found.has(entry.object)
       }
   }
 
@@ -238,18 +239,18 @@ fn sweep_term(
   found = if before.count == 0 { List<Object>() } else { session.catalog.search(term, batch_size) }
   retag_in_batches(edit session, answers, term, found, batch_size)
 
-  choices = choices_among(found, term, session.revision.old_terms[term], answers)
+  listed = doubtful_among(found, term, session.revision.old_terms[term], answers)
   state: State = match session.retire_if_unused(term) {
     // No object has the term, so curators have already chosen for any that were found.
     :retired => return Standing { term, state: :retired }
     :has_children(usage, children) => {
       return Standing { term, state: :has_children(usage, children) }
     }
-    :in_use(usage) if usage == before and usage.count == choices.size => :needs_choices(usage)
+    :in_use(usage) if usage == before and usage.count == listed.size => :needs_choices(usage)
     :in_use(usage) => :unsettled(usage.count)
   }
 
-  Standing { term, state, choices }
+  Standing { term, state, listed }
 }
 
 fn retag_in_batches(
@@ -343,33 +344,38 @@ fn Standing.recheck(edit self, session: Session) {
   }
 }
 
-spec fn are_doubtful(choices: [Choice], term: Str, fate: Fate, answers: Answers) -> Bool {
-  every choice in choices {
-    fate.decide(choice.object) == :ask_curator(choice.doubt)
-      and answers.current(choice.object, term) is none
+spec fn are_doubtful(listed: [ListedObject], term: Str, fate: Fate, answers: Answers) -> Bool {
+  every entry in listed {
+    fate.decide(entry.object) == :ask_curator(entry.doubt)
+      and answers.current(entry.object, term) is none
   }
 }
 
-fn choices_among(objects: [Object], term: Str, fate: Fate, answers: Answers) -> List<Choice> {
+fn doubtful_among(
+  objects: [Object],
+  term: Str,
+  fate: Fate,
+  answers: Answers,
+) -> List<ListedObject> {
   claim are_doubtful(result, term, fate, answers)
-  claim every choice in result {
-    any object in objects { object == choice.object }
+  claim every entry in result {
+    any object in objects { object == entry.object }
   }
 
   claim if objects.all_distinct(object => object.id) {
-    result.all_distinct(choice => choice.object.id)
+    result.all_distinct(entry => entry.object.id)
   }
 
-  var choices = List<Choice>()
+  var listed = List<ListedObject>()
   for at, object in objects {
-    invariant every choice in choices {
-      any i in 0..at { objects[i] == choice.object }
+    invariant every entry in listed {
+      any i in 0..at { objects[i] == entry.object }
     }
 
     if answers.outcome(object, term, fate) is :ask_curator(doubt) {
-      choices.push(Choice { object, doubt })
+      listed.push(ListedObject { object, doubt })
     }
   }
 
-  choices
+  listed
 }
