@@ -3,7 +3,7 @@ import error
 import json { Json }
 import system
 import web
-import ./answer_files { quoted }
+import ./choice_files { quoted }
 import ./fates { Object }
 import ./retags { Retag }
 import ./tree { Term, TermId, Tree }

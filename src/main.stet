@@ -6,9 +6,9 @@ import cli
 import error
 import io
 import system
-import ./answer_files
-import ./answers { Answers }
 import ./catalogs { Catalog }
+import ./choice_files
+import ./choices { Choices }
 import ./other_terms
 import ./plans { Plan }
 import ./reports
@@ -34,17 +34,17 @@ claim before Catalog.retire(_, _, id, _) {
 // curators' choices make of it.
 claim before Catalog.retag(_, _, batch) {
   last revisions.parse(_) returned revision
-    and last read_answers(_, _) returned answers
+    and last read_choices(_, _) returned choices
     and last Catalog.search(_, _, _) returned found
-    and retags.are_retags_of(batch, found, revision.old_terms, answers)
+    and retags.are_retags_of(batch, found, revision.old_terms, choices)
 }
 
 // Curators can choose only for a term that the revision splits, and only among its candidates
 // unless the row names another with `other:`.
 claim before Catalog.retag(_, _, _) {
   last revisions.parse(_) returned revision
-    and last read_answers(_, _) returned answers
-    and answers.fit(revision.old_terms)
+    and last read_choices(_, _) returned choices
+    and choices.fit(revision.old_terms)
 }
 
 // **No live term is reported as retired,** going by the vocabulary that was read last. Nor is one
@@ -64,16 +64,16 @@ claim never uses Catalog.vocabulary except [show_plan, Session.new, Session.rere
 
 // Carries a revision of the subject vocabulary through the catalog at CATALOG_URL.
 type Command =
-  | plan(revision: cli.File, Lists)                   // show what would be done, and change nothing
-  | apply(revision: cli.File, Lists, sweeps.Options)  // carry the revision out
+  | plan(revision: cli.File, ChoiceFiles)  // show what would be done, and change nothing
+  | apply(revision: cli.File, ChoiceFiles, sweeps.Options)  // carry the revision out
 
 Command is cli.Cli
 
-data Lists {
+data ChoiceFiles {
   choices: List<cli.File>,  // a list that curators have filled in
 }
 
-Lists is cli.Cli { choices as "--choices FILE" }
+ChoiceFiles is cli.Cli { choices as "--choices FILE" }
 
 table Exit     | code: u8 {
   done         | 0
@@ -91,11 +91,11 @@ fn read_revision(file: cli.File) -> Revision {
   }
 }
 
-fn read_answers(lists: Lists, revision: Revision) -> Answers {
+fn read_choices(files: [cli.File], revision: Revision) -> Choices {
   claim if succeeds { result.fit(revision.old_terms) }
 
-  var reader = answer_files.Reader()
-  for file in lists.choices {
+  var reader = choice_files.Reader()
+  for file in files {
     contents = io.read(file.path()) catch e {
       reader.add_problem("{e}")
       continue
@@ -111,21 +111,21 @@ fn connect() -> Catalog {
   Catalog.from_env() catch e { fail Failure { exit: :refused, message: "{e}" } }
 }
 
-fn show_plan(revision: Revision, answers: Answers, catalog: Catalog) -> Exit {
+fn show_plan(revision: Revision, choices: Choices, catalog: Catalog) -> Exit {
   claim Catalog.write never called
 
   current = catalog.vocabulary().tree
-  other_terms.check_rows(answers, revision, current, catalog, sweeps.default_batch_size)
+  other_terms.check_rows(choices, revision, current, catalog, sweeps.default_batch_size)
   plan = Plan(current, revision)
   for step in plan.steps { reports.print(reports.step_line(step)) }
 
   var in_use = Set<Text>()
   for term, fate in revision.old_terms {
     found = catalog.search(term, sweeps.default_batch_size)
-    reports.print(reports.forecast_line(term, fate, answers, catalog.usage(term).count, found))
+    reports.print(reports.forecast_line(term, fate, choices, catalog.usage(term).count, found))
     if reports.unlisted_line(term, fate, found) is some(line) { reports.print(line) }
-    if reports.choices_line(term, answers, found) is some(line) { reports.print(line) }
-    if found.any(object => answers.outcome(object, term, fate) is :ask_curator(_)) {
+    if reports.choices_line(term, choices, found) is some(line) { reports.print(line) }
+    if found.any(object => choices.outcome(object, term, fate) is :ask_curator(_)) {
       in_use.add(term)
     }
   }
@@ -141,7 +141,7 @@ spec fn are_all_retired(revision: Revision) -> Bool {
   every id, _ in revision.old_terms { catalogs.lists_as_retired(id) and catalogs.was_unused(id) }
 }
 
-fn apply(revision: Revision, answers: Answers, catalog: Catalog, options: sweeps.Options) -> Exit {
+fn apply(revision: Revision, choices: Choices, catalog: Catalog, options: sweeps.Options) -> Exit {
   claim if succeeds and result == :done { are_all_retired(revision) }
 
   // The exit code and the list come from the last sweep, and the whole list has been written.
@@ -173,12 +173,12 @@ fn apply(revision: Revision, answers: Answers, catalog: Catalog, options: sweeps
   }
 
   var session = Session(catalog, revision)
-  other_terms.check_rows(answers, revision, session.vocabulary.tree, catalog, options.batch)
+  other_terms.check_rows(choices, revision, session.vocabulary.tree, catalog, options.batch)
   session.reshape()
-  standings = sweeps.sweep_until_settled(edit session, answers, options)
+  standings = sweeps.sweep_until_settled(edit session, choices, options)
   for standing in standings { reports.tell(reports.standing_line(standing)) }
 
-  io.write_stdout(reports.list_csv(standings, revision, answers, session.vocabulary.tree)) catch e {
+  io.write_stdout(reports.list_csv(standings, revision, choices, session.vocabulary.tree)) catch e {
     fail Failure { exit: :interrupted, message: "the list was lost, so run this again: {e}" }
   }
 
@@ -211,18 +211,18 @@ fn run(command: Command) -> Exit {
   }
 
   match command {
-    :plan(file, lists) => {
+    :plan(file, given) => {
       revision = read_revision(file)
-      show_plan(revision, read_answers(lists, revision), connect())
+      show_plan(revision, read_choices(given.choices, revision), connect())
     }
-    :apply(file, lists, options) => {
+    :apply(file, given, options) => {
       revision = read_revision(file)
-      apply(revision, read_answers(lists, revision), connect(), options)
+      apply(revision, read_choices(given.choices, revision), connect(), options)
     }
   } catch e {
     fail match e {
       Failure(failure) => failure
-      answer_files.Invalid(invalid) => {
+      choice_files.Invalid(invalid) => {
         for problem in invalid.problems { reports.tell(problem) }
         Failure { exit: :refused, message: "the choices are invalid" }
       }

@@ -1,7 +1,7 @@
 // Checks the terms that curators chose from outside the candidates against the catalog.
-import ./answer_files { Invalid, quoted }
-import ./answers { Answers }
 import ./catalogs { BatchSize, Catalog }
+import ./choice_files { Invalid, quoted }
+import ./choices { Choices }
 import ./revisions { Revision }
 import ./tree { TermId, Tree }
 
@@ -25,7 +25,7 @@ pub fn obstacle_to(id: Str, revision: Revision, current: Tree) -> Obstacle? {
 // Fails with a line for each row that names an unknown term, or that's current and names one that
 // no object can be given.
 pub fn check_rows(
-  answers: Answers,
+  choices: Choices,
   revision: Revision,
   current: Tree,
   catalog: Catalog,
@@ -33,7 +33,7 @@ pub fn check_rows(
 ) {
   new_ids = Set.of(revision.new_terms.map(term => term.id))
   var problems = List<Text>(), versions_by_term = Map<Text, Map<Text, Int>>()
-  for row in answers.with_others {
+  for row in choices.with_others {
     var faults = List<Text>()
     for id in row.others {
       obstacle = obstacle_to(id, revision, current) else continue

@@ -2,8 +2,8 @@
 import csv
 import io
 import printf
-import ./answers { Answers }
 import ./cells
+import ./choices { Choices }
 import ./fates { DateEnd, Fate, Object }
 import ./revisions { Revision }
 import ./sweeps { ListedObject, Standing }
@@ -41,11 +41,11 @@ pub fn standing_line(standing: Standing) -> Text {
 pub fn forecast_line(
   term: Str,
   fate: Fate,
-  answers: Answers,
+  choices: Choices,
   count: Size,
   found: [Object],
 ) -> Text {
-  outcomes = found.map(object => answers.outcome(object, term, fate))
+  outcomes = found.map(object => choices.outcome(object, term, fate))
   candidates = fate.targets()
   var gains = Map.of(candidates, id => (id, 0))
   for outcome in outcomes {
@@ -76,12 +76,12 @@ pub fn unlisted_line(term: Str, fate: Fate, found: [Object]) -> Text? {
 }
 
 // Says how the objects that have a choice for the term stand, if there are any.
-pub fn choices_line(term: Str, answers: Answers, found: [Object]) -> Text? {
-  chosen_for = answers.objects_for(term)
+pub fn choices_line(term: Str, choices: Choices, found: [Object]) -> Text? {
+  chosen_for = choices.objects_for(term)
   if chosen_for.is_empty() { return none }
 
   present = found.count(object => chosen_for.has(object.id))
-  current = found.count(object => answers.current(object, term) is not none)
+  current = found.count(object => choices.current(object, term) is not none)
   missing = chosen_for.size - present
   "choices for {term}: {current} current, {present - current} out of date, {missing} not found"
 }
@@ -92,7 +92,7 @@ fn objects(count: Int) -> Text { count.with_noun("object", "objects") }
 pub fn list_csv(
   standings: [Standing],
   revision: Revision,
-  answers: Answers,
+  choices: Choices,
   revised: Tree,
 ) -> Text {
   claim csv.Writer.write_row.calls.size == 1 + standings.sum(standing => standing.listed.size)
@@ -116,7 +116,7 @@ pub fn list_csv(
 
       row = object_cells(listed.object) + [
         cells.of_id(standing.term),
-        reason(listed, standing.term, targets, answers),
+        reason(listed, standing.term, targets, choices),
         candidates,
         "{listed.object.version}",
         "",
@@ -130,8 +130,8 @@ pub fn list_csv(
 }
 
 // An object with a current choice isn't listed, so any that it has is out of date.
-fn reason(listed: ListedObject, term: Str, candidates: [TermId], answers: Answers) -> Text {
-  chosen = answers.latest(listed.object.id, term) else return listed.doubt.reason
+fn reason(listed: ListedObject, term: Str, candidates: [TermId], choices: Choices) -> Text {
+  chosen = choices.latest(listed.object.id, term) else return listed.doubt.reason
   parts = chosen.map(id => cells.choice_part(id, candidates))
   "{listed.doubt.reason}; changed since this was chosen: {parts.join("; ")}"
 }

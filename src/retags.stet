@@ -1,6 +1,6 @@
 // Works out an object's new tags.
 import json { Json }
-import ./answers { Answers }
+import ./choices { Choices }
 import ./fates { Fate, Object }
 import ./revisions { is_target }
 import ./tree { TermId }
@@ -16,42 +16,42 @@ pub Retag is Json
 
 // Replaces every old term that has a current choice or can be decided. They're all in one retag,
 // since it outdates the object's version. Returns none if that changes nothing.
-pub fn retag_for(object: Object, old_terms: Map<Text, Fate>, answers: Answers) -> Retag? {
+pub fn retag_for(object: Object, old_terms: Map<Text, Fate>, choices: Choices) -> Retag? {
   claim (result is none)
-    == every term in object.terms { successors(term, object, old_terms, answers) == [term] }
+    == every term in object.terms { successors(term, object, old_terms, choices) == [term] }
   claim if result is some(retag) { retag.id == object.id and retag.version == object.version }
 
   // **No subject is lost,** and none is made up.
   claim if result is some(retag) {
     every term in object.terms {
-      every tag in successors(term, object, old_terms, answers) { retag.terms.has(tag) }
+      every tag in successors(term, object, old_terms, choices) { retag.terms.has(tag) }
     }
   }
 
   claim if result is some(retag) {
     every tag in retag.terms {
-      any term in object.terms { successors(term, object, old_terms, answers).has(tag) }
+      any term in object.terms { successors(term, object, old_terms, choices).has(tag) }
     }
   }
 
   // Any tag that it gains is a target of one of its own tags, or was named with `other:` in a row
   // for one of them at this very version.
-  claim if result is some(retag) and answers.fit(old_terms) {
+  claim if result is some(retag) and choices.fit(old_terms) {
     every tag in retag.terms {
       object.terms.has(tag) or any term in object.terms {
         (old_terms.has(term) and old_terms[term].has_target(tag))
-          or answers.names_other(object.id, term, object.version, tag)
+          or choices.names_other(object.id, term, object.version, tag)
       }
     }
   }
 
-  if object.terms.all(term => successors(term, object, old_terms, answers) == [term]) {
+  if object.terms.all(term => successors(term, object, old_terms, choices) == [term]) {
     return none
   }
 
   var terms = List<TermId>()
   for term in object.terms {
-    for tag in successors(term, object, old_terms, answers) { _ = terms.push_unique(tag) }
+    for tag in successors(term, object, old_terms, choices) { _ = terms.push_unique(tag) }
   }
 
   Retag { id: object.id, version: object.version, terms }
@@ -63,11 +63,11 @@ pub spec fn are_retags_of(
   batch: [Retag],
   objects: [Object],
   old_terms: Map<Text, Fate>,
-  answers: Answers,
+  choices: Choices,
 ) -> Bool {
   every retag in batch {
     any object in objects {
-      retag_for(object, old_terms, answers) is some(made) and identical(made, retag)
+      retag_for(object, old_terms, choices) is some(made) and identical(made, retag)
     }
   }
 }
@@ -93,9 +93,9 @@ fn successors(
   term: TermId,
   object: Object,
   old_terms: Map<Text, Fate>,
-  answers: Answers,
+  choices: Choices,
 ) -> List<TermId> {
-  spec choice = answers.get(object.id, term, object.version)
+  spec choice = choices.get(object.id, term, object.version)
 
   // Every tag has a successor, so **no subject is lost.**
   claim not result.is_empty()
@@ -115,7 +115,7 @@ fn successors(
   // A choice counts only for its own object, term and version, and then wins over the revision.
   claim if old_terms.has(term) and choice is some(chosen) { result == chosen }
 
-  if old_terms.get(term) is some(fate) and answers.outcome(object, term, fate) is :replace(terms) {
+  if old_terms.get(term) is some(fate) and choices.outcome(object, term, fate) is :replace(terms) {
     terms
   } else {
     [term]

@@ -1,8 +1,8 @@
-import ./answers { Answer }
+import ./choices { Choice }
 import ./fates { Period }
 import ./samples { end_of }
 
-fn new_tags(terms: List<TermId>, year: Int?, rows: [Answer] = []) -> Text? {
+fn new_tags(terms: List<TermId>, year: Int?, rows: [Choice] = []) -> Text? {
   var old_terms = Map<Text, Fate>()
   old_terms["mug"] = :merge("cup")
   old_terms["beaker"] = :merge("cup")
@@ -12,7 +12,7 @@ fn new_tags(terms: List<TermId>, year: Int?, rows: [Answer] = []) -> Text? {
   ])
 
   object = Object { id: "1", version: 1, terms, earliest: end_of(year), latest: end_of(year) }
-  retag_for(object, old_terms, Answers(rows)).map(retag => retag.terms.join(" "))
+  retag_for(object, old_terms, Choices(rows)).map(retag => retag.terms.join(" "))
 }
 
 test new_tags {
@@ -26,7 +26,7 @@ test new_tags {
 
 // The object is "1", at version 1.
 fn tags_with_choice(terms: List<TermId>, year: Int?, object: Text, version: Int) -> Text? {
-  row = Answer { origin: "", object, term: "ship", version, chosen: ["sail", "steam"], others: [] }
+  row = Choice { origin: "", object, term: "ship", version, chosen: ["sail", "steam"], others: [] }
   new_tags(terms, year, [row])
 }
 

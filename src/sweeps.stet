@@ -3,8 +3,8 @@
 import cli
 import error
 import tasks
-import ./answers { Answers }
 import ./catalogs { BatchSize, Catalog, Usage }
+import ./choices { Choices }
 import ./fates { Doubt, Fate, Object }
 import ./reports
 import ./retags
@@ -100,7 +100,7 @@ fn Standing.was_revived(self, session: Session) -> Bool {
 
 pub fn sweep_until_settled(
   edit session: Session,
-  answers: Answers,
+  choices: Choices,
   options: Options,
 ) -> List<Standing> {
   proved require session.has_live_targets() and session.finished.is_empty()
@@ -137,7 +137,7 @@ pub fn sweep_until_settled(
     invariant session.carries_on_from(old session)
 
     reports.tell("sweep {sweep}")
-    var standings = sweep_terms(edit session, answers, options.batch)
+    var standings = sweep_terms(edit session, choices, options.batch)
     session.catch_up()
     recheck_all(edit standings, session)
 
@@ -155,7 +155,7 @@ pub fn sweep_until_settled(
   }
 }
 
-fn sweep_terms(edit session: Session, answers: Answers, batch_size: BatchSize) -> List<Standing> {
+fn sweep_terms(edit session: Session, choices: Choices, batch_size: BatchSize) -> List<Standing> {
   proved require session.has_live_targets()
   claim if succeeds { session.carries_on_from(old session) }
   claim if succeeds { are_one_for_each(result, old session.revision.old_terms) }
@@ -170,7 +170,7 @@ fn sweep_terms(edit session: Session, answers: Answers, batch_size: BatchSize) -
 
   claim before Catalog.retag(_, _, batch) {
     last Catalog.search(_, _, _) returned found
-      and retags.are_retags_of(batch, found, old session.revision.old_terms, answers)
+      and retags.are_retags_of(batch, found, old session.revision.old_terms, choices)
   }
 
   terms = session.old_terms_bottom_up()
@@ -181,9 +181,9 @@ fn sweep_terms(edit session: Session, answers: Answers, batch_size: BatchSize) -
 
     // An object that waits for a curator may have had another tag replaced. Only search can say
     // what its version then became.
-    var standing = sweep_term(edit session, answers, term, batch_size)
+    var standing = sweep_term(edit session, choices, term, batch_size)
     if standing.lists_outdated_records(session) {
-      standing = sweep_term(edit session, answers, term, batch_size)
+      standing = sweep_term(edit session, choices, term, batch_size)
     }
 
     standings.push(standing)
@@ -202,7 +202,7 @@ spec fn are_one_for_each(standings: [Standing], old_terms: Map<Text, Fate>) -> B
 
 fn sweep_term(
   edit session: Session,
-  answers: Answers,
+  choices: Choices,
   term: Str,
   batch_size: BatchSize,
 ) -> Standing {
@@ -216,7 +216,7 @@ fn sweep_term(
   // A curator is asked only about records that search gave, that have no current choice, and that
   // the revision can't decide.
   claim if succeeds {
-    are_doubtful(result.listed, term, (old session).revision.old_terms[term], answers)
+    are_doubtful(result.listed, term, (old session).revision.old_terms[term], choices)
       and every entry in result.listed {
         last Catalog.search(_, term, _) returned found and found.has(entry.object)
       }
@@ -237,9 +237,9 @@ fn sweep_term(
 
   // Every page is read before anything is retagged, so that our own writes don't shift them.
   found = if before.count == 0 { List<Object>() } else { session.catalog.search(term, batch_size) }
-  retag_in_batches(edit session, answers, term, found, batch_size)
+  retag_in_batches(edit session, choices, term, found, batch_size)
 
-  listed = doubtful_among(found, term, session.revision.old_terms[term], answers)
+  listed = doubtful_among(found, term, session.revision.old_terms[term], choices)
   state: State = match session.retire_if_unused(term) {
     // No object has the term, so curators have already chosen for any that were found.
     :retired => return Standing { term, state: :retired }
@@ -255,7 +255,7 @@ fn sweep_term(
 
 fn retag_in_batches(
   edit session: Session,
-  answers: Answers,
+  choices: Choices,
   term: Str,
   found: [Object],
   batch_size: BatchSize,
@@ -265,7 +265,7 @@ fn retag_in_batches(
 
   claim before Catalog.retag(_, _, batch) {
     not found.is_empty()
-      and retags.are_retags_of(batch, found, old session.revision.old_terms, answers)
+      and retags.are_retags_of(batch, found, old session.revision.old_terms, choices)
   }
 
   // The session is told of every term that it has to check.
@@ -273,14 +273,14 @@ fn retag_in_batches(
     retags.give_only(batch, found, old session.revision.old_terms, checked)
   }
 
-  chosen = answers.chosen_for(found)
+  chosen = choices.chosen_for(found)
   session.check_chosen(chosen)
 
   changes =
-    found.filter_map(object => retags.retag_for(object, session.revision.old_terms, answers))
+    found.filter_map(object => retags.retag_for(object, session.revision.old_terms, choices))
 
   // Each batch is a part of these, and so keeps the rule too.
-  prove retags.are_retags_of(changes, found, session.revision.old_terms, answers)
+  prove retags.are_retags_of(changes, found, session.revision.old_terms, choices)
   for batch in changes.chunks(batch_size) {
     // The revision stays the same from one batch to the next.
     invariant session.carries_on_from(old session)
@@ -344,10 +344,10 @@ fn Standing.recheck(edit self, session: Session) {
   }
 }
 
-spec fn are_doubtful(listed: [ListedObject], term: Str, fate: Fate, answers: Answers) -> Bool {
+spec fn are_doubtful(listed: [ListedObject], term: Str, fate: Fate, choices: Choices) -> Bool {
   every entry in listed {
     fate.decide(entry.object) == :ask_curator(entry.doubt)
-      and answers.current(entry.object, term) is none
+      and choices.current(entry.object, term) is none
   }
 }
 
@@ -355,9 +355,9 @@ fn doubtful_among(
   objects: [Object],
   term: Str,
   fate: Fate,
-  answers: Answers,
+  choices: Choices,
 ) -> List<ListedObject> {
-  claim are_doubtful(result, term, fate, answers)
+  claim are_doubtful(result, term, fate, choices)
   claim every entry in result {
     any object in objects { object == entry.object }
   }
@@ -372,7 +372,7 @@ fn doubtful_among(
       any i in 0..at { objects[i] == entry.object }
     }
 
-    if answers.outcome(object, term, fate) is :ask_curator(doubt) {
+    if choices.outcome(object, term, fate) is :ask_curator(doubt) {
       listed.push(ListedObject { object, doubt })
     }
   }

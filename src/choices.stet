@@ -2,37 +2,37 @@
 import ./fates { Doubt, Fate, Object }
 import ./tree { TermId }
 
-// The terms that are to replace an old one: candidates in their order, and then others by code
-// point.
-pub type Chosen = List<TermId> where not it.is_empty()
+// The terms that are to replace an old one on an object, whether a curator or the revision picked
+// them.
+pub type Successors = List<TermId> where not it.is_empty()
 
-// A filled-in row.
-pub data Answer {
+// What a curator wrote in one row of the list, once it has been checked against the revision.
+pub data Choice {
   // Its file, row number and object, as a message gives them.
   origin: Text,
   object: Text,
   term: Text,
   // The one that the object had when it was listed.
   version: Int,
-  chosen: Chosen,
+  chosen: Successors,
   // The chosen terms that aren't candidates, and so were named with `other:`.
   others: List<TermId>,
 }
 
-pub type Answers {
+pub type Choices {
   // They're kept by term, then by object, and then by version.
-  by_term: Map<Text, Map<Text, Map<Int, Chosen>>>,
+  by_term: Map<Text, Map<Text, Map<Int, Successors>>>,
   // Only the catalog can tell whether these rows are valid.
-  pub readonly with_others: List<Answer>,
+  pub readonly with_others: List<Choice>,
 }
 
-pub fn Answers.new(rows: [Answer]) -> Answers {
+pub fn Choices.new(rows: [Choice]) -> Choices {
   // **A choice belongs to its own row's object, term and version,** and to no other.
   claim result.come_from(rows)
   claim every row in rows { result.get(row.object, row.term, row.version) is not none }
 
   // No row with other terms escapes the check against the catalog.
-  claim every row: Answer {
+  claim every row: Choice {
     result.with_others.has(row) == (rows.has(row) and not row.others.is_empty())
   }
 
@@ -40,16 +40,16 @@ pub fn Answers.new(rows: [Answer]) -> Answers {
     every id in row.others { result.names_other(row.object, row.term, row.version, id) }
   }
 
-  var answers = Answers {
+  var choices = Choices {
     by_term: Map(),
     with_others: rows.filter(row => not row.others.is_empty()),
   }
 
-  for row in rows { answers.add(row) }
-  answers
+  for row in rows { choices.add(row) }
+  choices
 }
 
-fn Answers.add(edit self, row: Answer) {
+fn Choices.add(edit self, row: Choice) {
   claim every object: Text, term: Text, version: Int {
     @get(object, term, version)
       == if object == row.object and term == row.term and version == row.version {
@@ -63,7 +63,7 @@ fn Answers.add(edit self, row: Answer) {
   by_version[row.version] = row.chosen
 }
 
-pub spec fn Answers.come_from(self, rows: [Answer]) -> Bool {
+pub spec fn Choices.come_from(self, rows: [Choice]) -> Bool {
   every object: Text, term: Text, version: Int {
     if @get(object, term, version) is some(chosen) {
       any row in rows {
@@ -81,7 +81,7 @@ pub spec fn is_split(term: Str, old_terms: Map<Text, Fate>) -> Bool {
 }
 
 // Whether a row for exactly this object, term and version names the id with `other:`.
-pub spec fn Answers.names_other(self, object: Str, term: Str, version: Int, id: TermId) -> Bool {
+pub spec fn Choices.names_other(self, object: Str, term: Str, version: Int, id: TermId) -> Bool {
   any row in @with_others {
     row.object == object and row.term == term and row.version == version and row.others.has(id)
   }
@@ -89,7 +89,7 @@ pub spec fn Answers.names_other(self, object: Str, term: Str, version: Int, id: 
 
 // Whether each choice is for a split term, and has only its candidates and terms named with
 // `other:`.
-pub spec fn Answers.fit(self, old_terms: Map<Text, Fate>) -> Bool {
+pub spec fn Choices.fit(self, old_terms: Map<Text, Fate>) -> Bool {
   every object: Text, term: Text, version: Int {
     if @get(object, term, version) is some(chosen) {
       is_split(term, old_terms) and every id in chosen {
@@ -100,26 +100,26 @@ pub spec fn Answers.fit(self, old_terms: Map<Text, Fate>) -> Bool {
 }
 
 // Returns what was chosen for exactly this object, term and version.
-pub fn Answers.get(self, object: Str, term: Str, version: Int) -> Chosen? {
+pub fn Choices.get(self, object: Str, term: Str, version: Int) -> Successors? {
   by_object = try @by_term.get(term)
   by_version = try by_object.get(object)
   by_version.get(version)
 }
 
-// Returns the choice that was made for the object as it is now.
-pub fn Answers.current(self, object: Object, term: Str) -> Chosen? {
+// Returns what was chosen for the object as it is now.
+pub fn Choices.current(self, object: Object, term: Str) -> Successors? {
   @get(object.id, term, object.version)
 }
 
 // Whether one of the object's current choices has this term.
-pub spec fn Answers.chooses(self, object: Object, id: TermId) -> Bool {
+pub spec fn Choices.chooses(self, object: Object, id: TermId) -> Bool {
   any term in object.terms {
     @get(object.id, term, object.version) is some(chosen) and chosen.has(id)
   }
 }
 
 // Returns the terms in all of these objects' current choices.
-pub fn Answers.chosen_for(self, objects: [Object]) -> Set<TermId> {
+pub fn Choices.chosen_for(self, objects: [Object]) -> Set<TermId> {
   claim every id: TermId {
     result.has(id) == any object in objects { @chooses(object, id) }
   }
@@ -134,8 +134,8 @@ pub fn Answers.chosen_for(self, objects: [Object]) -> Set<TermId> {
   ids
 }
 
-// Returns the choice that was made for the highest version of the object.
-pub fn Answers.latest(self, object: Str, term: Str) -> Chosen? {
+// Returns what was chosen for the highest version of the object.
+pub fn Choices.latest(self, object: Str, term: Str) -> Successors? {
   claim every version: Int {
     if @get(object, term, version) is some(chosen)
         and (every later: Int { later <= version or @get(object, term, later) is none }) {
@@ -149,15 +149,15 @@ pub fn Answers.latest(self, object: Str, term: Str) -> Chosen? {
 }
 
 // Returns the ids of the objects that have a choice for the term, at any version.
-pub fn Answers.objects_for(self, term: Str) -> Set<Text> {
+pub fn Choices.objects_for(self, term: Str) -> Set<Text> {
   by_object = @by_term.get(term) else return Set()
   Set.of(by_object.keys())
 }
 
 // What becomes of an old term on one object.
-pub type Outcome = replace(Chosen) | ask_curator(Doubt)
+pub type Outcome = replace(Successors) | ask_curator(Doubt)
 
-pub fn Answers.outcome(self, object: Object, term: Str, fate: Fate) -> Outcome {
+pub fn Choices.outcome(self, object: Object, term: Str, fate: Fate) -> Outcome {
   if @current(object, term) is some(chosen) { return :replace(chosen) }
   match fate.decide(object) {
     :assign(target) => :replace([target])

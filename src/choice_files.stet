@@ -1,8 +1,8 @@
 // Reads the lists that curators have filled in, and checks them against the revision.
 import csv
 import unicode
-import ./answers { Answer, Answers, Chosen }
 import ./cells
+import ./choices { Choice, Choices, Successors }
 import ./fates { Fate }
 import ./tree { TermId }
 
@@ -99,27 +99,27 @@ pub fn quoted(value: Str) -> Text { "\"{value}\"" }
 // ## Checking the rows
 
 // Fails with a line for each problem with a file, and then one for each bad row.
-pub fn Reader.finish(self, old_terms: Map<Text, Fate>) -> Answers {
+pub fn Reader.finish(self, old_terms: Map<Text, Fate>) -> Choices {
   claim if succeeds { result.fit(old_terms) }
 
   // An id that isn't a candidate was written after `other:`, in a row for that object, term and
   // version.
   claim if succeeds {
-    every answer in result.with_others {
-      any row in @rows { row.is_source_of(answer) }
+    every choice in result.with_others {
+      any row in @rows { row.is_source_of(choice) }
     }
   }
 
-  var problems = copy @problems, valid = List<Answer>()
+  var problems = copy @problems, valid = List<Choice>()
   samples = differing_samples(@rows, old_terms)
   for row in @rows {
-    invariant every answer in valid {
-      any source in @rows { source.is_source_of(answer) }
+    invariant every choice in valid {
+      any source in @rows { source.is_source_of(choice) }
     }
 
-    invariant every answer in valid {
-      answers.is_split(answer.term, old_terms) and every id in answer.chosen {
-        old_terms[answer.term].has_target(id) or answer.others.has(id)
+    invariant every choice in valid {
+      choices.is_split(choice.term, old_terms) and every id in choice.chosen {
+        old_terms[choice.term].has_target(id) or choice.others.has(id)
       }
     }
 
@@ -131,14 +131,14 @@ pub fn Reader.finish(self, old_terms: Map<Text, Fate>) -> Answers {
     }
 
     if faults.is_empty() {
-      valid.push(row.answer(old_terms[row.term]))
+      valid.push(row.to_choice(old_terms[row.term]))
     } else {
       problems.push("{row.origin()}: {faults.join("; ")}")
     }
   }
 
   if not problems.is_empty() { fail Invalid { problems } }
-  Answers(valid)
+  Choices(valid)
 }
 
 spec fn Row.marks_all_others(self, fate: Fate) -> Bool {
@@ -149,7 +149,7 @@ spec fn Row.marks_all_others(self, fate: Fate) -> Bool {
 
 fn Row.faults(self, old_terms: Map<Text, Fate>) -> List<Text> {
   claim if result.is_empty() {
-    answers.is_split(@term, old_terms) and @marks_all_others(old_terms[@term])
+    choices.is_split(@term, old_terms) and @marks_all_others(old_terms[@term])
   }
 
   var faults = List<Text>()
@@ -184,14 +184,14 @@ spec fn Row.names_other(self, id: Str) -> Bool {
   any part in @parts() { cells.marks(part, id) }
 }
 
-spec fn Row.is_source_of(self, answer: Answer) -> Bool {
-  answer.object == @object
-    and answer.term == @term
-    and answer.version == @version_number()
-    and every id in answer.others { @names_other(id) }
+spec fn Row.is_source_of(self, choice: Choice) -> Bool {
+  choice.object == @object
+    and choice.term == @term
+    and choice.version == @version_number()
+    and every id in choice.others { @names_other(id) }
 }
 
-fn Row.answer(self, fate: Fate) -> Answer {
+fn Row.to_choice(self, fate: Fate) -> Choice {
   proved require @marks_all_others(fate)
   claim @is_source_of(result)
   claim every id in result.chosen { fate.has_target(id) or result.others.has(id) }
@@ -199,10 +199,10 @@ fn Row.answer(self, fate: Fate) -> Answer {
   candidates = fate.targets()
   ids = @ids(candidates).map(id => TermId.of(id) else panic("a row with no faults has no empty id"))
   others = ids.filter(id => not candidates.has(id)).sorted()
-  chosen = Chosen.of(candidates.filter(candidate => ids.has(candidate)) + others)
+  chosen = Successors.of(candidates.filter(candidate => ids.has(candidate)) + others)
     else panic("a row with no faults names a term")
   version = @version_number() else panic("a row with no faults has a version")
-  Answer { origin: @origin(), object: @object, term: @term, version, chosen, others }
+  Choice { origin: @origin(), object: @object, term: @term, version, chosen, others }
 }
 
 fn Row.origin(self) -> Text { "{@place}, object {quoted(@object)}" }

@@ -3,7 +3,7 @@ import ./revisions
 const demo_revision: Str = embed "../demo/revision.json"
 
 // The files are named 1.csv, 2.csv and so on.
-fn answers_in(files: [Str]) -> Answers {
+fn choices_in(files: [Str]) -> Choices {
   revision = revisions.parse(demo_revision) catch e { panic("{e.message}") }
   var reader = Reader()
   for at, text in files { reader.add_file("{at + 1}.csv", text) }
@@ -11,14 +11,14 @@ fn answers_in(files: [Str]) -> Answers {
 }
 
 fn problems_in(files: [Str]) -> List<Text> {
-  _ = answers_in(files) catch e { return e.problems }
+  _ = choices_in(files) catch e { return e.problems }
   []
 }
 
 // Returns what the file chooses for ships on version 3 of the object 007, or else its problems.
 fn outcome_of(file: Str) -> Text {
-  answers = answers_in([file]) catch e { return e.problems.join("\n") }
-  answers.get("007", "ships", 3)?.join(" ") else "nothing"
+  choices = choices_in([file]) catch e { return e.problems.join("\n") }
+  choices.get("007", "ships", 3)?.join(" ") else "nothing"
 }
 
 test "a file is read however a spreadsheet saved it" {
