@@ -30,8 +30,8 @@ pub fn standing_line(standing: Standing) -> Text {
     :retired => "retired"
     :has_children(_, children) => "kept until its narrower terms are gone: {children.join(", ")}"
     :needs_choices(_) => "kept until a curator chooses for {objects(standing.listed.size)}"
-    :unsettled(0) => "unfinished, so run this again"
-    :unsettled(count) => "unfinished, and still on {objects(count)}, so run this again"
+    :unsettled(usage) if usage.count == 0 => "unfinished, so run this again"
+    :unsettled(usage) => "unfinished, and still on {objects(usage.count)}, so run this again"
   }
 
   "{standing.term}: {status}"

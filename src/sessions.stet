@@ -26,13 +26,21 @@ pub type Session {
   claim every id in @finished { @vocabulary.tree.is_retired(id) }
   claim every method { identical(@revision, old @revision) }
 
-pub type Retirement = retired | in_use(Usage) | has_children(Usage, List<TermId>)
+// Where an old term stands.
+pub type TermState =
+  | retired
+  | has_children(Usage, List<TermId>)  // No object has it, but editors have to move these terms.
+  | needs_choices(Usage)               // Its remaining objects are exactly those that are listed.
+  | unsettled(Usage)                   // Some objects aren't accounted for, or it has just changed.
 
-pub spec fn Retirement.has_its_reason(self) -> Bool {
+// Whether trying to retire a term could have left it so. Only a sweep can tell that its objects are
+// all listed, so a term that's in use is unsettled.
+pub spec fn TermState.has_its_reason(self) -> Bool {
   match self {
     :retired => true
-    :in_use(usage) => usage.count > 0
     :has_children(usage, children) => usage.count == 0 and not children.is_empty()
+    :needs_choices(_) => false
+    :unsettled(usage) => usage.count > 0
   }
 }
 
@@ -197,7 +205,7 @@ fn Session.send_batch(self, batch: [Retag]) -> Size {
   @catalog.retag(@vocabulary.version, batch)
 }
 
-pub fn Session.retire_if_unused(edit self, id: Str) -> Retirement {
+pub fn Session.retire_if_unused(edit self, id: Str) -> TermState {
   proved require @has_live_targets() and @revision.old_terms.has(id)
   claim if succeeds { @carries_on_from(old self) }
   claim if succeeds { result.has_its_reason() }
@@ -208,18 +216,18 @@ pub fn Session.retire_if_unused(edit self, id: Str) -> Retirement {
   loop {
     invariant @carries_on_from(old self)
 
-    retirement = @try_to_retire(id) catch Conflict(_) {
+    state = @try_to_retire(id) catch Conflict(_) {
       @reread_after_conflict()
       @reshape()  // A curator may have given a merged term a new child.
       continue
     }
 
-    if retirement is :retired { @finished.add(id) }
-    return retirement
+    if state is :retired { @finished.add(id) }
+    return state
   }
 }
 
-fn Session.try_to_retire(edit self, id: Str) -> Retirement {
+fn Session.try_to_retire(edit self, id: Str) -> TermState {
   proved require @has_live_targets() and @revision.old_terms.has(id)
   claim if succeeds { @carries_on_from(old self) }
   claim if succeeds { result.has_its_reason() }
@@ -243,7 +251,7 @@ fn Session.try_to_retire(edit self, id: Str) -> Retirement {
   }
 
   usage = @catalog.usage(id)
-  if usage.count > 0 { return :in_use(usage) }
+  if usage.count > 0 { return :unsettled(usage) }
 
   children = @vocabulary.tree.live_children(id)
   if not children.is_empty() { return :has_children(usage, children) }

@@ -8,8 +8,7 @@ import ./choices { Choices }
 import ./fates { Doubt, Fate, Object }
 import ./reports
 import ./retags
-import ./sessions { Session }
-import ./tree { TermId }
+import ./sessions { Session, TermState }
 
 pub const default_batch_size = 100
 
@@ -30,7 +29,7 @@ pub data ListedObject { object: Object, doubt: Doubt }
 // Where a sweep left an old term.
 pub type Standing {
   pub readonly term: Text,
-  pub readonly state: State,
+  pub readonly state: TermState,
   pub readonly listed: List<ListedObject> = [],
 }
   // **The list is complete.** Unless the term is unsettled, it lists as many objects as the catalog
@@ -52,12 +51,6 @@ spec fn lists_different_users(listed: [ListedObject], term: Str) -> Bool {
   listed.all_distinct(entry => entry.object.id)
     and every entry in listed { entry.object.terms.any(tag => tag == term) }
 }
-
-pub type State =
-  | retired
-  | has_children(Usage, List<TermId>)  // No object has it, but editors have to move these terms.
-  | needs_choices(Usage)               // Its remaining objects are exactly those in `listed`.
-  | unsettled(count: Int)              // Some objects were missed, or it changed during the sweep.
 
 // Whether a kept term's usage is what the catalog gave the last time that it was asked.
 pub spec fn Standing.has_latest_usage(self) -> Bool {
@@ -239,18 +232,14 @@ fn sweep_term(
   found = if before.count == 0 { List<Object>() } else { session.catalog.search(term, batch_size) }
   retag_in_batches(edit session, choices, term, found, batch_size)
 
-  listed = doubtful_among(found, term, session.revision.old_terms[term], choices)
-  state: State = match session.retire_if_unused(term) {
-    // No object has the term, so curators have already chosen for any that were found.
-    :retired => return Standing { term, state: :retired }
-    :has_children(usage, children) => {
-      return Standing { term, state: :has_children(usage, children) }
-    }
-    :in_use(usage) if usage == before and usage.count == listed.size => :needs_choices(usage)
-    :in_use(usage) => :unsettled(usage.count)
-  }
+  state = session.retire_if_unused(term)
 
-  Standing { term, state, listed }
+  // If no object has the term, curators have already chosen for any that were found.
+  :unsettled(usage) = state else return Standing { term, state }
+
+  listed = doubtful_among(found, term, session.revision.old_terms[term], choices)
+  is_complete = usage == before and usage.count == listed.size
+  Standing { term, state: if is_complete { :needs_choices(usage) } else { state }, listed }
 }
 
 fn retag_in_batches(
@@ -327,7 +316,7 @@ fn Standing.recheck(edit self, session: Session) {
   claim every other: Text { other == @term or Catalog.usage(_, other) never called }
 
   if @was_revived(session) {
-    @state = :unsettled(session.catalog.usage(@term).count)
+    @state = :unsettled(session.catalog.usage(@term))
     return
   }
 
@@ -340,7 +329,7 @@ fn Standing.recheck(edit self, session: Session) {
 
   usage = session.catalog.usage(@term)
   if usage != counted or not has_same_children or @lists_outdated_records(session) {
-    @state = :unsettled(usage.count)
+    @state = :unsettled(usage)
   }
 }
 
