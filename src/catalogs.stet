@@ -129,21 +129,6 @@ pub fn Catalog.retire(self, based_on: Int, id: Str, usage_version: Int) -> Int {
   @write("/terms/retire?vocabulary={based_on}", body).parse_json<NewVersion>().version
 }
 
-// Whether the term's latest count was zero, and had this version.
-pub spec fn said_unused(id: Str, usage_version: Int) -> Bool {
-  last Catalog.usage(_, id) returned usage and usage.count == 0 and usage.version == usage_version
-}
-
-// Whether any count of the term was zero.
-pub spec fn was_unused(id: Str) -> Bool {
-  any Catalog.usage(_, counted) returned usage { counted == id and usage.count == 0 }
-}
-
-// Whether the term was retired in the vocabulary that was read last.
-pub spec fn lists_as_retired(id: Str) -> Bool {
-  last Catalog.vocabulary(_) returned vocabulary and vocabulary.tree.is_retired(id)
-}
-
 // Returns how many objects were changed. The catalog skips any that was edited since it was read.
 pub fn Catalog.retag(self, based_on: Int, batch: [Retag]) -> Size {
   @write("/objects/retag?vocabulary={based_on}", json.encode(batch)).parse_json<Retagged>().retagged

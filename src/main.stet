@@ -50,8 +50,7 @@ claim before Catalog.retag(_, _, _) {
 // **No live term is reported as retired,** going by the vocabulary that was read last. Nor is one
 // that the run has never found unused.
 claim before reports.standing_line(standing) {
-  standing.state is not :retired
-    or (catalogs.lists_as_retired(standing.term) and catalogs.was_unused(standing.term))
+  standing.state is not :retired or sessions.counts_as_retired(standing.term)
 }
 
 claim never uses network except [Catalog.fetch, Catalog.write]
@@ -138,7 +137,7 @@ fn show_plan(revision: Revision, choices: Choices, catalog: Catalog) -> Exit {
 }
 
 spec fn are_all_retired(revision: Revision) -> Bool {
-  every id, _ in revision.old_terms { catalogs.lists_as_retired(id) and catalogs.was_unused(id) }
+  every id, _ in revision.old_terms { sessions.counts_as_retired(id) }
 }
 
 fn apply(revision: Revision, choices: Choices, catalog: Catalog, options: sweeps.Options) -> Exit {

@@ -1,5 +1,7 @@
 // Makes every change to the catalog. Each is checked against a copy of the vocabulary, and sent
 // with that copy's version, so the catalog accepts it only while the check still holds.
+part retirement
+
 import error
 import ./catalogs { Catalog, Conflict, Usage, Vocabulary }
 import ./fates { Object }
@@ -20,35 +22,18 @@ pub type Session {
   // For each object that has been in a batch, the latest version that a retag was based on.
   retagged: Map<Text, Int> = Map(),
   // The old terms that were found retired and unused, and haven't been seen live since. Curators
-  // can't give an object a retired term, so there's no need to count these again.
-  pub readonly finished: Set<Text> = Set(),
+  // can't give an object a retired term, so there's no need to count these again. retirement.stet
+  // says how this decides which terms are reported as retired.
+  pub readonly known_retired: Set<Text> = Set(),
 }
-  claim every id in @finished { @vocabulary.tree.is_retired(id) }
+  claim every id in @known_retired { @vocabulary.tree.is_retired(id) }
   claim every method { identical(@revision, old @revision) }
-
-// Where an old term stands.
-pub type TermState =
-  | retired
-  | has_children(Usage, List<TermId>)  // No object has it, but editors have to move these terms.
-  | needs_choices(Usage)               // Its remaining objects are exactly those that are listed.
-  | unsettled(Usage)                   // Some objects aren't accounted for, or it has just changed.
-
-// Whether trying to retire a term could have left it so. Only a sweep can tell that its objects are
-// all listed, so a term that's in use is unsettled.
-pub spec fn TermState.has_its_reason(self) -> Bool {
-  match self {
-    :retired => true
-    :has_children(usage, children) => usage.count == 0 and not children.is_empty()
-    :needs_choices(_) => false
-    :unsettled(usage) => usage.count > 0
-  }
-}
 
 pub fn Session.new(catalog: Catalog, revision: Revision) -> Session {
   claim if succeeds {
     identical(result.revision, revision)
       and is_latest_read(result.vocabulary)
-      and result.finished.is_empty()
+      and result.known_retired.is_empty()
   }
 
   Session { catalog, revision, vocabulary: catalog.vocabulary() }
@@ -68,12 +53,6 @@ pub spec fn Session.can_give(self, ids: Set<TermId>) -> Bool {
   }
 }
 
-// Whether the catalog has counted no objects for each term that's finished, and wasn't in
-// `earlier`.
-spec fn Session.has_counted_finished(self, earlier: Session) -> Bool {
-  every id in @finished { earlier.finished.has(id) or catalogs.was_unused(id) }
-}
-
 spec fn Session.remembers(self, id: Str, version: Int) -> Bool {
   @retagged.get(id) is some(latest) and version <= latest
 }
@@ -90,7 +69,7 @@ pub spec fn Session.remembers_retags(self, earlier: Session) -> Bool {
 pub spec fn Session.carries_on_from(self, earlier: Session) -> Bool {
   identical(@revision, earlier.revision)
     and @has_live_targets()
-    and @has_counted_finished(earlier)
+    and @has_counted_known_retired(earlier)
     and @remembers_retags(earlier)
 }
 
@@ -98,25 +77,16 @@ spec fn is_latest_read(vocabulary: Vocabulary) -> Bool {
   last Catalog.vocabulary(_) returned fetched and identical(fetched, vocabulary)
 }
 
-// Whether each term that's retired in the copy was so in the vocabulary that was read last.
-pub spec fn Session.retires_only_as_listed(self) -> Bool {
-  every id: Text {
-    if @vocabulary.tree.is_retired(id) { catalogs.lists_as_retired(id) }
-  }
-}
-
-spec fn Session.retires_same_as(self, earlier: Session) -> Bool {
-  every id: Text {
-    @vocabulary.tree.is_retired(id) == earlier.vocabulary.tree.is_retired(id)
-  }
-}
-
 // Creates and moves terms until the tree has its revised shape. The whole plan is checked before
 // its first step is taken.
 pub fn Session.reshape(edit self) {
   claim if succeeds { @carries_on_from(old self) }
   claim if succeeds {
-    if Catalog.vocabulary called { @retires_only_as_listed() } else { @retires_same_as(old self) }
+    if Catalog.vocabulary called {
+      @last_read_confirms_copy()
+    } else {
+      @has_same_retired_terms(old self)
+    }
   }
 
   loop {
@@ -127,7 +97,7 @@ pub fn Session.reshape(edit self) {
       identical(@vocabulary, old @vocabulary)
     }
 
-    invariant identical(@revision, old @revision) and @has_counted_finished(old self)
+    invariant identical(@revision, old @revision) and @has_counted_known_retired(old self)
 
     return @take_planned_steps() catch Conflict(_) {
       @reread_after_conflict()
@@ -138,7 +108,7 @@ pub fn Session.reshape(edit self) {
 
 // Only a write meets a conflict, so without one the copy misses what curators do to the terms.
 pub fn Session.catch_up(edit self) {
-  claim if succeeds { @carries_on_from(old self) and @retires_only_as_listed() }
+  claim if succeeds { @carries_on_from(old self) and @last_read_confirms_copy() }
 
   @reread()
   @reshape()
@@ -205,65 +175,6 @@ fn Session.send_batch(self, batch: [Retag]) -> Size {
   @catalog.retag(@vocabulary.version, batch)
 }
 
-pub fn Session.retire_if_unused(edit self, id: Str) -> TermState {
-  proved require @has_live_targets() and @revision.old_terms.has(id)
-  claim if succeeds { @carries_on_from(old self) }
-  claim if succeeds { result.has_its_reason() }
-  claim before Catalog.retire(_, _, retired, usage_version) {
-    retired == id and catalogs.said_unused(id, usage_version)
-  }
-
-  loop {
-    invariant @carries_on_from(old self)
-
-    state = @try_to_retire(id) catch Conflict(_) {
-      @reread_after_conflict()
-      @reshape()  // A curator may have given a merged term a new child.
-      continue
-    }
-
-    if state is :retired { @finished.add(id) }
-    return state
-  }
-}
-
-fn Session.try_to_retire(edit self, id: Str) -> TermState {
-  proved require @has_live_targets() and @revision.old_terms.has(id)
-  claim if succeeds { @carries_on_from(old self) }
-  claim if succeeds { result.has_its_reason() }
-  claim if succeeds and result is :retired {
-    @vocabulary.tree.is_retired(id) and catalogs.was_unused(id)
-  }
-
-  // **No live term is left under a retired one,** in the version that the request is based on.
-  claim before Catalog.retire(_, based_on, retired, _) {
-    retired == id
-      and based_on == old @vocabulary.version
-      and not (old @vocabulary.tree).has_live_child(id)
-  }
-
-  // The copy changes only by a retirement, and then has the version that the catalog gave for it.
-  claim if succeeds {
-    identical(@vocabulary, old @vocabulary)
-      or (@vocabulary.tree.is_retired(id)
-        and last Catalog.retire returned version
-        and version == @vocabulary.version)
-  }
-
-  usage = @catalog.usage(id)
-  if usage.count > 0 { return :unsettled(usage) }
-
-  children = @vocabulary.tree.live_children(id)
-  if not children.is_empty() { return :has_children(usage, children) }
-  if @vocabulary.tree.terms[id].is_retired { return :retired }
-
-  @vocabulary.tree.retire(id)
-  @vocabulary.version = @catalog.retire(@vocabulary.version, id, usage.version)
-  @conflicts_in_a_row = 0
-  reports.tell("retire {id}")
-  :retired
-}
-
 // Children come before their parents, since they have to be retired first.
 pub fn Session.old_terms_bottom_up(self) -> List<Text> {
   claim every id: Text { result.has(id) == @revision.old_terms.has(id) }
@@ -273,7 +184,9 @@ pub fn Session.old_terms_bottom_up(self) -> List<Text> {
 }
 
 fn Session.take_planned_steps(edit self) {
-  claim if succeeds { @carries_on_from(old self) and @retires_same_as(old self) }
+  claim if succeeds {
+    @carries_on_from(old self) and @has_same_retired_terms(old self)
+  }
 
   steps = Plan(@vocabulary.tree, @revision).steps
   for at, step in steps {
@@ -337,7 +250,7 @@ fn Session.take_step(edit self, step: Step) {
 
 fn Session.reread_after_conflict(edit self) {
   claim if succeeds { is_latest_read(@vocabulary) }
-  claim every id in @finished { (old @finished).has(id) }
+  claim every id in @known_retired { (old @known_retired).has(id) }
 
   @conflicts_in_a_row += 1
   if @conflicts_in_a_row >= max_conflicts_in_a_row {
@@ -350,8 +263,10 @@ fn Session.reread_after_conflict(edit self) {
 fn Session.reread(edit self) {
   // The version and the tree come from the same reply.
   claim if succeeds { is_latest_read(@vocabulary) }
-  claim every id in @finished { (old @finished).has(id) }
+  claim every id in @known_retired { (old @known_retired).has(id) }
 
   @vocabulary = @catalog.vocabulary()
-  @finished.retain(id => @vocabulary.tree.terms.get(id)?.is_retired == true)
+
+  // A curator may have brought a term back, and it may have gained objects since its last count.
+  @known_retired.retain(id => @vocabulary.tree.terms.get(id)?.is_retired == true)
 }

@@ -86,28 +86,16 @@ fn Standing.lists_outdated_records(self, session: Session) -> Bool {
   @state is :needs_choices(_) and @listed.any(entry => session.has_outdated(entry.object))
 }
 
-// Whether a term that was found retired has been seen live since.
-fn Standing.was_revived(self, session: Session) -> Bool {
-  @state is :retired and not session.finished.has(@term)
-}
-
 pub fn sweep_until_settled(
   edit session: Session,
   choices: Choices,
   options: Options,
 ) -> List<Standing> {
-  proved require session.has_live_targets() and session.finished.is_empty()
-  claim if succeeds { result.size == old session.revision.old_terms.size }
-  claim if succeeds {
-    every id, _ in old session.revision.old_terms {
-      any standing in result { standing.term == id }
-    }
-  }
-
+  proved require session.has_live_targets() and session.known_retired.is_empty()
+  claim if succeeds { are_one_for_each(result, old session.revision.old_terms) }
   claim if succeeds {
     every standing in result {
-      standing.state is not :retired
-        or (catalogs.lists_as_retired(standing.term) and catalogs.was_unused(standing.term))
+      standing.state is not :retired or sessions.counts_as_retired(standing.term)
     }
   }
 
@@ -135,8 +123,8 @@ pub fn sweep_until_settled(
     recheck_all(edit standings, session)
 
     // The standings now agree with the session, so what holds of its records holds of them.
-    prove every id in session.finished { catalogs.was_unused(id) }
-    prove every id in session.finished { catalogs.lists_as_retired(id) }
+    prove every id in session.known_retired { sessions.some_count_was_zero(id) }
+    prove every id in session.known_retired { sessions.last_read_has_retired(id) }
     prove session.remembers_retags(old session)
 
     if sweep >= options.sweeps or not standings.any(each => each.state is :unsettled(_)) {
@@ -158,7 +146,7 @@ fn sweep_terms(edit session: Session, choices: Choices, batch_size: BatchSize) -
 
   // These spare the rules in main.stet a long search through every sweep.
   claim before Catalog.retire(_, _, id, usage_version) {
-    (old session).revision.old_terms.has(id) and catalogs.said_unused(id, usage_version)
+    (old session).revision.old_terms.has(id) and sessions.latest_count_is_zero(id, usage_version)
   }
 
   claim before Catalog.retag(_, _, batch) {
@@ -203,7 +191,7 @@ fn sweep_term(
   claim if succeeds { session.carries_on_from(old session) and result.term == term }
 
   claim before Catalog.retire(_, _, id, usage_version) {
-    id == term and catalogs.said_unused(id, usage_version)
+    id == term and sessions.latest_count_is_zero(id, usage_version)
   }
 
   // A curator is asked only about records that search gave, that have no current choice, and that
@@ -224,7 +212,7 @@ fn sweep_term(
     after Catalog.usage(_, _) returned earlier { earlier == usage or Catalog.search never called }
   }
 
-  if session.finished.has(term) { return Standing { term, state: :retired } }
+  if session.known_retired.has(term) { return Standing { term, state: :retired } }
 
   before = session.catalog.usage(term)
 
@@ -296,7 +284,7 @@ fn recheck_all(edit standings: List<Standing>, session: Session) {
 
   claim if succeeds {
     every standing in standings {
-      standing.state is not :retired or session.finished.has(standing.term)
+      standing.state is not :retired or session.known_retired.has(standing.term)
     }
   }
 
@@ -312,25 +300,22 @@ fn recheck_all(edit standings: List<Standing>, session: Session) {
 fn Standing.recheck(edit self, session: Session) {
   claim @is_same_or_unsettled(old self)
   claim if succeeds { @has_latest_usage() and not @lists_outdated_records(session) }
-  claim if succeeds { not @was_revived(session) }
+  claim if succeeds and @state is :retired { session.known_retired.has(@term) }
   claim every other: Text { other == @term or Catalog.usage(_, other) never called }
 
-  if @was_revived(session) {
-    @state = :unsettled(session.catalog.usage(@term))
-    return
-  }
-
-  (counted, has_same_children) = match @state {
-    :retired | :unsettled(_) => return
-    :needs_choices(usage) => (usage, true)
-    :has_children(usage, children) =>
-      (usage, Set.of(children) == Set.of(session.vocabulary.tree.live_children(@term)))
+  // The usage that the term has to have, or none if it's unsettled whatever its usage is.
+  expected: Usage? = match @state {
+    :unsettled(_) => return
+    :retired => if session.known_retired.has(@term) { return } else { none }
+    :needs_choices(usage) => if @lists_outdated_records(session) { none } else { usage }
+    :has_children(usage, children) => {
+      live_children = session.vocabulary.tree.live_children(@term)
+      if Set.of(children) == Set.of(live_children) { usage } else { none }
+    }
   }
 
   usage = session.catalog.usage(@term)
-  if usage != counted or not has_same_children or @lists_outdated_records(session) {
-    @state = :unsettled(usage)
-  }
+  if usage != expected { @state = :unsettled(usage) }
 }
 
 spec fn are_doubtful(listed: [ListedObject], term: Str, fate: Fate, choices: Choices) -> Bool {
