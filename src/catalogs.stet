@@ -3,8 +3,8 @@ import error
 import json { Json }
 import system
 import web
-import ./choice_files { quoted }
 import ./fates { Object }
+import ./quoting { quoted }
 import ./retags { Retag }
 import ./tree { Term, TermId, Tree }
 

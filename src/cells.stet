@@ -22,7 +22,15 @@ pub fn of_id(id: Str) -> Text {
   if has_other_apostrophe(cell) { "'{cell}" } else { cell }
 }
 
-// Drops one leading ', and undoes whatever else the list did to the id.
+// Reads a heading, a version or a choice, which `of_id` didn't write. It drops one leading ', and
+// leaves the rest as it was typed, since a ' or a U+FFFD further on may be part of a chosen id.
+pub fn text_in(cell: Str) -> Str { cell.trim_prefix("'") }
+
+pub fn is_blank(text: Str) -> Bool { unicode.trim(text).is_empty() }
+
+// Reads an object or a term, which the list itself wrote. Like `text_in`, it drops one leading '.
+// But it also undoes the marks and codes that the list put inside the id, so that it matches
+// exactly.
 pub fn id_in(cell: Str) -> Text {
   unmarked = csv.unescape_formula(cell)
   text = if has_other_apostrophe(cell) { unmarked.trim_prefix("'") } else { unmarked[..] }

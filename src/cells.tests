@@ -25,6 +25,11 @@ test id_in {
   "fa\u{fffd}ence" => "fa\u{fffd}ence"
 }
 
+test "only an id loses a mark or a code that's inside it" {
+  expect id_in("'a,'-b\u{fffd}000009") == "a,-b\t"
+  expect text_in("'a,'-b\u{fffd}000009") == "a,'-b\u{fffd}000009"
+}
+
 test "any id reads back from the list" (id: Text) { expect id_in(listed(id)) == id }
 
 test "an id that's made of awkward characters reads back from the list" {

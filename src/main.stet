@@ -8,6 +8,7 @@ import io
 import system
 import ./catalogs { Catalog }
 import ./choice_files
+import ./choice_rows
 import ./choices { Choices }
 import ./other_terms
 import ./plans { Plan }
@@ -103,7 +104,7 @@ fn read_choices(files: [cli.File], revision: Revision) -> Choices {
     reader.add_file(file.text(), contents)
   }
 
-  reader.finish(revision.old_terms)
+  choice_rows.check(reader.rows, reader.problems, revision.old_terms)
 }
 
 fn connect() -> Catalog {
@@ -221,7 +222,7 @@ fn run(command: Command) -> Exit {
   } catch e {
     fail match e {
       Failure(failure) => failure
-      choice_files.Invalid(invalid) => {
+      choice_rows.Invalid(invalid) => {
         for problem in invalid.problems { reports.tell(problem) }
         Failure { exit: :refused, message: "the choices are invalid" }
       }

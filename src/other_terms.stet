@@ -1,7 +1,8 @@
 // Checks the terms that curators chose from outside the candidates against the catalog.
 import ./catalogs { BatchSize, Catalog }
-import ./choice_files { Invalid, quoted }
+import ./choice_rows { Invalid }
 import ./choices { Choices }
+import ./quoting { quoted }
 import ./revisions { Revision }
 import ./tree { TermId, Tree }
 
