@@ -2,7 +2,6 @@
 // could be lost, or go to another object.
 import csv
 import unicode
-import ./tree { TermId }
 
 // Stands for a character that's unsafe to print. In an id, that character's code comes next.
 const stand_in = '\u{fffd}'
@@ -56,35 +55,4 @@ fn has_other_apostrophe(text: Str) -> Bool {
 fn coded_char(text: Str) -> Char? {
   digits = try text.slice(0, code_digits)
   Char.of(try u32.of(try digits.parse_digits(16)))
-}
-
-// ## The parts of a choice
-
-// Comes before a term that needn't be a candidate.
-pub const other_mark = "other:"
-
-pub spec fn marks(part: Str, id: Str) -> Bool {
-  part.strip_prefix("other:") is some(rest) and unicode.trim(rest) == id
-}
-
-// Returns the id that one trimmed part of a choice stands for.
-pub fn chosen_id(part: Str, candidates: [TermId]) -> Text {
-  claim if part.starts_with("other:") and candidates.all(id => id != part) {
-    marks(part, result)
-  } else {
-    result == part
-  }
-
-  if candidates.any(candidate => candidate == part) { return part }
-  unicode.trim(part.strip_prefix(other_mark) else return part)
-}
-
-// Returns a part that stands for this id.
-pub fn choice_part(id: TermId, candidates: [TermId]) -> Text {
-  if candidates.has(id) { return id }
-
-  // If a candidate has the id other:x, only a space can tell the term x from it.
-  var mark = Text(other_mark)
-  while candidates.any(candidate => candidate == "{mark}{id}") { mark.push(' ') }
-  "{mark}{id}"
 }

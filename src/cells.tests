@@ -45,22 +45,3 @@ test "an id that's made of awkward characters reads back from the list" {
     }
   }
 }
-
-test choice_part {
-  "sail", ["sail"]             => "sail"
-  "x", ["sail"]                => "other:x"
-  "other:x", ["other:x"]       => "other:x"
-  "other:x", ["x"]             => "other:other:x"
-  "x", ["other:x", "other: x"] => "other:  x"
-}
-
-test "a part of a choice reads back as its id, whatever the candidates are called" {
-  ids: List<TermId> = ["x", "other:", "other:x", "other: x", "other:other:", "other:other:x"]
-  for id in ids {
-    for first in ids {
-      for second in ids {
-        expect chosen_id(choice_part(id, [first, second]), [first, second]) == id
-      }
-    }
-  }
-}

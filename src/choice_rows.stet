@@ -1,6 +1,7 @@
 // Checks the rows that curators have filled in against the revision, and makes choices of them.
 import unicode
 import ./cells { is_blank }
+import ./choice_parts { Part }
 import ./choices { Choice, Choices, Successors }
 import ./fates { Fate }
 import ./quoting { quoted }
@@ -84,11 +85,10 @@ fn Row.faults(self, old_terms: Map<Text, Fate>) -> List<Text> {
   if old_terms.get(@term) is some(fate) and fate is not :merge(_) {
     candidates = fate.targets()
     for part in @parts() {
-      if candidates.any(candidate => candidate == part) { continue }
-      if not part.starts_with(cells.other_mark) {
-        faults.push("{quoted(part)} isn't a candidate for {@term}")
-      } else if part == cells.other_mark {
-        faults.push("{quoted(part)} has no id after it")
+      match Part(part, candidates) {
+        :candidate(_) => {}
+        :other(id) => if id.is_empty() { faults.push("{quoted(part)} has no id after it") }
+        :slip(_) => faults.push("{quoted(part)} isn't a candidate for {@term}")
       }
     }
   } else {
@@ -104,7 +104,7 @@ fn Row.faults(self, old_terms: Map<Text, Fate>) -> List<Text> {
 }
 
 spec fn Row.names_other(self, id: Str) -> Bool {
-  any part in @parts() { cells.marks(part, id) }
+  any part in @parts() { choice_parts.marks(part, id) }
 }
 
 spec fn Row.is_source_of(self, choice: Choice) -> Bool {
@@ -121,8 +121,8 @@ fn Row.to_choice(self, fate: Fate) -> Choice {
 
   candidates = fate.targets()
   ids = @ids(candidates).map(id => TermId.of(id) else panic("a row with no faults has no empty id"))
-  others = ids.filter(id => not candidates.has(id)).sorted()
-  chosen = Successors.of(candidates.filter(candidate => ids.has(candidate)) + others)
+  others = choice_parts.others_among(ids, candidates)
+  chosen = Successors.of(choice_parts.in_order(ids, candidates))
     else panic("a row with no faults names a term")
   version = @version_number() else panic("a row with no faults has a version")
   Choice { origin: @origin(), object: @object, term: @term, version, chosen, others }
@@ -138,10 +138,10 @@ fn Row.parts(self) -> Set<Text> {
 
 fn Row.ids(self, candidates: [TermId]) -> Set<Text> {
   claim every id in result {
-    any part in @parts() { cells.chosen_id(part, candidates) == id }
+    any part in @parts() { Part(part, candidates).id() == id }
   }
 
-  Set.of(@parts().map(part => cells.chosen_id(part, candidates)))
+  Set.of(@parts().map(part => Text(Part(part, candidates).id())))
 }
 
 // Rows that have the same object, term and version have to agree.

@@ -3,6 +3,7 @@ import csv
 import io
 import printf
 import ./cells
+import ./choice_parts
 import ./choices { Choices }
 import ./fates { DateEnd, Fate, Object }
 import ./revisions { Revision }
@@ -53,8 +54,7 @@ pub fn forecast_line(
     for id in ids { gains.increment(id) }
   }
 
-  others = gains.keys().filter(id => not candidates.has(id)).sorted()
-  var parts = (candidates + others).map(id => "{gains[id]} to {id}")
+  var parts = choice_parts.in_order(gains.keys(), candidates).map(id => "{gains[id]} to {id}")
 
   undecided = outcomes.count(outcome => outcome is :ask_curator(_))
   if undecided > 0 { parts.push("{undecided} for a curator") }
@@ -132,7 +132,7 @@ pub fn list_csv(
 // An object with a current choice isn't listed, so any that it has is out of date.
 fn reason(listed: ListedObject, term: Str, candidates: [TermId], choices: Choices) -> Text {
   chosen = choices.latest(listed.object.id, term) else return listed.doubt.reason
-  parts = chosen.map(id => cells.choice_part(id, candidates))
+  parts = chosen.map(id => choice_parts.text_for(id, candidates))
   "{listed.doubt.reason}; changed since this was chosen: {parts.join("; ")}"
 }
 
