@@ -10,6 +10,8 @@ import ./catalogs { Catalog }
 import ./choice_files
 import ./choice_rows
 import ./choices { Choices }
+import ./forecasts
+import ./lists
 import ./other_terms
 import ./plans { Plan }
 import ./reports
@@ -122,9 +124,9 @@ fn show_plan(revision: Revision, choices: Choices, catalog: Catalog) -> Exit {
   var in_use = Set<Text>()
   for term, fate in revision.old_terms {
     found = catalog.search(term, sweeps.default_batch_size)
-    reports.print(reports.forecast_line(term, fate, choices, catalog.usage(term).count, found))
-    if reports.unlisted_line(term, fate, found) is some(line) { reports.print(line) }
-    if reports.choices_line(term, choices, found) is some(line) { reports.print(line) }
+    reports.print(forecasts.retag_line(term, fate, choices, catalog.usage(term).count, found))
+    if forecasts.unlisted_line(term, fate, found) is some(line) { reports.print(line) }
+    if forecasts.choices_line(term, choices, found) is some(line) { reports.print(line) }
     if found.any(object => choices.outcome(object, term, fate) is :ask_curator(_)) {
       in_use.add(term)
     }
@@ -148,7 +150,7 @@ fn apply(revision: Revision, choices: Choices, catalog: Catalog, options: sweeps
   claim if succeeds {
     last sweeps.sweep_until_settled(_, _, _) returned standings
       and result == exit_for(standings)
-      and last reports.list_csv(listed, _, _, _) returned sheet
+      and last lists.csv_of(listed, _, _, _) returned sheet
       and listed == standings
       and last io.write_stdout(written) returned _
       and written == sheet.bytes
@@ -178,7 +180,7 @@ fn apply(revision: Revision, choices: Choices, catalog: Catalog, options: sweeps
   standings = sweeps.sweep_until_settled(edit session, choices, options)
   for standing in standings { reports.tell(reports.standing_line(standing)) }
 
-  io.write_stdout(reports.list_csv(standings, revision, choices, session.vocabulary.tree)) catch e {
+  io.write_stdout(lists.csv_of(standings, revision, choices, session.vocabulary.tree)) catch e {
     fail Failure { exit: :interrupted, message: "the list was lost, so run this again: {e}" }
   }
 

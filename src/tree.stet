@@ -7,6 +7,8 @@ pub type TermId = Text where not it.is_empty(), "can't be empty"
 pub data Term { id: TermId, parent: TermId?, nl: Text, en: Text, is_retired: Bool = false }
 pub Term is Json { is_retired as "retired" }
 
+pub fn Term.with_labels(self) -> Text { "{@id} ({@nl} / {@en})" }
+
 pub type Step = create(Term) | move(term: TermId, parent: TermId?)
 
 spec fn Step.new_parent(self) -> TermId? {
