@@ -3,7 +3,7 @@ import error
 import json { Json }
 import system
 import web
-import ./fates { Object }
+import ./objects { Object }
 import ./quoting { quoted }
 import ./retags { Retag }
 import ./tree { Term, TermId, Tree }
@@ -22,7 +22,6 @@ pub data Usage is Json { count: Size, version: Int }
 pub type BatchSize = Int where it >= 1
 
 data TermList is Json { version: Int, terms: List<Term> }
-data Page { total: Size, objects: List<Object> }
 
 pub fn Catalog.from_env() -> Catalog {
   api = web.from_env(url: "CATALOG_URL", bearer: "CATALOG_TOKEN")
@@ -52,19 +51,19 @@ pub fn Catalog.search(self, term: Str, page_size: BatchSize) -> List<Object> {
     invariant every id, object in found { object.id == id }
 
     reply = @fetch("/objects?term={term}&offset={offset}&limit={page_size}")
-    page = page_in(reply) catch e {
+    (total, page) = objects.read_page(reply) catch e {
       fail error.with_context(e, "searching for {system.unquoted_line(quoted(term))}")
     }
 
     known = found.size
-    for object in page.objects { found[object.id] = object }
+    for object in page { found[object.id] = object }
     fruitless_pages = if found.size > known { 0 } else { fruitless_pages + 1 }
     if fruitless_pages == max_fruitless_pages { break }
 
     // A page is empty if all of its objects were deleted, and more may follow. A short one may
     // also come from a catalog with a lower limit of its own, so the next starts right after it.
-    covered: Int = if page.objects.is_empty() { page_size } else { page.objects.size }
-    if covered >= page.total - offset { break }
+    covered: Int = if page.is_empty() { page_size } else { page.size }
+    if covered >= total - offset { break }
     offset += covered
   }
 
@@ -72,26 +71,9 @@ pub fn Catalog.search(self, term: Str, page_size: BatchSize) -> List<Object> {
   found.values()
 }
 
-data RawPage is Json { total: Size, objects: List<json.RawJson> }
-data Named is Json { id: Text }
-
-// Each record is read by itself, so that a malformed one can be named.
-fn page_in(reply: web.Response) -> Page {
-  raw = reply.parse_json<RawPage>()
-  Page { total: raw.total, objects: raw.objects.map(record => object_in(record)) }
-}
-
-fn object_in(record: json.RawJson) -> Object {
-  record.decode<Object>() catch e {
-    named = json.try_decode<Named>(record.text())
-      else fail error.other("an object with no readable id is malformed: {e}")
-    fail error.other("object {system.unquoted_line(quoted(named.id))} is malformed: {e}")
-  }
-}
-
-pub spec fn are_different_users(objects: [Object], term: Str) -> Bool {
-  objects.all_distinct(object => object.id)
-    and every object in objects { object.terms.any(tag => tag == term) }
+pub spec fn are_different_users(found: [Object], term: Str) -> Bool {
+  found.all_distinct(object => object.id)
+    and every object in found { object.terms.any(tag => tag == term) }
 }
 
 // A cache's answer could say that work is finished when it isn't.

@@ -1,5 +1,6 @@
 // The choices that curators have made in the list, and what they do.
-import ./fates { Doubt, Fate, Object }
+import ./fates { Doubt, Fate }
+import ./objects { Object }
 import ./tree { TermId }
 
 // The terms that are to replace an old one on an object, whether a curator or the revision picked

@@ -2,7 +2,7 @@
 // only what's out of date, and fails the test if a write that it accepts breaks a rule in NOTES.md.
 import json
 import server/scenarios { FakeResponse, PeerRequest, Peers }
-import ./fates { Object }
+import ./objects { Object }
 import ./tree { Term, TermId }
 
 // Something that a curator does.

@@ -1,49 +1,8 @@
 // Decides which term replaces an old one on an object, or that a curator has to choose.
 import json { Json }
 import unicode
+import ./objects { Object }
 import ./tree { TermId }
-
-// An object was made in some year from `earliest` to `latest`, either of which may be unknown. Its
-// `version` changes whenever anyone edits it.
-pub data Object {
-  id: Text,
-  version: Int,
-  title: Text? = none,
-  terms: List<TermId>,
-  earliest: DateEnd = :unknown,
-  latest: DateEnd = :unknown,
-  materials: List<Text> = [],
-}
-
-pub Object is Json
-
-// An end that can't be read keeps its value if that's text, for a curator to see.
-pub type DateEnd = unknown | year(Int) | unreadable(Text?)
-
-// Any JSON will do, so that one odd date can't stop a run.
-pub DateEnd is StandIn {
-  fn from_stand_in(take value: json.RawJson) -> DateEnd? {
-    // Text comes first, since the reader of an Int would take a long number in quotes.
-    if json.try_decode<Text>(value.text()) is some(text) { return :unreadable(text) }
-    if json.try_decode<Int>(value.text()) is some(year) { return :year(year) }
-    if value.text() == "null" { :unknown } else { :unreadable(none) }
-  }
-
-  fn stand_in(self) -> json.RawJson {
-    match self {
-      :unknown => json.encode_raw<Int?>(none)
-      :year(year) => json.encode_raw(year)
-      :unreadable(some(text)) => json.encode_raw(text)
-      :unreadable(none) => json.encode_raw(false)
-    }
-  }
-}
-
-pub fn DateEnd.known_year(self) -> Int? {
-  claim every year: Int { (result == year) == (self == :year(year)) }
-
-  if self is :year(year) { year } else { none }
-}
 
 // A period includes both of its years, and goes on forever where one is left out.
 pub data Period { into: TermId, first: Int?, last: Int? }

@@ -1,7 +1,8 @@
 // What `plan` says would become of an old term's objects.
 import ./choice_parts
 import ./choices { Choices }
-import ./fates { Fate, Object }
+import ./fates { Fate }
+import ./objects { Object }
 
 // Says where an old term's objects would go. `count` is how many it has, found or not.
 pub fn retag_line(term: Str, fate: Fate, choices: Choices, count: Size, found: [Object]) -> Text {

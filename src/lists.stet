@@ -5,7 +5,7 @@ import ./cells
 import ./choice_parts
 import ./choices { Choices }
 import ./columns { Column }
-import ./fates { DateEnd, Object }
+import ./objects { DateEnd, Object }
 import ./revisions { Revision }
 import ./sweeps { ListedObject, Standing }
 import ./tree { TermId, Tree }

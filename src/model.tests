@@ -2,7 +2,7 @@
 // them. It shares no logic with the program.
 import json
 import ./fake_catalog { Edit, FakeCatalog }
-import ./fates { DateEnd, Object }
+import ./objects { DateEnd, Object }
 import ./samples { object_of, term_of }
 import ./tree { Term, TermId }
 

@@ -1,7 +1,8 @@
 // Works out an object's new tags.
 import json { Json }
 import ./choices { Choices }
-import ./fates { Fate, Object }
+import ./fates { Fate }
+import ./objects { Object }
 import ./revisions { is_target }
 import ./tree { TermId }
 

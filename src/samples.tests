@@ -1,6 +1,6 @@
 // Short ways to write test data.
 import json
-import ./fates { DateEnd, Object }
+import ./objects { DateEnd, Object }
 import ./tree { Term, TermId }
 
 // In an outline such as "a b<a c<b", a is at the top, b is under a, and c is under b.

@@ -4,7 +4,7 @@ part retirement
 
 import error
 import ./catalogs { Catalog, Conflict, Usage, Vocabulary }
-import ./fates { Object }
+import ./objects { Object }
 import ./other_terms { Unusable }
 import ./plans { Plan }
 import ./reports

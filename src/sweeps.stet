@@ -5,7 +5,8 @@ import error
 import tasks
 import ./catalogs { BatchSize, Catalog, Usage }
 import ./choices { Choices }
-import ./fates { Doubt, Fate, Object }
+import ./fates { Doubt, Fate }
+import ./objects { Object }
 import ./reports
 import ./retags
 import ./sessions { Session, TermState }

@@ -2,8 +2,8 @@
 import server/scenarios { Peers, run_command }
 import ./helpers { museum, tags_of, with_catalog }
 import ./list_rows { listed_objects }
-import /src/fates { Object }
 import /src/model { Material, Year }
+import /src/objects { Object }
 import /src/samples { object_of }
 
 with scenarios

@@ -2,8 +2,8 @@
 // clock. This is what they share. Each file of them needs the two `with` lines below.
 import server/scenarios { CommandResult, Peers, peer_address, write_file }
 import /src/fake_catalog { FakeCatalog }
-import /src/fates { Object }
 import /src/main
+import /src/objects { Object }
 import /src/samples { object_of, terms_of }
 
 with scenarios

@@ -6,7 +6,7 @@ import ./helpers {
 import ./list_rows {
   ListRow, listed_objects, new_ship_terms, plain_ship_terms, reasons_of, rows_of, versions_of,
 }
-import /src/fates { Object }
+import /src/objects { Object }
 import /src/samples { object_of, term_of }
 
 with scenarios

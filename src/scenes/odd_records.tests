@@ -5,8 +5,8 @@ import printf
 import server/scenarios { CommandResult, Peers, run_command, write_file }
 import ./helpers { museum, set_up_ships_and_mugs, tags_of, with_catalog }
 import ./list_rows { ListRow, filled_in, plain_ship_terms, rows_of }
-import /src/fates { Object }
 import /src/model { Year }
+import /src/objects { Object }
 import /src/samples { object_of }
 
 with scenarios

@@ -7,7 +7,7 @@ import ./helpers {
 import ./list_rows {
   ListRow, filled_in, list_heading, new_ship_terms, plain_ship_terms, rows_of, versions_of,
 }
-import /src/fates { Object }
+import /src/objects { Object }
 import /src/samples { object_of, term_of }
 
 with scenarios
