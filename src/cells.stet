@@ -1,5 +1,5 @@
-// Puts ids in the list's cells so that they can be read back exactly. Otherwise a curator's choice
-// could be lost, or go to another object.
+// Puts ids in the list's cells, and reads cells back. An id has to read back exactly, or a
+// curator's choice could be lost, or go to another object.
 import csv
 import unicode
 
